@@ -1,0 +1,38 @@
+// A speech board, and what its owner says about it.
+import unicode
+import ./effort { Count, Effort, Weights }
+
+// A page is known by its position in the board's list, and home comes first.
+pub const home = 0
+
+// Rows and columns count from 0. A button may say a phrase, open a page, or do both.
+pub data Button { row: Size, column: Size, says: Text? = none, opens: Size? = none }
+
+pub data Page { name: Text, buttons: List<Button> = [] }
+
+pub data Board { pages: List<Page> } where is_complete(pages)
+
+pub data Preferences {
+  title: Text = "Effort map",
+  weights: Weights = Weights {},
+  buried_above: Effort? = none,
+  favorites: List<Text> = [],
+}
+
+// Whether there's a home page, and every page that a button opens is there.
+fn is_complete(pages: [Page]) -> Bool {
+  pages.size > home and pages.all(page => page.buttons.all(button => {
+    if button.opens is some(target) { target < pages.size } else { true }
+  }))
+}
+
+// The highlight starts on the first row, and after a press, on that row's first button.
+pub fn Button.count(self) -> Count { Count { waits: @row + @column, presses: 2 } }
+
+// Two names or phrases are the same if their keys are. Word processors and tablets curl
+// apostrophes without being asked, so those don't count, and nor does case.
+pub fn key(text: Str) -> Text { unicode.name_key(text.replace("’", "'")) }
+
+expect Button { row: 0, column: 0 }.count() == Count { waits: 0, presses: 2 }
+expect Button { row: 2, column: 3 }.count() == Count { waits: 5, presses: 2 }
+expect key("I’m OK") == key("i'm ok") and key("résumé") != key("resume")

@@ -1,0 +1,151 @@
+// Reads the text that describes a board. README.md has the format.
+import unicode
+import ./board { Board, Button, Page, Preferences }
+import ./effort { Effort, Weight }
+
+pub data BoardFile { board: Board, preferences: Preferences }
+
+pub data Mistake { line: Int, problem: Problem }
+
+pub type Problem =
+  | control_character
+  | unknown_line
+  | no_value(Text)
+  | set_twice(Text)
+  | bad_weight
+  | bad_limit
+  | bad_page_name
+  | page_twice(Text)
+  | row_before_page
+  | no_page_after_arrow
+  | unknown_page(Text)
+  | no_pages
+
+pub fn Problem.message(self) -> Text {
+  match self {
+    :control_character => "this line has a control character in it"
+    :unknown_line => "expected a row that starts with |, or one of title:, wait:, press:, "
+      + "buried above:, favorite: and page:"
+    :no_value(name) => "there's nothing after \"{name}:\""
+    :set_twice(name) => "\"{name}:\" was already given"
+    :bad_weight => "a weight is a number from 0 to 1000000, with at most 3 decimal places"
+    :bad_limit => "expected an effort of 0 or more, with at most 3 decimal places"
+    :bad_page_name => "a page's name can't have | or -> in it"
+    :page_twice(name) => "there's already a page called \"{name}\""
+    :row_before_page => "a row needs a \"page:\" line above it"
+    :no_page_after_arrow => "expected a page's name after ->"
+    :unknown_page(name) => "there's no page called \"{name}\""
+    :no_pages => "the board has no pages. Start one with a line such as \"page: Home\""
+  }
+}
+
+// A button may open a page that's further down the file, so links are looked up at the end.
+type Link { line: Int, page: Size, button: Size, target: Text }
+
+type Reader {
+  pages: List<Page> = [],
+  page_numbers: Map<Text, Size> = Map(),
+  links: List<Link> = [],
+  next_row: Size = 0,
+  preferences: Preferences = Preferences {},
+  settings_given: Set<Text> = Set(),
+}
+
+pub fn parse(text: Str) -> BoardFile {
+  var reader = Reader {}
+  for index, line in text.trim_prefix("\u{feff}").lines() {
+    reader.read_line(line, index + 1) catch problem { fail Mistake { line: index + 1, problem } }
+  }
+
+  Reader { pages, page_numbers, links, preferences, .. } = take reader
+  if pages.is_empty() { fail Mistake { line: 1, problem: :no_pages } }
+
+  var linked = pages
+  for link in links {
+    target = page_numbers.get(board.key(link.target))
+      else fail Mistake { line: link.line, problem: :unknown_page(link.target) }
+    linked[link.page].buttons[link.button].opens = target
+  }
+
+  BoardFile { board: Board { pages: linked }, preferences }
+}
+
+fn Reader.read_line(edit self, raw_line: Str, line_number: Int) {
+  if raw_line.chars.any(is_forbidden) { fail Problem.control_character }
+  line = unicode.words(raw_line).join(" ")
+  if line.is_empty() or line.starts_with("#") { return }
+  if line.strip_prefix("|") is some(cells) { return @add_row(cells, line_number) }
+
+  (name, some(value)) = line.cut(':') else fail Problem.unknown_line
+  setting = Setting.all.first_where(setting => setting.label == name.trim().lower_ascii())
+    else fail Problem.unknown_line
+  @set(setting, value.trim())
+}
+
+// These would upset a terminal, or can't be written in an SVG.
+fn is_forbidden(c: Char) -> Bool {
+  (unicode.category(c) == :control and c != '\t') or c is '\u{fffe}' | '\u{ffff}'
+}
+
+table Setting  | label: Str     | may_repeat: Bool {
+  title        | "title"        | false
+  wait         | "wait"         | false
+  press        | "press"        | false
+  buried_above | "buried above" | false
+  favorite     | "favorite"     | true
+  page         | "page"         | true
+}
+
+fn Reader.set(edit self, setting: Setting, value: Str) {
+  if value.is_empty() { fail Problem.no_value(setting.label) }
+  if not setting.may_repeat and not @settings_given.add(setting.label) {
+    fail Problem.set_twice(setting.label)
+  }
+
+  match setting {
+    :title => @preferences.title = value
+    :wait => @preferences.weights.wait = parse_weight(value) else fail Problem.bad_weight
+    :press => @preferences.weights.press = parse_weight(value) else fail Problem.bad_weight
+    :buried_above => @preferences.buried_above = parse_limit(value) else fail Problem.bad_limit
+    :favorite => @preferences.favorites.push(value)
+    :page => @add_page(value)
+  }
+}
+
+fn parse_weight(text: Str) -> Weight? { Weight.of(try Effort.read(text)) }
+
+fn parse_limit(text: Str) -> Effort? {
+  limit = try Effort.read(text)
+  if limit >= 0 { limit } else { none }
+}
+
+fn Reader.add_page(edit self, name: Str) {
+  if name.contains("|") or name.contains("->") { fail Problem.bad_page_name }
+  key = board.key(name)
+  if @page_numbers.has(key) { fail Problem.page_twice(name) }
+
+  @page_numbers[key] = @pages.size
+  @pages.push(Page { name })
+  @next_row = 0
+}
+
+// An empty cell has no button, but the highlight still stops on it, so it keeps its column.
+fn Reader.add_row(edit self, cells: Str, line: Int) {
+  if @pages.is_empty() { fail Problem.row_before_page }
+  page = @pages.size - 1
+  edit buttons = @pages[page].buttons
+
+  for column, cell in cells.split('|').list() {
+    if cell.is_blank() { continue }
+    (phrase, target) = cell.cut_text("->")
+    if target is some(name) {
+      if name.is_blank() { fail Problem.no_page_after_arrow }
+      @links.push(Link { line, page, button: buttons.size, target: name.trim() })
+    }
+
+    says: Text? = if phrase.is_blank() { none } else { phrase.trim() }
+    buttons.push(Button { row: @next_row, column, says })
+  }
+
+  @next_row += 1
+}

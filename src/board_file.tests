@@ -1,0 +1,83 @@
+import ./effort { Weights }
+
+test "reads settings, pages, phrases and links" {
+  file = parse("""
+    # A comment
+    Title: Maya's board
+    wait: 0.75
+    press: 3
+    buried above: 20
+    favorite: Wait: I'm   not done
+
+    page: Home
+    | Yes | -> food |
+    | I want -> Food
+
+    page: Food
+    | # 1
+    """)
+
+  expect file.preferences == Preferences {
+    title: "Maya's board",
+    weights: Weights { wait: 0.75, press: 3 },
+    buried_above: 20,
+    favorites: ["Wait: I'm not done"],
+  }
+
+  expect file.board.pages == [
+    Page {
+      name: "Home",
+      buttons: [
+        Button { row: 0, column: 0, says: "Yes" },
+        Button { row: 0, column: 1, opens: 1 },
+        Button { row: 1, column: 0, says: "I want", opens: 1 },
+      ],
+    },
+    Page { name: "Food", buttons: [Button { row: 0, column: 0, says: "# 1" }] },
+  ]
+}
+
+test "empty cells and rows keep their places, but blank lines don't" {
+  buttons = parse("page: A\n| |\n\n| | | Hi |").board.pages[0].buttons
+  expect buttons == [Button { row: 1, column: 2, says: "Hi" }]
+}
+
+test "reads a file from Windows" {
+  expect parse("\u{feff}page: A\r\n|\tHi\r\n") == parse("page: A\n| Hi")
+}
+
+fn mistake_in(text: Str) -> (Int, Problem)? {
+  _ = parse(text) catch mistake { return (mistake.line, mistake.problem) }
+  none
+}
+
+test "points out each mistake" {
+  expect mistake_in("") == (1, :no_pages)
+  expect mistake_in("| Hi") == (1, :row_before_page)
+  expect mistake_in("page: A\nYes | No") == (2, :unknown_line)
+  expect mistake_in("page: A\nfavorit: Hi") == (2, :unknown_line)
+  expect mistake_in("page:") == (1, :no_value("page"))
+  expect mistake_in("page: A\npage: a") == (2, :page_twice("a"))
+  expect mistake_in(each("page: A|B", "page: A->B")) == (1, :bad_page_name)
+  expect mistake_in("page: A\n| Hi -> |") == (2, :no_page_after_arrow)
+  expect mistake_in("page: A\n| -> B\n| Hi") == (2, :unknown_page("B"))
+  expect mistake_in("wait: 1\nwait: 2") == (2, :set_twice("wait"))
+  expect mistake_in("buried above: -1") == (1, :bad_limit)
+}
+
+test "refuses a weight that's out of range or would have to be rounded" {
+  weight = each("-1", "1000000.001", "0.0001", "two", "1,5", "99999999999999999999")
+  expect mistake_in("press: {weight}") == (1, :bad_weight)
+}
+
+test "refuses characters that can't be shown" {
+  character = each("\u{1b}", "\u{0}", "\r", "\u{9b}", "\u{ffff}")
+  expect mistake_in("page: A\n| a{character}b") == (2, :control_character)
+}
+
+test "damaged input is read, or refused at one of its lines" (position: u8, new_byte: u8?) {
+  var input = copy "wait: 1.5\nfavorite: a\npage: A\n| a | | b -> B |\npage: B\n| -> A".bytes
+  index = Int(position) % input.size
+  if new_byte is some(byte) { input[index] = byte } else { input.truncate(index) }
+  if mistake_in(input.utf8_lossy()) is some((line, _)) { expect 1 <= line <= 7 }
+}

@@ -1,0 +1,30 @@
+// These tests run the real main on a simulated machine.
+import server/scenarios { CommandResult, run_command }
+
+const small_board = "page: Home\n| Yes | -> Food\npage: Food\n| Pizza"
+
+fn with_board(text: Str, scene: fn()) {
+  scenarios.run(main, autostart: false, files: [("board", text)], scene)
+}
+
+test "lists the pages" with scenarios {
+  with_board(small_board, () => {
+    expect run_command("board") == CommandResult { stdout: "Home\nFood\n" }
+  })
+}
+
+test "a mistake in the board exits with 1, and names its line" with scenarios {
+  with_board("page: Home\n| -> Fod", () => {
+    expect run_command("board") == CommandResult {
+      exit_code: 1,
+      stderr: "effort-map: line 2: there's no page called \"Fod\"\n",
+    }
+  })
+}
+
+test "a board that can't be read exits with 2" with scenarios {
+  with_board(small_board, () => {
+    expect run_command("x")
+      == CommandResult { exit_code: 2, stderr: "effort-map: \"x\": no such file or folder\n" }
+  })
+}
