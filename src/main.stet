@@ -3,6 +3,8 @@ import cli
 import io
 import system
 import ./board_file
+import ./report
+import ./survey { Survey }
 
 // Counts the waits and presses that it takes to reach everything on a speech board.
 data Options { board: cli.File }
@@ -15,7 +17,8 @@ fn run(options: Options) -> u8 {
     return report_error(1, "line {mistake.line}: {mistake.problem.message()}")
   }
 
-  for page in file.board.pages { Console.print(page.name) }
+  output = report.write(Survey(file.board, file.preferences))
+  io.write_stdout(output) catch e { return report_error(3, "the output wasn't written: {e}") }
   0
 }
 

@@ -7,9 +7,11 @@ fn with_board(text: Str, scene: fn()) {
   scenarios.run(main, autostart: false, files: [("board", text)], scene)
 }
 
-test "lists the pages" with scenarios {
+test "prints a report" with scenarios {
   with_board(small_board, () => {
-    expect run_command("board") == CommandResult { stdout: "Home\nFood\n" }
+    ran = run_command("board")
+    expect ran.exit_code == 0 and ran.stderr == ""
+    expect ran.stdout.contains("3      1        2  Food  Home, row 1, button 2\n")
   })
 }
 

@@ -1,0 +1,80 @@
+// Generated boards, and a slow model of scanning them that shares no code with the program.
+
+// There are few pages, phrases and weights, so that loops, repeats and ties are common.
+pub type PageNumber = Int where 0 <= it <= 5
+pub type Phrase = yes | no | more | stop
+pub data Cell { says: Phrase?, opens: PageNumber? }
+pub type Row = List<Cell> where it.size <= 4
+pub type Rows = List<Row> where it.size <= 3
+pub type Halves = Int where 0 <= it <= 7
+
+pub data Sample { pages: [Rows; 6], wait: Halves, press: Halves, favorites: List<Phrase> }
+
+pub fn Sample.file(self) -> Text {
+  var text = "wait: {F64(@wait) / 2}\npress: {F64(@press) / 2}\n"
+  for favorite in @favorites { text += "favorite: {favorite.name}\n" }
+  for number, rows in @pages {
+    text += "page: P{number}\n"
+    for row in rows {
+      text += "|"
+      for cell in row {
+        if cell.says is some(phrase) { text += phrase.name }
+        if cell.opens is some(target) { text += " -> P{target}" }
+        text += "|"
+      }
+
+      text += "\n"
+    }
+  }
+
+  text
+}
+
+// The pages that have been open, with the current one last, and what she's done so far.
+pub data Walk { pages: List<Int>, waits: Int = 0, presses: Int = 0 }
+
+pub fn Walk.page(self) -> Int { @pages[@pages.size - 1] }
+
+pub fn Sample.thousandths(self, walk: Walk) -> Int {
+  500 * (walk.waits * @wait + walk.presses * @press)
+}
+
+// Steps the highlight over the open page, and returns each cell with the walk that selects it.
+pub fn Sample.selections(self, walk: Walk) -> List<(Cell, Walk)> {
+  var found = List<(Cell, Walk)>(), on_row = copy walk
+  for row in @pages[walk.page()] {
+    var on_cell = Walk { ..on_row, presses: on_row.presses + 1 }
+    for cell in row {
+      found.push((cell, Walk { ..on_cell, presses: on_cell.presses + 1 }))
+      on_cell.waits += 1
+    }
+
+    on_row.waits += 1
+  }
+
+  found
+}
+
+// Every walk from a page that opens no page twice.
+pub fn Sample.walks_from(self, start: Int) -> List<Walk> {
+  var walks: List<Walk> = [Walk { pages: [start] }], next = 0
+  while next < walks.size {
+    for (cell, walk) in @selections(walks[next]) {
+      if cell.opens is some(target) and not walk.pages.has(target) {
+        walks.push(Walk { ..walk, pages: walk.pages + [Int(target)] })
+      }
+    }
+
+    next += 1
+  }
+
+  walks
+}
+
+pub fn Sample.best(self, walks: [Walk]) -> Walk? {
+  try walks.min_by(walk => (@thousandths(walk), walk.presses, walk.waits))
+}
+
+pub fn Sample.best_walk_to(self, page: Int) -> Walk? {
+  @best(@walks_from(0).filter(walk => walk.page() == page))
+}
