@@ -1,21 +1,38 @@
 // Writes a survey as plain-text tables.
 import unicode
-import ./effort
+import ./effort { Effort }
 import ./routes { Choice, Route }
 import ./survey { Survey }
 
 pub fn write(survey: Survey) -> Text {
-  sections = [heading(survey), unreachable_pages(survey), pages(survey)]
+  sections = [
+    heading(survey),
+    favorites(survey),
+    unreachable_pages(survey),
+    pages(survey),
+    phrases(survey),
+  ]
   sections.filter(section => not section.is_empty()).join("\n")
 }
 
 fn heading(survey: Survey) -> Text {
-  weights = survey.preferences.weights
-  lines = [
-    survey.preferences.title,
-    "A wait counts {effort.show(weights.wait)}, and a press counts {effort.show(weights.press)}.",
-  ]
+  var lines: List<Text> = [survey.preferences.title, survey.weights_sentence()]
+  if survey.buried_sentence() is some(sentence) { lines.push(sentence) }
   unicode.format_table(lines.map(line => [line]), [])
+}
+
+fn favorites(survey: Survey) -> Text {
+  rows = survey.favorites.map(favorite => match favorite.standing {
+    :missing => no_costs + [favorite.text, "missing", "not on any page"]
+    :out_of_reach(button) => no_costs + [favorite.text, "out of reach", place(survey, button)]
+    :found(found) => {
+      verdict = if found.is_buried { "buried" } else { "ok" }
+      route = "{survey.trail(found.route)}, {survey.position(found.button)}"
+      costs(found.route) + [favorite.text, verdict, route]
+    }
+  })
+
+  section("Favorites", cost_columns + ["Phrase", "Verdict", "Route"], rows)
 }
 
 fn unreachable_pages(survey: Survey) -> Text {
@@ -32,15 +49,27 @@ fn pages(survey: Survey) -> Text {
   section("Pages", cost_columns + ["Page", "Opened from"], rows)
 }
 
+fn phrases(survey: Survey) -> Text {
+  cheapest_first = survey.phrases.values().sorted_by(phrase => {
+    if phrase.route is some(route) { (false, route.effort) } else { (true, Effort.units(0)) }
+  })
+
+  rows = cheapest_first.map(phrase => {
+    (phrase.route.map(costs) else no_costs) + [phrase.text, place(survey, phrase.button)]
+  })
+
+  section("Phrases", cost_columns + ["Phrase", "Cheapest button"], rows)
+}
+
 const cost_columns: List<Text> = ["Effort", "Waits", "Presses"]
+const no_costs: List<Text> = ["-", "-", "-"]
 
 fn costs(route: Route) -> List<Text> {
   [effort.show(route.effort), "{route.count.waits}", "{route.count.presses}"]
 }
 
 fn place(survey: Survey, choice: Choice) -> Text {
-  button = survey.board.pages[choice.page].buttons[choice.button]
-  "{survey.name(choice.page)}, row {button.row + 1}, button {button.column + 1}"
+  "{survey.name(choice.page)}, {survey.position(choice)}"
 }
 
 // A section with no rows is left out. A table with headings starts with three columns of numbers.

@@ -5,33 +5,65 @@ fn report_of(text: Str) -> Text {
   write(Survey(file.board, file.preferences))
 }
 
-test "shows every section" {
-  expect report_of("""
-    title: Maya
-    press: 1.25
-    page: Home
-    | -> Quick | Yes
-    | No
-    | Help | | | -> Food
-    page: Food
-    | Pizza | Yes
-    page: Quick
-    | -> Food | -> Home
-    page: Old
-    | Bye
-    """)
-    == """
-      Maya
-      A wait counts 1, and a press counts 1.25.
+const board = """
+  title: Maya
+  press: 1.25
+  favorite: Yes
+  favorite: Pizza
+  favorite: Bye
+  favorite: Thanks
+  page: Home
+  | -> Quick | Yes
+  | No
+  | Help | | | -> Food
+  page: Food
+  | Pizza | Yes
+  page: Quick
+  | -> Food | -> Home
+  page: Old
+  | Bye
+  """
 
-      Pages that can't be reached
-      Old
+const expected = """
+  Maya
+  A wait counts 1, and a press counts 1.25.
+  A favorite is buried above 3.5, the effort of the middle phrase.
 
-      Pages
-      Effort  Waits  Presses  Page   Opened from
-           0      0        0  Home
-         2.5      0        2  Quick  Home, row 1, button 1
-           5      0        4  Food   Quick, row 1, button 1
+  Favorites
+  Effort  Waits  Presses  Phrase  Verdict       Route
+       -      -        -  Thanks  missing       not on any page
+       -      -        -  Bye     out of reach  Old, row 1, button 1
+     7.5      0        6  Pizza   buried        Home > Quick > Food, row 1, button 1
+     3.5      1        2  Yes     ok            Home, row 1, button 2
 
-      """
+  Pages that can't be reached
+  Old
+
+  Pages
+  Effort  Waits  Presses  Page   Opened from
+       0      0        0  Home
+     2.5      0        2  Quick  Home, row 1, button 1
+       5      0        4  Food   Quick, row 1, button 1
+
+  Phrases
+  Effort  Waits  Presses  Phrase  Cheapest button
+     3.5      1        2  Yes     Home, row 1, button 2
+     3.5      1        2  No      Home, row 2, button 1
+     4.5      2        2  Help    Home, row 3, button 1
+     7.5      0        6  Pizza   Food, row 1, button 1
+       -      -        -  Bye     Old, row 1, button 1
+
+  """
+
+test "shows every section" { expect report_of(board) == expected }
+
+test "leaves out the sections that have nothing in them" {
+  expect report_of("page: Home").lines() == [
+    "Effort map",
+    "A wait counts 1, and a press counts 1.",
+    "",
+    "Pages",
+    "Effort  Waits  Presses  Page  Opened from",
+    "     0      0        0  Home",
+  ]
 }

@@ -1,16 +1,30 @@
 // All that's found out about a board, for the report and the map to show.
 import ./board { Board, Preferences }
-import ./routes { Route }
+import ./effort { Effort }
+import ./phrases { Favorite, Phrases }
+import ./routes { Choice, Route }
 
 pub data Survey {
   board: Board,
   preferences: Preferences,
   routes: List<Route?>,  // One for each page.
+  phrases: Phrases,
+  buried_above: Effort?,  // This is none only if she set no limit and can't say anything.
+  favorites: List<Favorite>,
 }
 
 pub fn Survey.new(take board: Board, take preferences: Preferences) -> Survey {
   page_routes = routes.cheapest_routes(board, preferences.weights)
-  Survey { board, preferences, routes: page_routes }
+  all_phrases = phrases.cheapest_phrases(board, preferences.weights, page_routes)
+  buried_above = preferences.buried_above else phrases.middle_effort(all_phrases)
+  Survey {
+    routes: page_routes,
+    favorites: phrases.rate_favorites(preferences.favorites, all_phrases, buried_above),
+    phrases: all_phrases,
+    buried_above,
+    board,
+    preferences,
+  }
 }
 
 pub fn Survey.name(self, page: Size) -> Str { @board.pages[page].name }
@@ -32,4 +46,26 @@ pub fn Survey.unreachable_pages(self) -> List<Size> {
   }
 
   pages
+}
+
+// Names the pages on which a route's choices are made, as in "Home > Chat > Jokes".
+pub fn Survey.trail(self, route: Route) -> Text {
+  route.choices(@routes).map(choice => @name(choice.page)).join(" > ")
+}
+
+// Says where a button is, as in "row 2, button 1".
+pub fn Survey.position(self, choice: Choice) -> Text {
+  button = @board.pages[choice.page].buttons[choice.button]
+  "row {button.row + 1}, button {button.column + 1}"
+}
+
+pub fn Survey.weights_sentence(self) -> Text {
+  weights = @preferences.weights
+  "A wait counts {effort.show(weights.wait)}, and a press counts {effort.show(weights.press)}."
+}
+
+pub fn Survey.buried_sentence(self) -> Text? {
+  limit = effort.show(try @buried_above)
+  source = if @preferences.buried_above is none { ", the effort of the middle phrase" } else { "" }
+  "A favorite is buried above {limit}{source}."
 }

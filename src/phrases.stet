@@ -1,0 +1,74 @@
+// Finds the cheapest button for each phrase, and what that means for her favorites.
+import ./board { Board }
+import ./effort { Effort, Weights }
+import ./routes { Choice, Route }
+
+// The route ends by choosing the button. It's none if she can't get to the button's page.
+pub data Phrase { text: Text, button: Choice, route: Route? }
+
+// The keys are those of `board.key`.
+pub type Phrases = Map<Text, Phrase>
+
+pub fn cheapest_phrases(board: Board, weights: Weights, page_routes: [Route?]) -> Phrases {
+  var phrases = Map<Text, Phrase>()
+  for number, page in board.pages {
+    for index, button in page.buttons {
+      text = button.says else continue
+      choice = Choice { page: number, button: index }
+      route = page_routes[number].map(to_page => to_page.then(board, weights, choice))
+      keep_cheaper(edit phrases, Phrase { text, button: choice, route })
+    }
+  }
+
+  phrases
+}
+
+fn keep_cheaper(edit phrases: Phrases, take phrase: Phrase) {
+  key = board.key(phrase.text)
+  if phrases.get(key) is some(known) and not phrase.is_better_than(known) { return }
+  phrases[key] = phrase
+}
+
+fn Phrase.is_better_than(self, other: Phrase) -> Bool {
+  route = @route else return false
+  other_route = other.route else return true
+  route.is_better_than(other_route)
+}
+
+// The effort of the middle one of the phrases that she can reach, or the cheaper of the middle two.
+pub fn middle_effort(phrases: Phrases) -> Effort? {
+  efforts = phrases.filter_map((_, phrase) => phrase.route?.effort).sorted()
+  if efforts.is_empty() { none } else { efforts[(efforts.size - 1) / 2] }
+}
+
+pub data Favorite { text: Text, standing: Standing }
+
+pub type Standing = missing | out_of_reach(Choice) | found(Found)
+
+pub data Found { button: Choice, route: Route, is_buried: Bool }
+
+// Returns each favorite once, with the worst off first.
+pub fn rate_favorites(wanted: [Text], phrases: Phrases, buried_above: Effort?) -> List<Favorite> {
+  var favorites = List<Favorite>(), seen = Set<Text>()
+  for text in wanted {
+    key = board.key(text)
+    if seen.add(key) {
+      favorites.push(Favorite { text, standing: standing(phrases, key, buried_above) })
+    }
+  }
+
+  favorites.sorted_by(favorite => favorite.standing.sort_key())
+}
+
+fn standing(phrases: Phrases, key: Str, buried_above: Effort?) -> Standing {
+  phrase = phrases.get(key) else return :missing
+  route = phrase.route else return :out_of_reach(phrase.button)
+  is_buried = buried_above is some(limit) and route.effort > limit
+  :found(Found { button: phrase.button, route, is_buried })
+}
+
+table Standing.sort_key(self) -> (Int, Effort) {
+  :missing         => (0, 0)
+  :out_of_reach(_) => (1, 0)
+  :found(found)    => (2, -found.route.effort)
+}
