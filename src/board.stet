@@ -26,8 +26,10 @@ fn is_complete(pages: [Page]) -> Bool {
   }))
 }
 
+pub const presses_per_choice = 2
+
 // The highlight starts on the first row, and after a press, on that row's first button.
-pub fn Button.count(self) -> Count { Count { waits: @row + @column, presses: 2 } }
+pub fn Button.count(self) -> Count { Count { waits: @row + @column, presses: presses_per_choice } }
 
 // Two names or phrases are the same if their keys are. Word processors and tablets curl
 // apostrophes without being asked, so those don't count, and nor does case.

@@ -8,8 +8,10 @@ pub fn write(survey: Survey) -> Text {
   sections = [
     heading(survey),
     favorites(survey),
+    page_table(survey, "Pages with no way back", survey.traps()),
     unreachable_pages(survey),
-    pages(survey),
+    detours(survey),
+    page_table(survey, "Pages", survey.reachable_pages()),
     phrases(survey),
   ]
   sections.filter(section => not section.is_empty()).join("\n")
@@ -40,13 +42,23 @@ fn unreachable_pages(survey: Survey) -> Text {
   section("Pages that can't be reached", [], rows)
 }
 
-fn pages(survey: Survey) -> Text {
-  rows = survey.reachable_pages().map(((page, route)) => {
+fn detours(survey: Survey) -> Text {
+  rows = survey.detours.map(detour => {
+    extra = "+{effort.show(detour.extra)}"
+    costs(detour.route)
+      + [survey.name(detour.to), extra, detour.looks(), place(survey, detour.button)]
+  })
+
+  section("Costly detours", cost_columns + ["To", "Extra", "Opens", "From"], rows)
+}
+
+fn page_table(survey: Survey, title: Str, pages: [(Size, Route)]) -> Text {
+  rows = pages.map(((page, route)) => {
     opened_by = if route.last is some(choice) { place(survey, choice) } else { "" }
     costs(route) + [survey.name(page), opened_by]
   })
 
-  section("Pages", cost_columns + ["Page", "Opened from"], rows)
+  section(title, cost_columns + ["Page", "Opened from"], rows)
 }
 
 fn phrases(survey: Survey) -> Text {

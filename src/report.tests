@@ -36,8 +36,16 @@ const expected = """
      7.5      0        6  Pizza   buried        Home > Quick > Food, row 1, button 1
      3.5      1        2  Yes     ok            Home, row 1, button 2
 
+  Pages with no way back
+  Effort  Waits  Presses  Page  Opened from
+       5      0        4  Food  Quick, row 1, button 1
+
   Pages that can't be reached
   Old
+
+  Costly detours
+  Effort  Waits  Presses  To    Extra  Opens        From
+     7.5      5        2  Food  +2.5   fewer pages  Home, row 3, button 4
 
   Pages
   Effort  Waits  Presses  Page   Opened from

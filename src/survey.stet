@@ -1,13 +1,18 @@
 // All that's found out about a board, for the report and the map to show.
 import ./board { Board, Preferences }
 import ./effort { Effort }
+import ./hazards { Detour }
 import ./phrases { Favorite, Phrases }
 import ./routes { Choice, Route }
+import ./tree { Tree }
 
 pub data Survey {
   board: Board,
   preferences: Preferences,
   routes: List<Route?>,  // One for each page.
+  tree: Tree,
+  is_trap: List<Bool>,  // Whether each page has no way back.
+  detours: List<Detour>,
   phrases: Phrases,
   buried_above: Effort?,  // This is none only if she set no limit and can't say anything.
   favorites: List<Favorite>,
@@ -15,10 +20,14 @@ pub data Survey {
 
 pub fn Survey.new(take board: Board, take preferences: Preferences) -> Survey {
   page_routes = routes.cheapest_routes(board, preferences.weights)
+  tree = Tree(page_routes)
   all_phrases = phrases.cheapest_phrases(board, preferences.weights, page_routes)
   buried_above = preferences.buried_above else phrases.middle_effort(all_phrases)
   Survey {
+    is_trap: hazards.traps(board, page_routes),
+    detours: hazards.detours(board, preferences.weights, page_routes, tree),
     routes: page_routes,
+    tree,
     favorites: phrases.rate_favorites(preferences.favorites, all_phrases, buried_above),
     phrases: all_phrases,
     buried_above,
@@ -37,6 +46,10 @@ pub fn Survey.reachable_pages(self) -> List<(Size, Route)> {
   }
 
   pages.sorted_by(((_, route)) => route.effort)
+}
+
+pub fn Survey.traps(self) -> List<(Size, Route)> {
+  @reachable_pages().filter(((page, _)) => @is_trap[page])
 }
 
 pub fn Survey.unreachable_pages(self) -> List<Size> {

@@ -1,0 +1,80 @@
+import ./board_file
+import ./sample_boards { Sample }
+import ./survey { Survey }
+
+fn survey_of(text: Str) -> Survey {
+  file = board_file.parse(text)
+  Survey(file.board, file.preferences)
+}
+
+test "pages that only open each other have no way back" {
+  survey = survey_of("""
+    page: Home
+    | -> Far | -> Ping
+    page: Far
+    | -> Near
+    page: Near
+    | Thanks -> Home
+    page: Ping
+    | -> Pong
+    page: Pong
+    | -> Ping
+    page: Unused
+    """)
+  expect survey.is_trap == [false, false, false, true, true, false]
+}
+
+test "a page is a trap just when a walk gets there and none gets home" (sample: Sample) {
+  for page, is_trap in survey_of(sample.file()).is_trap {
+    gets_home = sample.walks_from(page).any(walk => walk.page() == 0)
+    expect is_trap == (sample.best_walk_to(page) is not none and not gets_home)
+  }
+}
+
+test "a false shortcut comes first, and a way back or a tie is no detour" {
+  survey = survey_of("""
+    page: Home
+    | -> Quick | -> Chat | -> Games
+    | a | b | c | d | e | -> Food
+    page: Quick
+    | -> Food | -> Home | -> Quick
+    | -> Chat | a | b | c | d | e | f | -> Games
+    page: Food
+    | -> Quick | -> Home
+    page: Chat
+    page: Games
+    """)
+  found = survey.detours.map(detour => {
+    "{survey.name(detour.button.page)} to {survey.name(detour.to)} +{detour.extra}, {detour.looks()}"
+  })
+
+  expect found == [
+    "Home to Food +4.000, fewer pages",
+    "Quick to Games +8.000, more pages",
+    "Quick to Chat +2.000, more pages",
+  ]
+
+  tie = survey_of("page: Home\n| -> A | | -> B\npage: A\n| -> B\npage: B")
+  expect tie.detours.is_empty()
+}
+
+test "the detours are the costlier ways to carry on from each page" (sample: Sample) {
+  survey = survey_of(sample.file())
+  var expected = List<(Int, Int, Int)>()
+  for (page, route) in survey.reachable_pages() {
+    // Which of two equal routes a page hangs from is the program's choice, so the model follows it.
+    passed = route.choices(survey.routes).map(choice => Int(choice.page)) + [Int(page)]
+    for (cell, walk) in sample.selections(sample.best_walk_to(page) else panic("it has a route")) {
+      target = cell.opens else continue
+      best = sample.best_walk_to(target) else panic("this walk gets there")
+      extra = sample.thousandths(walk) - sample.thousandths(best)
+      if extra > 0 and not passed.has(target) { expected.push((page, target, extra)) }
+    }
+  }
+
+  found: List<(Int, Int, Int)> = survey.detours.map(detour => {
+    (Int(detour.button.page), Int(detour.to), detour.extra.units)
+  })
+
+  expect found.sorted() == expected.sorted()
+}
