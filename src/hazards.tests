@@ -1,11 +1,4 @@
-import ./board_file
-import ./sample_boards { Sample }
-import ./survey { Survey }
-
-fn survey_of(text: Str) -> Survey {
-  file = board_file.parse(text)
-  Survey(file.board, file.preferences)
-}
+import ./sample_boards { Sample, survey_of }
 
 test "pages that only open each other have no way back" {
   survey = survey_of("""

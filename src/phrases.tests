@@ -1,11 +1,6 @@
-import ./board_file
-import ./sample_boards { Sample, Walk }
-import ./survey { Survey }
+import ./sample_boards { Sample, Walk, survey_of }
 
-fn favorites_of(text: Str) -> List<Favorite> {
-  file = board_file.parse(text)
-  Survey(file.board, file.preferences).favorites
-}
+fn favorites_of(text: Str) -> List<Favorite> { survey_of(text).favorites }
 
 fn buried_in(text: Str) -> List<Text> {
   favorites_of(text)

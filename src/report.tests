@@ -1,9 +1,6 @@
-import ./board_file
+import ./sample_boards { survey_of }
 
-fn report_of(text: Str) -> Text {
-  file = board_file.parse(text)
-  write(Survey(file.board, file.preferences))
-}
+fn report_of(text: Str) -> Text { write(survey_of(text)) }
 
 const board = """
   title: Maya

@@ -1,4 +1,11 @@
 // Generated boards, and a slow model of scanning them that shares no code with the program.
+import ./board_file
+import ./survey { Survey }
+
+pub fn survey_of(text: Str) -> Survey {
+  file = board_file.parse(text)
+  Survey(file.board, file.preferences)
+}
 
 // There are few pages, phrases and weights, so that loops, repeats and ties are common.
 pub type PageNumber = Int where 0 <= it <= 5
