@@ -47,6 +47,10 @@ pub type Standing = missing | out_of_reach(Choice) | found(Found)
 
 pub data Found { button: Choice, route: Route, is_buried: Bool }
 
+pub fn Favorite.route(self) -> Route? {
+  if @standing is :found(found) { found.route } else { none }
+}
+
 // Returns each favorite once, with the worst off first.
 pub fn rate_favorites(wanted: [Text], phrases: Phrases, buried_above: Effort?) -> List<Favorite> {
   var favorites = List<Favorite>(), seen = Set<Text>()

@@ -1,0 +1,71 @@
+// Puts each page and favorite on its spoke, as far from the center as its effort says.
+import ./board { home }
+import ./routes { Route }
+import ./scale { Pixels, Scale }
+import ./space { Point, Rect, Space }
+import ./survey { Survey }
+import ./wedges { Spoke, Wedge, Wedges }
+
+pub data Spot { radius: Pixels, angle: F64, wedge: Size }
+
+pub fn Spot.point(self) -> Point { space.polar(scale.to_float(@radius), @angle) }
+
+// The room that a page's or a favorite's marker needs.
+pub fn Spot.marker(self) -> Rect { Rect.around(@point(), 20, 20) }
+
+// The two lists of spots line up with the survey's pages and favorites.
+pub data Layout { scale: Scale, wedges: List<Wedge>, pages: List<Spot?>, favorites: List<Spot?> }
+
+pub const home_radius = 46.0
+
+// Starts with a small hub, and widens it until no two markers touch. That always ends, since every
+// marker has an angle of its own.
+pub fn lay_out(survey: Survey) -> Layout {
+  shared = wedges.share_out(survey)
+  var hub: Pixels = 64
+  loop {
+    layout = lay_out_around(survey, shared, hub)
+    if not layout.is_crowded() { return layout }
+    hub += hub.div(4, :down)
+  }
+}
+
+fn lay_out_around(survey: Survey, shared: Wedges, hub: Pixels) -> Layout {
+  favorite_routes = survey.favorites.map(favorite => favorite.route())
+  efforts = (survey.routes + favorite_routes).filter_map(route => route?.effort)
+  costliest = efforts.max() else panic("home has a route")
+
+  // The area grows in step with the number of things in it.
+  span = Pixels.units(100 * max(260, 62 * efforts.size.isqrt()))
+  rings = Scale.covering(costliest, hub, span)
+
+  var pages = spots(survey.routes, shared.pages, rings)
+  pages[home] = Spot { radius: 0, angle: 0, wedge: 0 }
+  favorites = spots(favorite_routes, shared.favorites, rings)
+  Layout { scale: rings, wedges: shared.wedges, pages, favorites }
+}
+
+fn spots(routes: [Route?], spokes: [Spoke?], rings: Scale) -> List<Spot?> {
+  List.filled_by(routes.size, index => spot(routes[index], spokes[index], rings))
+}
+
+fn spot(route: Route?, given: Spoke?, rings: Scale) -> Spot? {
+  spoke = try given
+  Spot { radius: rings.radius(try route?.effort), angle: spoke.angle, wedge: spoke.wedge }
+}
+
+pub fn Layout.markers(self) -> List<Rect> {
+  (@pages + @favorites).filter_map(found => found.map(each => each.marker()))
+}
+
+fn Layout.is_crowded(self) -> Bool {
+  var taken = Space()
+  for marker in @markers() {
+    if not taken.is_free(marker) { return true }
+    taken.occupy(marker)
+  }
+
+  false
+}
+
+pub fn Layout.page(self, page: Size) -> Spot { @pages[page] else panic("the page can be reached") }

@@ -1,0 +1,65 @@
+// Points and rectangles on the map, in pixels from its center, with y growing downward.
+import vectors { Vec2, vec2 }
+
+pub type Point = Vec2<F64>
+
+// The angle is in degrees, clockwise from the top.
+pub fn polar(radius: F64, angle: F64) -> Point {
+  vec2(radius * angle.to_radians().sin(), -radius * angle.to_radians().cos())
+}
+
+pub data Rect { left: F64, top: F64, right: F64, bottom: F64 }
+
+pub fn Rect.around(center: Point, width: F64, height: F64) -> Rect {
+  Rect {
+    left: center.x - width / 2,
+    top: center.y - height / 2,
+    right: center.x + width / 2,
+    bottom: center.y + height / 2,
+  }
+}
+
+pub fn Rect.overlaps(self, other: Rect) -> Bool {
+  @left < other.right and other.left < @right and @top < other.bottom and other.top < @bottom
+}
+
+// Remembers which rectangles are taken. They're filed under the squares of a grid, so a question
+// only has to look at its neighbors.
+pub type Space { taken: Map<(Int, Int), List<Rect>> }
+
+const square_side = 96.0
+
+pub fn Space.new() -> Space { Space { taken: Map() } }
+
+pub fn Space.is_free(self, rect: Rect) -> Bool {
+  squares(rect).all(square => {
+    not (@taken.get(square) is some(rects) and rects.any(other => other.overlaps(rect)))
+  })
+}
+
+pub fn Space.occupy(edit self, rect: Rect) {
+  for square in squares(rect) { @taken.get_or_insert(square, []).push(rect) }
+}
+
+fn squares(rect: Rect) -> List<(Int, Int)> {
+  var found = List<(Int, Int)>()
+  for x in grid_line(rect.left)..=grid_line(rect.right) {
+    for y in grid_line(rect.top)..=grid_line(rect.bottom) { found.push((x, y)) }
+  }
+
+  found
+}
+
+fn grid_line(coordinate: F64) -> Int {
+  (coordinate / square_side).floor().to_int() else panic("the map's coordinates are finite")
+}
+
+test "a rectangle is free just when it overlaps none that's taken" (boxes: List<(i8, i8, u8, u8)>) {
+  var space = Space(), taken = List<Rect>()
+  for (x, y, width, height) in boxes {
+    rect = Rect.around(vec2(F64(x) * 3, F64(y) * 3), F64(width), F64(height))
+    expect space.is_free(rect) == not taken.any(other => other.overlaps(rect))
+    space.occupy(rect)
+    taken.push(rect)
+  }
+}
