@@ -69,3 +69,7 @@ fn Layout.is_crowded(self) -> Bool {
 }
 
 pub fn Layout.page(self, page: Size) -> Spot { @pages[page] else panic("the page can be reached") }
+
+pub fn Layout.favorite(self, index: Size) -> Spot {
+  @favorites[index] else panic("the favorite was found")
+}

@@ -3,30 +3,62 @@ import cli
 import io
 import system
 import ./board_file
+import ./picture
 import ./report
 import ./survey { Survey }
 
-// Counts the waits and presses that it takes to reach everything on a speech board.
-data Options { board: cli.File }
-
-Options is cli.Cli { board as "BOARD" }
-
-fn run(options: Options) -> u8 {
-  text = io.read_text(options.board.path()) catch e { return report_error(2, "{e}") }
-  file = board_file.parse(text) catch mistake {
-    return report_error(1, "line {mistake.line}: {mistake.problem.message()}")
-  }
-
-  output = report.write(Survey(file.board, file.preferences))
-  io.write_stdout(output) catch e { return report_error(3, "the output wasn't written: {e}") }
-  0
+// Counts the waits and presses that it takes to reach everything on a speech board, and draws its
+// pages in rings by that effort, as an SVG.
+data Options {
+  board: cli.File,
+  out: cli.File?,  // save to this file, in place of printing
+  report: Bool,    // write tables of text, in place of the picture
 }
 
-fn report_error(exit_code: u8, message: Str) -> u8 {
-  io.report(exit_code, "effort-map: {system.unquoted_line(message)}")
+Options is cli.Cli { board as "BOARD", out as "-o --out" }
+
+const bad_board: u8 = 1
+const bad_command: u8 = 2
+const not_written: u8 = 3
+
+data Failure { exit_code: u8, message: Text }
+
+fn run(options: Options) {
+  survey = read_survey(options)
+  output = if options.report { report.write(survey) } else { picture.draw(survey) }
+  write_output(options, output) catch io.Error(e) {
+    fail Failure { exit_code: not_written, message: "the output wasn't written: {e}" }
+  }
+}
+
+fn read_survey(options: Options) -> Survey {
+  text = io.read_text(options.board.path()) catch e {
+    fail Failure { exit_code: bad_command, message: "{e}" }
+  }
+
+  file = board_file.parse(text) catch mistake {
+    fail Failure {
+      exit_code: bad_board,
+      message: "line {mistake.line}: {mistake.problem.message()}",
+    }
+  }
+
+  Survey(file.board, file.preferences)
+}
+
+fn write_output(options: Options, output: Str) {
+  if options.out is some(out) and io.is_same_file(out.path(), options.board.path()) {
+    fail Failure { exit_code: bad_command, message: "--out would overwrite the board" }
+  }
+
+  io.save_or_print(options.out?.path(), add => add(output))
 }
 
 fn main() -> u8 {
   options = cli.read<Options>("effort-map") catch e { return cli.report(e) }
-  run(options)
+  run(options) catch failure {
+    return io.report(failure.exit_code, "effort-map: {system.unquoted_line(failure.message)}")
+  }
+
+  0
 }

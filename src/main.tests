@@ -1,5 +1,5 @@
 // These tests run the real main on a simulated machine.
-import server/scenarios { CommandResult, run_command }
+import server/scenarios { CommandResult, read_file, run_command }
 
 const small_board = "page: Home\n| Yes | -> Food\npage: Food\n| Pizza"
 
@@ -9,10 +9,31 @@ fn with_board(text: Str, scene: fn()) {
 
 test "prints a report" with scenarios {
   with_board(small_board, () => {
-    ran = run_command("board")
+    ran = run_command("board --report")
     expect ran.exit_code == 0 and ran.stderr == ""
     expect ran.stdout.contains("3      1        2  Food  Home, row 1, button 2\n")
   })
+}
+
+test "saves the picture that it would print" with scenarios {
+  with_board(small_board, () => {
+    printed = run_command("board").stdout
+    expect printed.starts_with("<svg ") and printed.ends_with("</svg>\n")
+    expect run_command("board -o map.svg") == CommandResult {}
+    expect read_file("map.svg") == printed
+  })
+}
+
+test "never overwrites the board" with scenarios {
+  with_board(small_board, () => {
+    expect run_command("board -o {each("board", "./board")}")
+      == CommandResult { exit_code: 2, stderr: "effort-map: --out would overwrite the board\n" }
+    expect read_file("board") == small_board
+  })
+}
+
+test "a picture that can't be saved exits with 3" with scenarios {
+  with_board(small_board, () => { expect run_command("board -o no/map.svg").exit_code == 3 })
 }
 
 test "a mistake in the board exits with 1, and names its line" with scenarios {

@@ -23,6 +23,10 @@ pub fn Rect.overlaps(self, other: Rect) -> Bool {
   @left < other.right and other.left < @right and @top < other.bottom and other.top < @bottom
 }
 
+pub fn Rect.grown(self, by: F64) -> Rect {
+  Rect { left: @left - by, top: @top - by, right: @right + by, bottom: @bottom + by }
+}
+
 // Remembers which rectangles are taken. They're filed under the squares of a grid, so a question
 // only has to look at its neighbors.
 pub type Space { taken: Map<(Int, Int), List<Rect>> }

@@ -1,0 +1,142 @@
+// Draws the round part of the map: the wedges, the rings, and the tree of routes around home.
+import markup
+import vectors { vec2 }
+import ./board { home }
+import ./effort
+import ./layout { Layout, Spot }
+import ./scale { to_float }
+import ./space { Rect, polar }
+import ./survey { Survey }
+import ./svg { Drawing, number, pair }
+
+// Gold, crimson and orange are left out, since they have meanings of their own.
+const wedge_colors: List<Text> = ["#2f74c0", "#2c8c57", "#7d56c2", "#0f8f9c", "#6f7f1f", "#4a57a8"]
+
+fn color_of(wedge: Size) -> Str { wedge_colors[wedge % wedge_colors.size] }
+
+pub fn draw(survey: Survey, layout: Layout) -> Drawing {
+  layers = [
+    wedges(layout),
+    shallows(survey, layout),
+    rings(layout),
+    route_lines(survey, layout),
+    home_disc(),
+    page_markers(survey, layout),
+    favorite_markers(survey, layout),
+  ]
+  diameter = 2 * edge(layout)
+  Drawing { shapes: Html.join(layers), bounds: Rect.around(vec2(0.0, 0.0), diameter, diameter) }
+}
+
+fn edge(layout: Layout) -> F64 { to_float(layout.scale.rim()) + 16 }
+
+fn wedges(layout: Layout) -> Html {
+  radius = edge(layout)
+  var shapes = List<Html>()
+  for index, wedge in layout.wedges {
+    outline = "M0 0L{pair(polar(radius, wedge.from))}{svg.arc(radius, wedge.from, wedge.to)}Z"
+    shapes.push("<path d='{outline}' fill='{color_of(index)}'/>\n")
+  }
+
+  "<g fill-opacity='0.22' stroke='{svg.paper}' stroke-width='3'>\n{shapes}</g>\n"
+}
+
+fn rings(layout: Layout) -> Html {
+  var shapes = List<Html>()
+  for ring in 1..=layout.scale.ring_count {
+    ring_effort = layout.scale.ring_effort * ring
+    radius = to_float(layout.scale.radius(ring_effort))
+    shapes.push("""
+      <circle r="{number(radius)}" fill="none" stroke="{svg.ink}" stroke-opacity="0.16"/>
+      <text y="{number(-radius - 4)}">{effort.show(ring_effort)}</text>
+
+      """)
+  }
+
+  "<g font-size='13' text-anchor='middle' fill='{svg.faint_ink}'>\n{shapes}</g>\n"
+}
+
+// Pales the wedges as far out as her limit, so that buried favorites lie in the deeper color.
+fn shallows(survey: Survey, layout: Layout) -> Html {
+  limit = survey.buried_above else return ""
+  is_off_the_map = limit > layout.scale.ring_effort * layout.scale.ring_count
+  if survey.favorites.is_empty() or is_off_the_map {
+    return "<circle r='{number(edge(layout))}' fill='{svg.paper}' fill-opacity='0.55'/>\n"
+  }
+
+  """
+    <circle r="{layout.scale.radius(limit).text()}" fill="{svg.paper}" fill-opacity="0.55"
+      stroke="{svg.crimson}" stroke-width="2" stroke-dasharray="1 6" stroke-linecap="round"/>
+
+    """
+}
+
+fn route_lines(survey: Survey, layout: Layout) -> Html {
+  var to_pages = List<Html>(), to_favorites = List<Html>()
+  for page, route in survey.routes {
+    choice = route?.last else continue
+    to_pages.push(elbow(layout.page(choice.page), layout.page(page)))
+  }
+
+  for index, favorite in survey.favorites {
+    choice = favorite.route()?.last else continue
+    to_favorites.push(elbow(layout.page(choice.page), layout.favorite(index)))
+  }
+
+  """
+    <g fill="none" stroke-linecap="round" stroke-linejoin="round">
+    <g stroke-width="1.2">{to_favorites}</g>
+    <g stroke-width="3">{to_pages}</g>
+    </g>
+
+    """
+}
+
+// The line goes round and then straight out, so its straight part is as long as the choice is
+// costly.
+fn elbow(from: Spot, to: Spot) -> Html {
+  around = if from.radius == 0 { "" } else { svg.arc(to_float(from.radius), from.angle, to.angle) }
+  "<path d='M{pair(from.point())}{around}L{pair(to.point())}' stroke='{color_of(to.wedge)}'/>\n"
+}
+
+fn home_disc() -> Html {
+  "<circle r='{number(layout.home_radius)}' fill='{svg.paper}' stroke='{svg.ink}' stroke-width='3'/>\n"
+}
+
+fn page_markers(survey: Survey, layout: Layout) -> Html {
+  var markers = List<Html>()
+  for (page, route) in survey.reachable_pages() {
+    if page == home { continue }
+    spot = layout.page(page)
+    shape = if survey.is_trap[page] {
+      svg.trap_marker()
+    } else {
+      svg.page_marker(color_of(spot.wedge))
+    }
+
+    markers.push(marker("page", spot, "{survey.name(page)}: {route.summary()}", shape))
+  }
+
+  Html.join(markers)
+}
+
+fn favorite_markers(survey: Survey, layout: Layout) -> Html {
+  var markers = List<Html>()
+  for index, favorite in survey.favorites {
+    :found(found) = favorite.standing else continue
+    tip = "{favorite.text}: {found.route.summary()}"
+    markers.push(
+      marker("favorite", layout.favorite(index), tip, svg.favorite_marker(found.is_buried))
+    )
+  }
+
+  Html.join(markers)
+}
+
+// Turning and then moving out puts the marker at exactly its radius, which rounded x and y
+// wouldn't. The second turn stands it upright again.
+fn marker(kind: Str, spot: Spot, tip: Str, shape: Html) -> Html {
+  angle = spot.angle.to_fixed(6).without_trailing_zeros()
+  place = "rotate({angle}) translate(0 -{spot.radius}) rotate(-{angle})"
+  "<g class='{kind}' transform='{place}'><title>{tip}</title>{shape}</g>\n"
+}

@@ -1,0 +1,31 @@
+import ./sample_boards { Sample, survey_of }
+
+// Returns how far from the center the SVG puts a page's marker.
+fn drawn_radius(file: Str, name: Str) -> F64? {
+  line = try file.lines().first_where(line => line.contains("<title>{name}: effort"))
+  (try line.cut_text("translate(0 -").1).cut(')').0.to_float()
+}
+
+test "the file never has a costlier page closer to the center" (sample: Sample) {
+  file = draw(survey_of(sample.file()))
+  var drawn = List<(Int, F64)>()
+  for page in 1..sample.pages.size {
+    best = sample.best_walk_to(page)
+    radius = drawn_radius(file, "P{page}")
+    expect (radius is none) == (best is none)
+    if best is some(walk) and radius is some(distance) {
+      drawn.push((sample.thousandths(walk), distance))
+    }
+  }
+
+  for (effort, radius) in drawn {
+    expect drawn.all(
+      ((other_effort, other_radius)) => other_effort <= effort or other_radius > radius
+    )
+  }
+}
+
+test "her words can't become markup" {
+  file = draw(survey_of("title: <b>&\nfavorite: <b>\npage: Home\n| <b> | -> <b>\npage: <b>"))
+  expect not file.contains("<b>") and file.contains("&lt;b&gt;&amp;")
+}
