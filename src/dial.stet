@@ -4,8 +4,10 @@ import vectors { vec2 }
 import ./board { home }
 import ./effort
 import ./layout { Layout, Spot }
+import ./lettering { Style }
+import ./placement { Placer }
 import ./scale { to_float }
-import ./space { Rect, polar }
+import ./space { Point, Rect, polar }
 import ./survey { Survey }
 import ./svg { Drawing, number, pair }
 
@@ -14,13 +16,15 @@ const wedge_colors: List<Text> = ["#2f74c0", "#2c8c57", "#7d56c2", "#0f8f9c", "#
 
 fn color_of(wedge: Size) -> Str { wedge_colors[wedge % wedge_colors.size] }
 
-pub fn draw(survey: Survey, layout: Layout) -> Drawing {
+// Tells the placer where everything is, so that the labels can keep off it.
+pub fn draw(survey: Survey, layout: Layout, edit placer: Placer) -> Drawing {
+  for marker in layout.markers() { placer.keep_clear(marker) }
   layers = [
     wedges(layout),
     shallows(survey, layout),
-    rings(layout),
-    route_lines(survey, layout),
-    home_disc(),
+    rings(layout, edit placer),
+    route_lines(survey, layout, edit placer),
+    home_disc(edit placer),
     page_markers(survey, layout),
     favorite_markers(survey, layout),
   ]
@@ -41,19 +45,21 @@ fn wedges(layout: Layout) -> Html {
   "<g fill-opacity='0.22' stroke='{svg.paper}' stroke-width='3'>\n{shapes}</g>\n"
 }
 
-fn rings(layout: Layout) -> Html {
+fn rings(layout: Layout, edit placer: Placer) -> Html {
+  style = Style { size: 13, color: svg.faint_ink }
   var shapes = List<Html>()
   for ring in 1..=layout.scale.ring_count {
     ring_effort = layout.scale.ring_effort * ring
     radius = to_float(layout.scale.radius(ring_effort))
-    shapes.push("""
-      <circle r="{number(radius)}" fill="none" stroke="{svg.ink}" stroke-opacity="0.16"/>
-      <text y="{number(-radius - 4)}">{effort.show(ring_effort)}</text>
+    shapes.push("<circle r='{number(radius)}' fill='none' stroke='{svg.ink}' opacity='0.16'/>\n")
 
-      """)
+    text = effort.show(ring_effort)
+    at = vec2(0.0, -radius - 8)
+    shapes.push(style.write(text, at, :middle))
+    placer.keep_clear(Rect.around(at, style.width(text) + 4, 14))
   }
 
-  "<g font-size='13' text-anchor='middle' fill='{svg.faint_ink}'>\n{shapes}</g>\n"
+  Html.join(shapes)
 }
 
 // Pales the wedges as far out as her limit, so that buried favorites lie in the deeper color.
@@ -71,16 +77,16 @@ fn shallows(survey: Survey, layout: Layout) -> Html {
     """
 }
 
-fn route_lines(survey: Survey, layout: Layout) -> Html {
+fn route_lines(survey: Survey, layout: Layout, edit placer: Placer) -> Html {
   var to_pages = List<Html>(), to_favorites = List<Html>()
   for page, route in survey.routes {
     choice = route?.last else continue
-    to_pages.push(elbow(layout.page(choice.page), layout.page(page)))
+    to_pages.push(elbow(layout.page(choice.page), layout.page(page), edit placer))
   }
 
   for index, favorite in survey.favorites {
     choice = favorite.route()?.last else continue
-    to_favorites.push(elbow(layout.page(choice.page), layout.favorite(index)))
+    to_favorites.push(elbow(layout.page(choice.page), layout.favorite(index), edit placer))
   }
 
   """
@@ -94,13 +100,24 @@ fn route_lines(survey: Survey, layout: Layout) -> Html {
 
 // The line goes round and then straight out, so its straight part is as long as the choice is
 // costly.
-fn elbow(from: Spot, to: Spot) -> Html {
+fn elbow(from: Spot, to: Spot, edit placer: Placer) -> Html {
+  placer.add_line(trace_elbow(from, to))
   around = if from.radius == 0 { "" } else { svg.arc(to_float(from.radius), from.angle, to.angle) }
   "<path d='M{pair(from.point())}{around}L{pair(to.point())}' stroke='{color_of(to.wedge)}'/>\n"
 }
 
-fn home_disc() -> Html {
-  "<circle r='{number(layout.home_radius)}' fill='{svg.paper}' stroke='{svg.ink}' stroke-width='3'/>\n"
+// Returns points along an elbow.
+fn trace_elbow(from: Spot, to: Spot) -> List<Point> {
+  (inner, outer) = (to_float(from.radius), to_float(to.radius))
+  turn = to.angle - from.angle
+  space.along(inner * turn.abs().to_radians(), share => polar(inner, from.angle + share * turn))
+    + space.along(outer - inner, share => polar(inner + share * (outer - inner), to.angle))
+}
+
+fn home_disc(edit placer: Placer) -> Html {
+  radius = layout.home_radius
+  placer.keep_clear(Rect.around(vec2(0.0, 0.0), 2 * radius, 2 * radius))
+  "<circle r='{number(radius)}' fill='{svg.paper}' stroke='{svg.ink}' stroke-width='3'/>\n"
 }
 
 fn page_markers(survey: Survey, layout: Layout) -> Html {

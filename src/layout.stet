@@ -36,7 +36,7 @@ fn lay_out_around(survey: Survey, shared: Wedges, hub: Pixels) -> Layout {
   costliest = efforts.max() else panic("home has a route")
 
   // The area grows in step with the number of things in it.
-  span = Pixels.units(100 * max(260, 62 * efforts.size.isqrt()))
+  span = Pixels.units(100 * max(260, 72 * efforts.size.isqrt()))
   rings = Scale.covering(costliest, hub, span)
 
   var pages = spots(survey.routes, shared.pages, rings)

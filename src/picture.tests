@@ -29,3 +29,12 @@ test "her words can't become markup" {
   file = draw(survey_of("title: <b>&\nfavorite: <b>\npage: Home\n| <b> | -> <b>\npage: <b>"))
   expect not file.contains("<b>") and file.contains("&lt;b&gt;&amp;")
 }
+
+test "labels name each page and favorite, and say which pages have no way back" {
+  file = draw(
+    survey_of("favorite: Hi\npage: Start\n| -> Out | -> In\npage: Out\n| Hi -> Start\npage: In")
+  )
+  for text in ["Start", "Out", "2", "In", "3, no way back", "“Hi”", "4"] {
+    expect file.contains(">{text}</text>")
+  }
+}

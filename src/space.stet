@@ -8,6 +8,13 @@ pub fn polar(radius: F64, angle: F64) -> Point {
   vec2(radius * angle.to_radians().sin(), -radius * angle.to_radians().cos())
 }
 
+// Returns points along a line, given the point at each share of its length. They're a few pixels
+// apart, or further on a long line, so that a huge map doesn't need too many.
+pub fn along(length: F64, point_at: fn(F64) -> Point) -> List<Point> {
+  count = (length / 7).to_int_clamped(1, 24)
+  List.filled_by(count, index => point_at((F64(index) + 0.5) / F64(count)))
+}
+
 pub data Rect { left: F64, top: F64, right: F64, bottom: F64 }
 
 pub fn Rect.around(center: Point, width: F64, height: F64) -> Rect {
@@ -27,6 +34,19 @@ pub fn Rect.grown(self, by: F64) -> Rect {
   Rect { left: @left - by, top: @top - by, right: @right + by, bottom: @bottom + by }
 }
 
+pub fn Rect.joined(self, other: Rect) -> Rect {
+  Rect {
+    left: min(@left, other.left),
+    top: min(@top, other.top),
+    right: max(@right, other.right),
+    bottom: max(@bottom, other.bottom),
+  }
+}
+
+pub fn Rect.nearest_to(self, point: Point) -> Point {
+  vec2(point.x.clamp(@left, @right), point.y.clamp(@top, @bottom))
+}
+
 // Remembers which rectangles are taken. They're filed under the squares of a grid, so a question
 // only has to look at its neighbors.
 pub type Space { taken: Map<(Int, Int), List<Rect>> }
@@ -35,9 +55,12 @@ const square_side = 96.0
 
 pub fn Space.new() -> Space { Space { taken: Map() } }
 
-pub fn Space.is_free(self, rect: Rect) -> Bool {
-  squares(rect).all(square => {
-    not (@taken.get(square) is some(rects) and rects.any(other => other.overlaps(rect)))
+pub fn Space.is_free(self, rect: Rect) -> Bool { @count_overlaps(rect) == 0 }
+
+// A rectangle that's filed under two squares may count twice.
+pub fn Space.count_overlaps(self, rect: Rect) -> Int {
+  squares(rect).sum(square => {
+    if @taken.get(square) is some(rects) { rects.count(other => other.overlaps(rect)) } else { 0 }
   })
 }
 

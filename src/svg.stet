@@ -11,6 +11,10 @@ pub const crimson = "#c01745"
 // Some shapes, and a rectangle that holds them.
 pub data Drawing { shapes: Html, bounds: Rect }
 
+pub fn Drawing.under(self, above: Drawing) -> Drawing {
+  Drawing { shapes: Html.join([@shapes, above.shapes]), bounds: @bounds.joined(above.bounds) }
+}
+
 pub fn document(title: Str, drawing: Drawing) -> Text {
   Rect { left, top, right, bottom } = drawing.bounds
   (x, y, width, height) = (number(left), number(top), number(right - left), number(bottom - top))
@@ -38,6 +42,14 @@ pub fn arc(radius: F64, from: F64, to: F64) -> Text {
 
 pub fn moved_to(point: Point, shapes: Html) -> Html {
   "<g transform='translate({pair(point)})'>{shapes}</g>\n"
+}
+
+pub fn pill(rect: Rect, fill: Str, outline: Str) -> Html {
+  """
+    <rect x="{number(rect.left)}" y="{number(rect.top)}" width="{number(rect.right - rect.left)}"
+      height="{number(rect.bottom - rect.top)}" rx="7" fill="{fill}" stroke="{outline}"/>
+
+    """
 }
 
 // The markers are drawn around the origin. Each differs in shape, so none depends on color alone.

@@ -1,0 +1,86 @@
+// Names the pages and favorites on the map.
+import markup
+import vectors { vec2 }
+import ./board { home }
+import ./effort
+import ./layout { Layout }
+import ./lettering { Style }
+import ./placement { Placer }
+import ./space { Point, Rect }
+import ./survey { Survey }
+import ./svg { Drawing, number, pair }
+
+table Kind | fill: Str | outline: Str | color: Str | is_bold: Bool {
+  page     | "#fffdf8" | "#c5ccd2"    | "#22303c"  | true
+  trap     | "#22303c" | "#22303c"    | "#fffdf8"  | true
+  favorite | "#fff1b8" | "#c79a12"    | "#22303c"  | false
+  buried   | "#c01745" | "#c01745"    | "#fffdf8"  | true
+}
+
+type Label { kind: Kind, marker: Point, name: Text, note: Text }
+
+const height = 22.0
+const padding = 7.0
+const max_name_width = 190.0
+
+pub fn draw(survey: Survey, layout: Layout, edit placer: Placer) -> Drawing {
+  var leaders = List<Html>(), tags = List<Html>(), bounds = Rect.around(vec2(0.0, 0.0), 0, 0)
+  for label in labels(survey, layout) {
+    style = Style { size: 14, color: label.kind.color, is_bold: label.kind.is_bold }
+    note_style = Style { ..style, size: 12, is_bold: false }
+    name = style.shortened(label.name, max_name_width)
+    width = style.width(name) + note_style.width(label.note) + 3 * padding
+    rect = placer.place(label.marker, width, height)
+
+    middle = rect.top + height / 2
+    leaders.push(leader(label.marker, rect))
+    tags.push(Html.join([
+      svg.pill(rect, label.kind.fill, label.kind.outline),
+      style.write(name, vec2(rect.left + padding, middle)),
+      note_style.write(label.note, vec2(rect.right - padding, middle), :end),
+    ]))
+    bounds = bounds.joined(rect)
+  }
+
+  Drawing { shapes: Html.join(leaders + tags + [home_name(survey)]), bounds }
+}
+
+// Pages come first, from the center outward, since there's least room there.
+fn labels(survey: Survey, layout: Layout) -> List<Label> {
+  var all = List<Label>()
+  for (page, route) in survey.reachable_pages() {
+    if page == home { continue }
+    is_trap = survey.is_trap[page]
+    all.push(Label {
+      kind: if is_trap { :trap } else { :page },
+      marker: layout.page(page).point(),
+      name: survey.name(page),
+      note: effort.show(route.effort) + (if is_trap { ", no way back" } else { "" }),
+    })
+  }
+
+  for index, favorite in survey.favorites {
+    :found(found) = favorite.standing else continue
+    all.push(Label {
+      kind: if found.is_buried { :buried } else { :favorite },
+      marker: layout.favorite(index).point(),
+      name: "“{favorite.text}”",
+      note: effort.show(found.route.effort),
+    })
+  }
+
+  all
+}
+
+// A thin line from the marker's edge says whose label it is.
+fn leader(marker: Point, rect: Rect) -> Html {
+  to = rect.grown(-3).nearest_to(marker)
+  from = marker + (to - marker).scale(8 / (to - marker).length())
+  "<path d='M{pair(from)}L{pair(to)}' stroke='{svg.faint_ink}'/>\n"
+}
+
+fn home_name(survey: Survey) -> Html {
+  style = Style { size: 17, color: svg.ink, is_bold: true }
+  name = style.shortened(survey.name(home), 2 * layout.home_radius - 10)
+  style.write(name, vec2(0.0, 0.0), :middle)
+}

@@ -1,0 +1,57 @@
+// Measures and writes text. The viewer chooses the font, so a width is an estimate, which is meant
+// to be a little generous for Arial and the fonts that stand in for it.
+import markup
+import unicode
+import ./space { Point }
+import ./svg { number }
+
+pub data Style { size: F64, color: Text, is_bold: Bool = false }
+
+pub fn Style.width(self, text: Str) -> F64 {
+  var ems = 0.0
+  for c in text.chars { ems += em_width(c) }
+  ems * @size * (if @is_bold { 1.07 } else { 1.0 })
+}
+
+fn em_width(c: Char) -> F64 {
+  match c {
+    'i' | 'j' | 'l' | '\'' | '’' => 0.24
+    ' ' | 'f' | 't' | 'I' | '.' | ',' | ':' | ';' | '!' => 0.29
+    'r' | '-' | '(' | ')' | '“' | '”' => 0.35
+    'm' | 'w' | 'M' | 'W' | '@' | '%' | '…' => 0.9
+    'A'..='Z' | '&' => 0.72
+    ' '..='~' => 0.56
+    else => 0.66 * F64(unicode.char_width(c))
+  }
+}
+
+// Returns as much of the text as fits in the width, with an ellipsis if that isn't all of it.
+pub fn Style.shortened(self, text: Str, max_width: F64) -> Text {
+  if @width(text) <= max_width { return text }
+  var kept = ""
+  for grapheme in unicode.graphemes(text) {
+    if @width("{kept}{grapheme}…") > max_width { break }
+    kept += grapheme
+  }
+
+  "{kept.trim_end()}…"
+}
+
+pub type Anchor = start | middle | end
+
+// The point is halfway up the letters.
+pub fn Style.write(self, text: Str, at: Point, anchor: Anchor = :start) -> Html {
+  weight = if @is_bold { "bold" } else { "normal" }
+  """
+    <text x="{number(at.x)}" y="{number(at.y + 0.35 * @size)}" text-anchor="{anchor.name}"
+      font-size="{number(@size)}" font-weight="{weight}" fill="{@color}">{text}</text>
+
+    """
+}
+
+test "shortened text fits, and short text is left alone" (text: Text) {
+  style = Style { size: 10, color: "black" }
+  short = style.shortened(text, 30)
+  expect style.width(short) <= 30
+  expect if style.width(text) <= 30 { short == text } else { short.ends_with("…") }
+}
