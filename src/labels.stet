@@ -1,6 +1,7 @@
-// Names the pages and favorites on the map.
+// Names the pages, favorites and detours on the map.
 import markup
 import vectors { vec2 }
+import ./arrows { Arrow }
 import ./board { home }
 import ./effort
 import ./layout { Layout }
@@ -10,11 +11,12 @@ import ./space { Point, Rect }
 import ./survey { Survey }
 import ./svg { Drawing, number, pair }
 
-table Kind | fill: Str | outline: Str | color: Str | is_bold: Bool {
-  page     | "#fffdf8" | "#c5ccd2"    | "#22303c"  | true
-  trap     | "#22303c" | "#22303c"    | "#fffdf8"  | true
-  favorite | "#fff1b8" | "#c79a12"    | "#22303c"  | false
-  buried   | "#c01745" | "#c01745"    | "#fffdf8"  | true
+table Kind | fill: Str   | outline: Str | color: Str | is_bold: Bool | marker_radius: F64 {
+  page     | svg.paper   | "#c5ccd2"    | svg.ink    | true          | 7
+  trap     | svg.ink     | svg.ink      | svg.paper  | true          | 9
+  favorite | "#fff1b8"   | "#c79a12"    | svg.ink    | false         | 7
+  buried   | svg.crimson | svg.crimson  | svg.paper  | true          | 10
+  detour   | "#ffe6d1"   | svg.orange   | "#7a3400"  | false         | 0
 }
 
 type Label { kind: Kind, marker: Point, name: Text, note: Text }
@@ -23,9 +25,9 @@ const height = 22.0
 const padding = 7.0
 const max_name_width = 190.0
 
-pub fn draw(survey: Survey, layout: Layout, edit placer: Placer) -> Drawing {
+pub fn draw(survey: Survey, layout: Layout, arrows: [Arrow], edit placer: Placer) -> Drawing {
   var leaders = List<Html>(), tags = List<Html>(), bounds = Rect.around(vec2(0.0, 0.0), 0, 0)
-  for label in labels(survey, layout) {
+  for label in labels(survey, layout) + arrows.map(detour_label) {
     style = Style { size: 14, color: label.kind.color, is_bold: label.kind.is_bold }
     note_style = Style { ..style, size: 12, is_bold: false }
     name = style.shortened(label.name, max_name_width)
@@ -33,7 +35,7 @@ pub fn draw(survey: Survey, layout: Layout, edit placer: Placer) -> Drawing {
     rect = placer.place(label.marker, width, height)
 
     middle = rect.top + height / 2
-    leaders.push(leader(label.marker, rect))
+    leaders.push(leader(label, rect))
     tags.push(Html.join([
       svg.pill(rect, label.kind.fill, label.kind.outline),
       style.write(name, vec2(rect.left + padding, middle)),
@@ -72,10 +74,15 @@ fn labels(survey: Survey, layout: Layout) -> List<Label> {
   all
 }
 
+fn detour_label(arrow: Arrow) -> Label {
+  note = "+{effort.show(arrow.detour.extra)}"
+  Label { kind: :detour, marker: arrow.at(0.5), name: "detour", note }
+}
+
 // A thin line from the marker's edge says whose label it is.
-fn leader(marker: Point, rect: Rect) -> Html {
-  to = rect.grown(-3).nearest_to(marker)
-  from = marker + (to - marker).scale(8 / (to - marker).length())
+fn leader(label: Label, rect: Rect) -> Html {
+  to = rect.grown(-3).nearest_to(label.marker)
+  from = space.toward(label.marker, to, label.kind.marker_radius)
   "<path d='M{pair(from)}L{pair(to)}' stroke='{svg.faint_ink}'/>\n"
 }
 

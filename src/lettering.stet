@@ -2,6 +2,7 @@
 // to be a little generous for Arial and the fonts that stand in for it.
 import markup
 import unicode
+import unicode/wrapping
 import ./space { Point }
 import ./svg { number }
 
@@ -37,6 +38,28 @@ pub fn Style.shortened(self, text: Str, max_width: F64) -> Text {
   "{kept.trim_end()}…"
 }
 
+// Breaks text into lines at its spaces, or anywhere in a word that's too wide, as a sentence in
+// Japanese may be.
+pub fn Style.wrapped(self, text: Str, max_width: F64) -> List<Text> {
+  var lines = List<Text>()
+  for row in wrapping.at_spaces(text, max_width, word => @width(word)) {
+    var line = "", used = 0.0
+    for grapheme in unicode.graphemes(row) {
+      if used + @width(grapheme) > max_width and not line.is_empty() {
+        lines.push(replace(edit line, ""))
+        used = 0
+      }
+
+      line += grapheme
+      used += @width(grapheme)
+    }
+
+    lines.push(line)
+  }
+
+  lines
+}
+
 pub type Anchor = start | middle | end
 
 // The point is halfway up the letters.
@@ -54,4 +77,9 @@ test "shortened text fits, and short text is left alone" (text: Text) {
   short = style.shortened(text, 30)
   expect style.width(short) <= 30
   expect if style.width(text) <= 30 { short == text } else { short.ends_with("…") }
+}
+
+test "wraps at spaces where it can, and loses nothing" {
+  style = Style { size: 10, color: "black" }
+  expect style.wrapped("a b cc ありがとう", 30) == ["a b cc", "あり", "がと", "う"]
 }

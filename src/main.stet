@@ -11,8 +11,9 @@ import ./survey { Survey }
 // pages in rings by that effort, as an SVG.
 data Options {
   board: cli.File,
-  out: cli.File?,  // save to this file, in place of printing
-  report: Bool,    // write tables of text, in place of the picture
+  out: cli.File?,                               // save to this file, in place of printing
+  report: Bool,                                 // write tables of text, in place of the picture
+  detours: Size = picture.default_max_detours,  // draw at most this many detours
 }
 
 Options is cli.Cli { board as "BOARD", out as "-o --out" }
@@ -25,7 +26,7 @@ data Failure { exit_code: u8, message: Text }
 
 fn run(options: Options) {
   survey = read_survey(options)
-  output = if options.report { report.write(survey) } else { picture.draw(survey) }
+  output = if options.report { report.write(survey) } else { picture.draw(survey, options.detours) }
   write_output(options, output) catch io.Error(e) {
     fail Failure { exit_code: not_written, message: "the output wasn't written: {e}" }
   }

@@ -1,17 +1,26 @@
 // Puts the whole map together as an SVG file.
+import ./arrows
 import ./dial
 import ./labels
 import ./layout
+import ./panel
 import ./placement { Placer }
 import ./survey { Survey }
 import ./svg { Drawing }
 
 const margin = 32.0
 
-pub fn draw(survey: Survey) -> Text {
+// A board with a row of links on every page has hundreds of detours, which would hide the rest.
+pub const default_max_detours = 6
+
+pub fn draw(survey: Survey, max_detours: Size = default_max_detours) -> Text {
   spots = layout.lay_out(survey)
   var placer = Placer()
-  round_part = dial.draw(survey, spots, edit placer)
-  map = round_part.under(labels.draw(survey, spots, edit placer))
-  svg.document(survey.preferences.title, Drawing { ..map, bounds: map.bounds.grown(margin) })
+  drawn_detours = survey.detours.first_items(max_detours)
+  detours = arrows.for_detours(drawn_detours, spots)
+  map = dial.draw(survey, spots, edit placer)
+    .under(arrows.draw(detours, edit placer))
+    .under(labels.draw(survey, spots, detours, edit placer))
+  whole = map.under(panel.draw(survey, drawn_detours, map.bounds.right + margin, map.bounds.top))
+  svg.document(survey.preferences.title, Drawing { ..whole, bounds: whole.bounds.grown(margin) })
 }

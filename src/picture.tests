@@ -38,3 +38,36 @@ test "labels name each page and favorite, and say which pages have no way back" 
     expect file.contains(">{text}</text>")
   }
 }
+
+// Each detour has an arrow on the map, and a small one in the panel.
+fn arrow_count(file: Str) -> Int { file.count("class=\"detour\"") / 2 }
+
+test "draws as many detours as she asks for, with what each one adds" {
+  survey = survey_of("page: Home\n| -> A | -> A | | | -> A\npage: A")
+  both = draw(survey)
+  expect arrow_count(both) == 2 and both.contains(">+1<") and both.contains(">+4<")
+
+  worst = draw(survey, max_detours: 1)
+  expect arrow_count(worst) == 1 and worst.contains(">+4<") and worst.contains("lists 1 more")
+}
+
+test "every number in the picture is finite" (sample: Sample) {
+  file = draw(survey_of(sample.file()), max_detours: 100).lower_ascii()
+  expect not file.contains("nan") and not file.contains("inf")
+}
+
+test "the panel accounts for what has no place on the map" {
+  file = draw(survey_of("favorite: Hi\nfavorite: Bye\npage: Home\npage: Old\n| Bye"))
+  for text in ["Hi", "missing", "Bye", "out of reach", "Old"] {
+    expect file.contains(">{text}</text>")
+  }
+}
+
+test "every favorite is in the panel, and has a star if she can say it" (sample: Sample) {
+  file = draw(survey_of(sample.file()))
+  sayable = sample.walks_from(0).flat_map(walk => sample.selections(walk)).map(pair => pair.0.says)
+  for favorite in sample.favorites {
+    expect file.count(">{favorite.name}</text>") == 1
+    expect file.contains("<title>{favorite.name}: effort") == sayable.has(favorite)
+  }
+}

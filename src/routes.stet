@@ -16,10 +16,7 @@ pub fn Route.then(self, board: Board, weights: Weights, choice: Choice) -> Route
 
 pub fn Route.pages_opened(self) -> Int { @count.presses / board.presses_per_choice }
 
-pub fn Route.summary(self) -> Text {
-  waits = @count.waits.with_noun("wait", "waits")
-  "effort {effort.show(@effort)} ({waits}, {@count.presses} presses)"
-}
+pub fn Route.summary(self) -> Text { "effort {effort.show(@effort)} ({@count.summary()})" }
 
 // A tie in effort goes to fewer presses, then to fewer waits, and then to the button that's earlier
 // in the file.

@@ -8,6 +8,11 @@ pub fn polar(radius: F64, angle: F64) -> Point {
   vec2(radius * angle.to_radians().sin(), -radius * angle.to_radians().cos())
 }
 
+// Returns the point at a distance from `from`, in the direction of a different point.
+pub fn toward(from: Point, to: Point, distance: F64) -> Point {
+  from + (to - from).scale(distance / (to - from).length())
+}
+
 // Returns points along a line, given the point at each share of its length. They're a few pixels
 // apart, or further on a long line, so that a huge map doesn't need too many.
 pub fn along(length: F64, point_at: fn(F64) -> Point) -> List<Point> {

@@ -6,6 +6,7 @@ pub const ink = "#22303c"
 pub const faint_ink = "#5d6b78"
 pub const paper = "#fffdf8"
 pub const gold = "#f7c325"
+pub const orange = "#d9620a"
 pub const crimson = "#c01745"
 
 // Some shapes, and a rectangle that holds them.
@@ -62,6 +63,10 @@ pub fn trap_marker() -> Html {
     <circle r="10" fill="{ink}" stroke="{paper}" stroke-width="1.5"/>
     <path d="M-6 0H6" stroke="{paper}" stroke-width="3.5"/>
     """
+}
+
+pub fn lost_marker() -> Html {
+  "<circle r='8' fill='none' stroke='{crimson}' stroke-width='2' stroke-dasharray='3.5 2.8'/>"
 }
 
 const star =

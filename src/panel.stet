@@ -1,0 +1,143 @@
+// Writes the column beside the map: how to read it, and what it found.
+import markup
+import vectors { vec2 }
+import ./arrows
+import ./effort { Effort }
+import ./hazards { Detour }
+import ./lettering { Style }
+import ./phrases { Favorite, Found }
+import ./space { Rect }
+import ./survey { Survey }
+import ./svg { Drawing }
+
+const width = 440.0
+const indent = 34.0
+
+const title_style = Style { size: 32, color: svg.ink, is_bold: true }
+const heading_style = Style { size: 20, color: svg.ink, is_bold: true }
+const body_style = Style { size: 16, color: svg.ink }
+const detail_style = Style { size: 13, color: svg.faint_ink }
+const warning_style = Style { size: 16, color: svg.crimson, is_bold: true }
+
+// Text flows down from the top left corner.
+type Column { left: F64, y: F64, shapes: List<Html> = [] }
+
+pub fn draw(survey: Survey, drawn_detours: [Detour], left: F64, top: F64) -> Drawing {
+  var column = Column { left, y: top }
+  column.paragraph(survey.preferences.title, title_style, inset: 0)
+  column.y += 4
+  column.paragraph("The further from the center, the more effort.", body_style, inset: 0)
+  column.paragraph(survey.weights_sentence(), body_style, inset: 0)
+  column.y += 10
+  column.entry(svg.page_marker(svg.faint_ink), "A page, hanging from its cheapest route")
+
+  column.favorites(survey)
+  column.detours(survey, drawn_detours)
+  column.traps(survey)
+  column.unreachable_pages(survey)
+
+  bounds = Rect { left, top, right: left + width, bottom: column.y }
+  Drawing { shapes: Html.join(column.shapes), bounds }
+}
+
+fn Column.favorites(edit self, survey: Survey) {
+  if survey.favorites.is_empty() { return }
+  @heading("Favorites")
+  if survey.buried_sentence() is some(sentence) {
+    @paragraph("{sentence} That's beyond the dotted ring.", detail_style, inset: 0)
+    @y += 6
+  }
+
+  for favorite in survey.favorites {
+    match favorite.standing {
+      :missing => @lost_favorite(favorite, "missing", "It isn't on any page.")
+      :out_of_reach(button) => {
+        reason = "It's on {survey.name(button.page)}, which can't be reached."
+        @lost_favorite(favorite, "out of reach", reason)
+      }
+      :found(found) => {
+        amount = effort.show(found.route.effort)
+        marker = svg.favorite_marker(found.is_buried)
+        if found.is_buried {
+          @entry(marker, favorite.text, "buried, {amount}", warning_style)
+        } else {
+          @entry(marker, favorite.text, amount)
+        }
+
+        @detail("{survey.trail(found.route)} · {found.route.count.summary()}")
+      }
+    }
+  }
+}
+
+fn Column.lost_favorite(edit self, favorite: Favorite, verdict: Str, reason: Str) {
+  @entry(svg.lost_marker(), favorite.text, verdict, warning_style)
+  @detail(reason)
+}
+
+fn Column.detours(edit self, survey: Survey, drawn: [Detour]) {
+  if survey.detours.is_empty() { return }
+  @heading("Costly detours")
+  marker = arrows.shape(vec2(-13.0, 0.0), vec2(-6.0, 0.0), vec2(14.0, 0.0))
+  for detour in drawn {
+    ends = "{survey.name(detour.button.page)} to {survey.name(detour.to)}"
+    @entry(marker, ends, "+{effort.show(detour.extra)}")
+    costs =
+      "{effort.show(detour.route.effort)}, not {effort.show(detour.route.effort - detour.extra)}"
+    @detail("Opens {detour.looks()} and costs {costs} · {survey.position(detour.button)}")
+  }
+
+  left_out = survey.detours.size - drawn.size
+  if left_out > 0 { @detail("The report lists {left_out} more.") }
+}
+
+fn Column.traps(edit self, survey: Survey) {
+  names = survey.traps().map(((page, _)) => survey.name(page))
+  if names.is_empty() { return }
+  @heading("Pages with no way back")
+  @entry(svg.trap_marker(), names.join(", "))
+}
+
+fn Column.unreachable_pages(edit self, survey: Survey) {
+  names = survey.unreachable_pages().map(page => survey.name(page))
+  if names.is_empty() { return }
+  @heading("Pages that can't be reached")
+  @entry(svg.lost_marker(), names.join(", "))
+}
+
+fn Column.heading(edit self, text: Str) {
+  @y += 20
+  @paragraph(text, heading_style, inset: 0)
+  @y += 4
+}
+
+// Writes a marker, some text, and a note at the right.
+fn Column.entry(
+  edit self,
+  marker: Html,
+  text: Str,
+  note: Str = "",
+  note_style: Style = body_style,
+) {
+  middle = @y + line_height(body_style) / 2
+  @shapes.push(svg.moved_to(vec2(@left + 13, middle), marker))
+  if not note.is_empty() {
+    @shapes.push(note_style.write(note, vec2(@left + width, middle), :end))
+  }
+
+  @paragraph(text, body_style, inset: indent, reserved: note_style.width(note) + 8)
+}
+
+fn Column.detail(edit self, text: Str) {
+  @paragraph(text, detail_style, inset: indent)
+  @y += 5
+}
+
+fn Column.paragraph(edit self, text: Str, style: Style, inset: F64, reserved: F64 = 0) {
+  for line in style.wrapped(text, width - inset - reserved) {
+    @shapes.push(style.write(line, vec2(@left + inset, @y + line_height(style) / 2)))
+    @y += line_height(style)
+  }
+}
+
+fn line_height(style: Style) -> F64 { style.size * 1.3 }
