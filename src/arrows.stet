@@ -16,27 +16,30 @@ pub fn Arrow.at(self, share: F64) -> Point {
   @start.scale(rest * rest) + @control.scale(2 * rest * share) + @end.scale(share * share)
 }
 
-pub fn for_detours(detours: [Detour], layout: Layout) -> List<Arrow> {
-  var arrows = List<Arrow>(), times_joined = Map<(Size, Size), Int>()
+fn Arrow.points(self) -> List<Point> { space.along((@end - @start).length(), share => @at(share)) }
+
+// How far an arrow may bow to either side, as a share of its length.
+const bows: List<F64> = [0.2, -0.2, 0.3, -0.3, 0.1, -0.1, 0.42, -0.42, 0.55, -0.55, 0.7, -0.7]
+
+// An arrow that ran through a marker would seem to stop there, so each takes the clearest way.
+pub fn for_detours(detours: [Detour], layout: Layout, edit placer: Placer) -> List<Arrow> {
+  var arrows = List<Arrow>()
   for detour in detours {
-    from = detour.button.page
-    edit earlier = times_joined.get_or_insert((min(from, detour.to), max(from, detour.to)), 0)
-    arrows.push(bowed_arrow(detour, layout, bow: 0.28 + 0.2 * F64(earlier)))
-    earlier += 1
+    options = bows.map(bow => bowed_arrow(detour, layout, bow))
+    best = options.min_by(arrow => placer.clutter(arrow.points())) else panic("there are bows")
+    placer.add_line(best.points())
+    arrows.push(best)
   }
 
   arrows
 }
 
-// The arrow bows away from home, and stops short of the markers at its ends. Those never touch, so
-// it has a length.
+// The arrow stops short of the markers at its ends. Those never touch, so it has a length.
 fn bowed_arrow(detour: Detour, layout: Layout, bow: F64) -> Arrow {
   from = layout.page(detour.button.page).point()
   to = layout.page(detour.to).point()
-  middle = (from + to).scale(0.5)
   sideways = vec2(from.y - to.y, to.x - from.x)
-  outward = if sideways.dot(middle) < -1 { -1.0 } else { 1.0 }
-  control = middle + sideways.scale(outward * (bow + 24 / sideways.length()))
+  control = (from + to).scale(0.5) + sideways.scale(bow + 24.0.copysign(bow) / sideways.length())
 
   start_gap = if detour.button.page == home { home_radius } else { 9.0 }
   Arrow {
@@ -47,12 +50,10 @@ fn bowed_arrow(detour: Detour, layout: Layout, bow: F64) -> Arrow {
   }
 }
 
-pub fn draw(arrows: [Arrow], edit placer: Placer) -> Drawing {
+pub fn draw(arrows: [Arrow]) -> Drawing {
   var shapes = List<Html>(), bounds = Rect.around(vec2(0.0, 0.0), 0, 0)
   for arrow in arrows {
-    points = space.along((arrow.end - arrow.start).length(), share => arrow.at(share))
-    placer.add_line(points)
-    for point in points { bounds = bounds.joined(Rect.around(point, 0, 0)) }
+    for point in arrow.points() { bounds = bounds.joined(Rect.around(point, 0, 0)) }
     shapes.push(shape(arrow.start, arrow.control, arrow.end))
   }
 

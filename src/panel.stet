@@ -44,7 +44,7 @@ fn Column.favorites(edit self, survey: Survey) {
   if survey.favorites.is_empty() { return }
   @heading("Favorites")
   if survey.buried_sentence() is some(sentence) {
-    @paragraph("{sentence} That's beyond the dotted ring.", detail_style, inset: 0)
+    @paragraph(sentence, detail_style, inset: 0)
     @y += 6
   }
 

@@ -16,11 +16,12 @@ pub const default_max_detours = 6
 pub fn draw(survey: Survey, max_detours: Size = default_max_detours) -> Text {
   spots = layout.lay_out(survey)
   var placer = Placer()
+  round_part = dial.draw(survey, spots, edit placer)
   drawn_detours = survey.detours.first_items(max_detours)
-  detours = arrows.for_detours(drawn_detours, spots)
-  map = dial.draw(survey, spots, edit placer)
-    .under(arrows.draw(detours, edit placer))
-    .under(labels.draw(survey, spots, detours, edit placer))
+  detours = arrows.for_detours(drawn_detours, spots, edit placer)
+  names = labels.draw(survey, spots, detours, edit placer)
+
+  map = round_part.under(arrows.draw(detours)).under(names)
   whole = map.under(panel.draw(survey, drawn_detours, map.bounds.right + margin, map.bounds.top))
   svg.document(survey.preferences.title, Drawing { ..whole, bounds: whole.bounds.grown(margin) })
 }

@@ -14,7 +14,16 @@ pub fn Placer.add_line(edit self, points: [Point]) {
   for point in points { @lines.occupy(Rect.around(point, 4, 4)) }
 }
 
-pub const nearest_gap = 12.0
+// Says how much a new line through these points would run into. Covering a marker is much worse
+// than crossing a line.
+pub fn Placer.clutter(self, points: [Point]) -> Int {
+  points.sum(point => {
+    rect = Rect.around(point, 12, 12)
+    10 * min(@solid.count_overlaps(rect), 1) + min(@lines.count_overlaps(rect), 1)
+  })
+}
+
+const nearest_gap = 12.0
 
 // Takes the nearest room that it can find. There's always some, since the map has an edge.
 pub fn Placer.place(edit self, marker: Point, width: F64, height: F64) -> Rect {
