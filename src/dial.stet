@@ -64,17 +64,17 @@ fn rings(layout: Layout, edit placer: Placer) -> Html {
 
 // Pales the wedges as far out as her limit, so that buried favorites lie in the deeper color.
 fn shallows(survey: Survey, layout: Layout) -> Html {
-  limit = survey.buried_above else return ""
+  limit = survey.buried_above else return pale_disc(edge(layout))
   is_off_the_map = limit > layout.scale.ring_effort * layout.scale.ring_count
-  if survey.favorites.is_empty() or is_off_the_map {
-    return "<circle r='{number(edge(layout))}' fill='{svg.paper}' fill-opacity='0.55'/>\n"
-  }
+  if survey.favorites.is_empty() or is_off_the_map { return pale_disc(edge(layout)) }
 
-  """
-    <circle r="{layout.scale.radius(limit).text()}" fill="{svg.paper}" fill-opacity="0.55"
-      stroke="{svg.crimson}" stroke-width="2" stroke-dasharray="1 6" stroke-linecap="round"/>
+  radius = to_float(layout.scale.radius(limit))
+  ring = "M{pair(polar(radius, 0))}{svg.arc(radius, 0, 180)}{svg.arc(radius, 180, 360)}"
+  Html.join([pale_disc(radius), svg.limit_line(ring)])
+}
 
-    """
+fn pale_disc(radius: F64) -> Html {
+  "<circle r='{number(radius)}' fill='{svg.paper}' fill-opacity='0.55'/>\n"
 }
 
 fn route_lines(survey: Survey, layout: Layout, edit placer: Placer) -> Html {

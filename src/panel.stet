@@ -30,6 +30,9 @@ pub fn draw(survey: Survey, drawn_detours: [Detour], left: F64, top: F64) -> Dra
   column.paragraph(survey.weights_sentence(), body_style, inset: 0)
   column.y += 10
   column.entry(svg.page_marker(svg.faint_ink), "A page, hanging from its cheapest route")
+  if not survey.favorites.is_empty() and survey.buried_sentence() is some(sentence) {
+    column.entry(svg.limit_line("M-12 0H14"), sentence.trim_suffix("."))
+  }
 
   column.favorites(survey)
   column.detours(survey, drawn_detours)
@@ -43,10 +46,6 @@ pub fn draw(survey: Survey, drawn_detours: [Detour], left: F64, top: F64) -> Dra
 fn Column.favorites(edit self, survey: Survey) {
   if survey.favorites.is_empty() { return }
   @heading("Favorites")
-  if survey.buried_sentence() is some(sentence) {
-    @paragraph(sentence, detail_style, inset: 0)
-    @y += 6
-  }
 
   for favorite in survey.favorites {
     match favorite.standing {

@@ -71,3 +71,9 @@ test "every favorite is in the panel, and has a star if she can say it" (sample:
     expect file.contains("<title>{favorite.name}: effort") == sayable.has(favorite)
   }
 }
+
+test "her limit is a dotted ring, which the panel explains" {
+  file = draw(survey_of("buried above: 2.5\nfavorite: b\npage: Home\n| a | b"))
+  expect file.count("0.5 6") == 2 and file.contains(">A favorite is buried above 2.5</text>")
+  expect file.contains(">buried, 3</text>")
+}

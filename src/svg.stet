@@ -53,6 +53,14 @@ pub fn pill(rect: Rect, fill: Str, outline: Str) -> Html {
     """
 }
 
+pub fn limit_line(path: Str) -> Html {
+  """
+    <path d="{path}" fill="none" stroke="{crimson}" stroke-width="2.5" stroke-dasharray="0.5 6"
+      stroke-linecap="round"/>
+
+    """
+}
+
 // The markers are drawn around the origin. Each differs in shape, so none depends on color alone.
 pub fn page_marker(color: Str) -> Html {
   "<circle r='8' fill='{color}' stroke='{paper}' stroke-width='2'/>"
