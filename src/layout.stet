@@ -1,4 +1,6 @@
 // Puts each page and favorite on its spoke, as far from the center as its effort says.
+part proofs/layout
+
 import ./board { home }
 import ./routes { Route }
 import ./scale { Pixels, Scale }
@@ -18,9 +20,24 @@ pub data Layout { scale: Scale, wedges: List<Wedge>, pages: List<Spot?>, favorit
 
 pub const home_radius = 46.0
 
+// A costlier page is never closer to the center than a cheaper one.
+spec fn is_in_order(routes: [Route?], pages: [Spot?]) -> Bool {
+  pages.size == routes.size and every a in 0..pages.size {
+    every b in 0..pages.size {
+      if pages[a] is some(spot_a) and pages[b] is some(spot_b) {
+        routes[a] is some(route_a)
+          and routes[b] is some(route_b)
+          and (route_a.effort <= route_b.effort or spot_a.radius >= spot_b.radius)
+      }
+    }
+  }
+}
+
 // Starts with a small hub, and widens it until no two markers touch. That always ends, since every
 // marker has an angle of its own.
 pub fn lay_out(survey: Survey) -> Layout {
+  claim is_in_order(survey.routes, result.pages)
+
   shared = wedges.share_out(survey)
   var hub: Pixels = 64
   loop {
@@ -31,6 +48,8 @@ pub fn lay_out(survey: Survey) -> Layout {
 }
 
 fn lay_out_around(survey: Survey, shared: Wedges, hub: Pixels) -> Layout {
+  claim is_in_order(survey.routes, result.pages)
+
   favorite_routes = survey.favorites.map(favorite => favorite.route())
   efforts = (survey.routes + favorite_routes).filter_map(route => route?.effort)
   costliest = efforts.max() else panic("home has a route")
@@ -41,11 +60,15 @@ fn lay_out_around(survey: Survey, shared: Wedges, hub: Pixels) -> Layout {
 
   var pages = spots(survey.routes, shared.pages, rings)
   pages[home] = Spot { radius: 0, angle: 0, wedge: 0 }
+  proof spots_are_in_order(survey, pages, rings)
   favorites = spots(favorite_routes, shared.favorites, rings)
   Layout { scale: rings, wedges: shared.wedges, pages, favorites }
 }
 
 fn spots(routes: [Route?], spokes: [Spoke?], rings: Scale) -> List<Spot?> {
+  claim result.size == routes.size
+  claim every index in 0..result.size { is_to_scale(routes[index], result[index], rings) }
+
   List.filled_by(routes.size, index => spot(routes[index], spokes[index], rings))
 }
 

@@ -48,6 +48,9 @@ fn read_survey(options: Options) -> Survey {
 }
 
 fn write_output(options: Options, output: Str) {
+  // A file is only saved after checking that it isn't the board.
+  claim before io.save_or_print(path, _) { path is none or io.is_same_file returned false }
+
   if options.out is some(out) and io.is_same_file(out.path(), options.board.path()) {
     fail Failure { exit_code: bad_command, message: "--out would overwrite the board" }
   }

@@ -24,7 +24,22 @@ pub fn Scale.covering(costliest: Effort, hub: Pixels, span: Pixels) -> Scale {
 }
 
 pub fn Scale.radius(self, effort: Effort) -> Pixels {
+  claim result.units == @exact_radius(effort)
+
   @hub + Pixels.units(Int(i128(effort.units) * @ring_gap.units / @ring_effort.units))
+}
+
+pub spec fn Scale.exact_radius(self, effort: Effort) -> Int {
+  opaque
+  @hub.units + effort.units * @ring_gap.units / @ring_effort.units
+}
+
+pub proof fn more_effort_is_no_closer(scale: Scale, less: Effort, more: Effort) {
+  about scale.exact_radius(less), scale.exact_radius(more)
+
+  require 0 <= less <= more
+
+  claim 0 <= scale.exact_radius(less) <= scale.exact_radius(more)
 }
 
 pub fn Scale.rim(self) -> Pixels { @hub + @ring_gap * @ring_count }

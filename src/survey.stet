@@ -6,17 +6,20 @@ import ./phrases { Favorite, Phrases }
 import ./routes { Choice, Route }
 import ./tree { Tree }
 
-pub data Survey {
-  board: Board,
-  preferences: Preferences,
-  routes: List<Route?>,  // One for each page.
-  tree: Tree,
-  is_trap: List<Bool>,  // Whether each page has no way back.
-  detours: List<Detour>,
-  phrases: Phrases,
-  buried_above: Effort?,  // This is none only if she set no limit and can't say anything.
-  favorites: List<Favorite>,
+pub type Survey {
+  pub readonly board: Board,
+  pub readonly preferences: Preferences,
+  pub readonly routes: List<Route?>,  // One for each page.
+  pub readonly tree: Tree,
+  pub readonly is_trap: List<Bool>,  // Whether each page has no way back.
+  pub readonly detours: List<Detour>,
+  pub readonly phrases: Phrases,
+  // This is none only if she set no limit and can't say anything.
+  pub readonly buried_above: Effort?,
+  pub readonly favorites: List<Favorite>,
 }
+  claim routes.are_real(@board, @preferences.weights, @routes)
+  claim routes.cannot_be_improved(@board, @preferences.weights, @routes)
 
 pub fn Survey.new(take board: Board, take preferences: Preferences) -> Survey {
   page_routes = routes.cheapest_routes(board, preferences.weights)
