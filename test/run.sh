@@ -1,7 +1,34 @@
 #!/bin/sh
-# Tests the output and exit codes of the built program, $PROGRAM. It runs in an empty folder.
+# Runs the built program, $PROGRAM, on the example board. It starts in an empty folder.
 set -eu
 
-printf 'page: Home\n| Yes | -> Food\npage: Food\n| Pizza\n' > board.txt
-"$PROGRAM" board.txt > out
-grep -q Food out
+cp "$(dirname "$0")/../examples/maya.txt" board.txt
+
+"$PROGRAM" board.txt --report > report.txt
+grep -q '32  *8  *8  My hip hurts  *buried  *Home > Body > Pain > Lower body' report.txt
+
+# Another program's XML parser reads the picture, and finds the pages in order of effort.
+"$PROGRAM" board.txt --out map.svg
+python3 - <<'PYTHON'
+import re
+import xml.etree.ElementTree as ET
+
+pages = []
+for marker in ET.parse("map.svg").iterfind(".//*[@class='page']"):
+    effort = re.search(r": effort (\S+)", marker[0].text)[1]
+    radius = re.search(r"translate\(0 -(\S+)\)", marker.get("transform"))[1]
+    pages.append((float(effort), float(radius)))
+
+radii = [radius for _, radius in sorted(pages)]
+# Of the 28 pages, Home has no marker, and Holidays can't be reached.
+assert len(pages) == 26 and radii == sorted(radii), pages
+PYTHON
+
+# The board is safe under another name too.
+cp board.txt before.txt
+ln -s board.txt link.svg
+code=0
+"$PROGRAM" board.txt --out link.svg 2> error.txt || code=$?
+[ "$code" = 2 ]
+grep -q 'would overwrite the board' error.txt
+cmp board.txt before.txt
