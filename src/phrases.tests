@@ -1,4 +1,4 @@
-import ./sample_boards { Sample, Walk, survey_of }
+import ./sample_boards { Sample, Walk, full_sample, survey_of }
 
 fn favorites_of(text: Str) -> List<Favorite> { survey_of(text).favorites }
 
@@ -30,6 +30,14 @@ test "a button that only opens a page doesn't say its name" {
 }
 
 test "every favorite stands where trying every walk puts it" (sample: Sample) {
+  expect_standings(sample)
+}
+
+test "every favorite stands where trying every walk puts it on full boards" {
+  for seed in 0..500 { expect_standings(full_sample(seed)) }
+}
+
+fn expect_standings(sample: Sample) {
   favorites = favorites_of(sample.file())
   expect favorites.size == Set.of(sample.favorites).size
 

@@ -1,5 +1,5 @@
 import ./board_file
-import ./sample_boards { Sample }
+import ./sample_boards { Sample, full_sample }
 
 fn routes_of(text: Str) -> List<Route?> {
   file = board_file.parse(text)
@@ -36,7 +36,13 @@ test "a page that only opens itself has no route" {
   expect routes_of("page: Home\n| -> Home\npage: Lost\n| -> Lost | -> Home")[1] is none
 }
 
-test "agrees with trying every walk" (sample: Sample) {
+test "agrees with trying every walk" (sample: Sample) { expect_cheapest(sample) }
+
+test "agrees with trying every walk on full boards" {
+  for seed in 0..500 { expect_cheapest(full_sample(seed)) }
+}
+
+fn expect_cheapest(sample: Sample) {
   board = board_file.parse(sample.file()).board
   routes = routes_of(sample.file())
   for page, found in routes {

@@ -1,4 +1,5 @@
 // Generated boards, and a slow model of scanning them that shares no code with the program.
+import random
 import ./board_file
 import ./survey { Survey }
 
@@ -16,6 +17,31 @@ pub type Rows = List<Row> where it.size <= 3
 pub type Halves = Int where 0 <= it <= 7
 
 pub data Sample { pages: [Rows; 6], wait: Halves, press: Halves, favorites: List<Phrase> }
+
+// A board with every cell filled and few links. Generated samples are mostly small, and seldom have
+// a page that's cheaper by the longer way, or a phrase that's also on a page out of reach.
+pub fn full_sample(seed: Int) -> Sample {
+  var rng = random.new(u64(seed))
+  var sample = Sample {
+    pages: [[], [], [], [], [], []],
+    wait: rng.below(8),
+    press: rng.below(4),
+    favorites: [:yes, :no, :more, :stop],
+  }
+
+  for edit rows in sample.pages {
+    rows = List.filled_by(3, _ => List.filled_by(4, _ => random_cell(edit rng)))
+  }
+
+  sample
+}
+
+fn random_cell(edit rng: random.Rng) -> Cell {
+  Cell {
+    says: if rng.below(5) == 0 { Phrase.all[rng.below(4)] } else { none },
+    opens: if rng.below(5) == 0 { PageNumber.of(rng.below(6)) } else { none },
+  }
+}
 
 pub fn Sample.file(self) -> Text {
   var text = "wait: {F64(@wait) / 2}\npress: {F64(@press) / 2}\n"
