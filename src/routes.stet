@@ -73,6 +73,7 @@ pub fn cheapest_routes(board: Board, weights: Weights) -> List<Route?> {
   spec var level = 0  // The effort of the page that was settled last.
 
   loop {
+    // Every route, settled or waiting, is one that she can take.
     invariant are_real(board, weights, routes)
     invariant every each in frontier.items() {
       is_real(board, weights, routes, each.page, each.route)
@@ -84,6 +85,8 @@ pub fn cheapest_routes(board: Board, weights: Weights) -> List<Route?> {
     }
 
     invariant is_offered(routes, frontier.items(), home, 0)
+
+    // No link from a settled page is forgotten: it, or something as cheap, is settled or waiting.
     invariant every choice: Choice {
       is_followed(board, weights, routes, frontier.items(), choice)
     }
@@ -120,7 +123,6 @@ fn Frontier.add_links(edit self, board: Board, weights: Weights, page: Size, rou
   claim has_links(board, weights, page, route, @items(), board.pages[page].buttons.size)
 
   for index, button in board.pages[page].buttons {
-    invariant only_adds_links(board, weights, page, route, (old self).items(), @items())
     invariant has_links(board, weights, page, route, @items(), index)
 
     target = button.opens else continue

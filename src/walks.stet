@@ -51,10 +51,6 @@ pub proof fn no_walk_is_cheaper(board: Board, weights: Weights, walk: [Choice], 
   claim if cheapest_routes(board, weights) returns found {
     costs_at_most(found, page, effort_of(board, weights, walk))
   }
-
-  if cheapest_routes(board, weights) returns found {
-    bounds_every_walk(board, weights, found, walk, page)
-  }
 }
 
 // The pages that a page hangs from make a walk to it, with just its waits, presses and effort.
@@ -66,24 +62,6 @@ pub proof fn every_route_can_be_taken(board: Board, weights: Weights, page: Size
 
   if cheapest_routes(board, weights) returns found {
     if found[page] is some(route) { real_routes_are_walks(board, weights, found, page, route) }
-  }
-}
-
-proof fn bounds_every_walk(
-  board: Board,
-  weights: Weights,
-  routes: [Route?],
-  walk: [Choice],
-  page: Size,
-) {
-  require cannot_be_improved(board, weights, routes), leads_to(board, walk, page)
-  claim costs_at_most(routes, page, effort_of(board, weights, walk))
-
-  if walk.last() is some(last) {
-    earlier = walk[..walk.size - 1]
-    bounds_every_walk(board, weights, routes, earlier, last.page)
-    prove effort_of(board, weights, walk)
-      == effort_of(board, weights, earlier) + price(board, weights, last)
   }
 }
 

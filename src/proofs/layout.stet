@@ -11,8 +11,4 @@ proof fn spots_are_in_order(survey: Survey, pages: [Spot?], rings: Scale) {
   require pages.size == survey.routes.size, pages[home]?.radius == 0
   require every page in 1..pages.size { is_to_scale(survey.routes[page], pages[page], rings) }
   claim is_in_order(survey.routes, pages)
-
-  prove every page in 0..pages.size {
-    if survey.routes[page] is some(route) { route.effort >= 0 }
-  }
 }
