@@ -24,3 +24,22 @@
 5. None of my favorites is left out. Each is shown at its cheapest button, or I'm told that it's
    missing or out of reach.
 6. My board file is never overwritten, and a mistake in it is pointed out and never guessed at.
+
+## Other rules
+- Of two routes with the same effort, the one with fewer presses wins, then the one with fewer waits,
+  and then the one whose last button is earlier in the file.
+- Page names and phrases match whatever their case, spacing or style of apostrophe. Accents and other
+  punctuation count.
+- A button that only opens a page doesn't say the page's name, so it isn't a match for a favorite.
+- A phrase that's on several buttons, or a favorite that's given twice, is listed once.
+- The middle phrase is the median of the different phrases that she can reach, or the cheaper of the
+  middle two.
+- A page that can't be reached isn't in the rings, and isn't marked "no way back".
+- Detours that open fewer pages than the cheapest route come first, since they look like shortcuts,
+  then those that open as many, and then the rest. Each group starts with the greatest extra effort.
+  The picture draws the first few, and the report lists them all.
+- Favorites are listed with the worst off first: missing, out of reach, and then by effort.
+- Labels stay level and don't cover each other or a marker. A long one is cut short, and the marker's
+  tooltip has all of it.
+- Names and phrases can't contain `|`, `->` or control characters. Only the first mistake in a board
+  is reported.

@@ -1,3 +1,72 @@
 # Effort map
 
-Draws the pages of a switch-operated speech board in rings, by the effort needed to reach them.
+For someone who speaks by pressing a switch as a highlight steps through rows and then buttons. It
+counts the waits and presses on the cheapest route to every page and phrase of her board, and draws
+the pages in rings around home. The picture shows which favorite phrases are buried too deep, which
+buttons are costly detours, and which pages have no way back.
+
+    stet build -o tmp/effort-map
+    tmp/effort-map examples/maya.txt --out tmp/map.svg   # the picture, for a browser or a printer
+    tmp/effort-map examples/maya.txt --report            # every count, as text
+
+Without `--out`, it prints what it makes. `--detours N` draws up to N detours in place of 6. It exits
+with 1 for a mistake in the board, 2 for a wrong option or a board that can't be read, and 3 if the
+output can't be written.
+
+## Writing a board
+
+A board is a UTF-8 text file. The first page is home, and everything but a page is optional.
+
+    # Lines like this one are comments.
+    title: My board
+    wait: 1
+    press: 2.5
+    buried above: 10
+    favorite: Pizza, please
+
+    page: Home
+    | Yes     | No | -> Food
+    | Help me |    | I'm hungry -> Food
+
+    page: Food
+    | Water | Pizza, please | -> Home
+
+- Each row starts with `|`. `Yes` says a phrase, `-> Food` opens a page, and `I'm hungry -> Food`
+  does both. An empty cell still costs a wait, so leave it out if her device skips it.
+- `wait` and `press` say what one step of the highlight and one press cost her. Each is 1 by default,
+  and can be from 0 to 1000000, with up to three decimal places.
+- A favorite is buried if it costs more than `buried above`, or without that line, more than the
+  board's middle phrase.
+
+The button in row 1, column 3 takes 2 waits and 2 presses, and "Pizza, please" takes 1 more wait and
+2 more presses. So it costs 3 × 1 + 4 × 2.5 = 13, and is buried.
+
+## Reading the picture
+
+Each page that home opens has a wedge, and each page hangs from the one before it on its cheapest
+route. The numbers are efforts.
+
+| Mark | Meaning |
+|-|-|
+| A dot | A page |
+| A gold star | A favorite |
+| A star on red, beyond the dotted ring | A buried favorite |
+| A black no-entry sign | A page with no way back to home |
+| A dashed orange arrow | A button that opens a page for more than its cheapest route |
+
+The panel gives the route to each favorite, and lists the favorites and pages that can't be reached.
+
+## What's proved and what's tested
+
+Proved, for every board and all weights, in any run that finishes:
+- Each page's route is one that she can take, and its waits, presses and effort are exact.
+- If there's any way to a page, the page has a route, and no way to it is cheaper.
+- The layout never gives a costlier page a smaller distance from the center than a cheaper one.
+
+Only tested, against a slow model that tries every walk through generated boards: the phrases and
+favorites, the pages with no way back, the detours, and that the SVG has every reachable page, in
+order of effort. Reading the board file, which favorites are buried, how ties are broken, the lines
+and labels, and the wording of the report and the panel are only tested too.
+
+That `--out` isn't the board file is checked on every run. A board of 100,000 pages and a million
+phrases takes about 3 seconds and 1 GB.
