@@ -19,8 +19,7 @@ test "pages that only open each other have no way back" {
 
 test "a page is a trap just when a walk gets there and none gets home" (sample: Sample) {
   for page, is_trap in survey_of(sample.file()).is_trap {
-    gets_home = sample.walks_from(page).any(walk => walk.page() == 0)
-    expect is_trap == (sample.best_walk_to(page) is not none and not gets_home)
+    expect is_trap == sample.has_no_way_back(page)
   }
 }
 

@@ -1,4 +1,4 @@
-import ./sample_boards { Sample, Walk, full_sample, survey_of }
+import ./sample_boards { Sample, full_sample, place_of, survey_of }
 
 fn favorites_of(text: Str) -> List<Favorite> { survey_of(text).favorites }
 
@@ -38,22 +38,25 @@ test "every favorite stands where trying every walk puts it on full boards" {
 }
 
 fn expect_standings(sample: Sample) {
-  favorites = favorites_of(sample.file())
+  survey = survey_of(sample.file())
+  favorites = survey.favorites
+  expect survey.buried_above?.units == sample.limit()
   expect favorites.size == Set.of(sample.favorites).size
 
-  selections = sample.walks_from(0).flat_map(walk => sample.selections(walk))
   for wanted in sample.favorites {
     favorite = favorites.first_where(each => each.text == wanted.name) else panic("it's left out")
-    walks: List<Walk> = selections.filter(((cell, _)) => cell.says == wanted).map(pair => pair.1)
-    is_on_board = sample.pages.any(rows => rows.any(row => row.any(cell => cell.says == wanted)))
-
+    walk = sample.best_walk_saying(wanted)
     match favorite.standing {
-      :missing => expect not is_on_board
-      :out_of_reach(_) => expect is_on_board and walks.is_empty()
+      :missing => expect sample.first_page_with(wanted) is none
+      :out_of_reach(button) => {
+        expect sample.first_page_with(wanted) == Int(button.page) and walk is none
+      }
       :found(found) => {
-        best = sample.best(walks) else panic("no walk says it")
+        best = walk else panic("no walk says it")
         expect found.route.effort.units == sample.thousandths(best)
         expect found.route.count.waits == best.waits and found.route.count.presses == best.presses
+        expect place_of(survey.board, found.button) == best.last
+        expect found.is_buried == sample.is_buried(best)
       }
     }
   }

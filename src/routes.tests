@@ -1,5 +1,5 @@
 import ./board_file
-import ./sample_boards { Sample, full_sample }
+import ./sample_boards { Sample, full_sample, place_of }
 
 fn routes_of(text: Str) -> List<Route?> {
   file = board_file.parse(text)
@@ -50,6 +50,7 @@ fn expect_cheapest(sample: Sample) {
     expect found.map(
       route => (route.effort.units, Int(route.count.waits), Int(route.count.presses))
     ) == best.map(walk => (sample.thousandths(walk), walk.waits, walk.presses))
+    if found?.last is some(choice) { expect best?.last == place_of(board, choice) }
 
     // Making the route's choices ends on the page, after just that many waits.
     route = found else continue

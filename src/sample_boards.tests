@@ -1,6 +1,8 @@
 // Generated boards, and a slow model of scanning them that shares no code with the program.
 import random
+import ./board { Board }
 import ./board_file
+import ./routes { Choice }
 import ./survey { Survey }
 
 pub fn survey_of(text: Str) -> Survey {
@@ -15,8 +17,15 @@ pub data Cell { says: Phrase?, opens: PageNumber? }
 pub type Row = List<Cell> where it.size <= 4
 pub type Rows = List<Row> where it.size <= 3
 pub type Halves = Int where 0 <= it <= 7
+pub type LimitHalves = Int where 0 <= it <= 60
 
-pub data Sample { pages: [Rows; 6], wait: Halves, press: Halves, favorites: List<Phrase> }
+pub data Sample {
+  pages: [Rows; 6],
+  wait: Halves,
+  press: Halves,
+  favorites: List<Phrase>,
+  buried_above: LimitHalves? = none,
+}
 
 // A board with every cell filled and few links. Generated samples are mostly small, and seldom have
 // a page that's cheaper by the longer way, or a phrase that's also on a page out of reach.
@@ -33,6 +42,7 @@ pub fn full_sample(seed: Int) -> Sample {
     rows = List.filled_by(3, _ => List.filled_by(4, _ => random_cell(edit rng)))
   }
 
+  if rng.below(2) == 0 { sample.buried_above = LimitHalves.of(rng.below(30)) }
   sample
 }
 
@@ -45,6 +55,7 @@ fn random_cell(edit rng: random.Rng) -> Cell {
 
 pub fn Sample.file(self) -> Text {
   var text = "wait: {F64(@wait) / 2}\npress: {F64(@press) / 2}\n"
+  if @buried_above is some(halves) { text += "buried above: {F64(halves) / 2}\n" }
   for favorite in @favorites { text += "favorite: {favorite.name}\n" }
   for number, rows in @pages {
     text += "page: P{number}\n"
@@ -64,7 +75,17 @@ pub fn Sample.file(self) -> Text {
 }
 
 // The pages that have been open, with the current one last, and what she's done so far.
-pub data Walk { pages: List<Int>, waits: Int = 0, presses: Int = 0 }
+pub data Walk { pages: List<Int>, waits: Int = 0, presses: Int = 0, last: Place = Place {} }
+
+// Where a cell is. Places compare in the order of the file.
+pub data Place { page: Int = 0, row: Int = 0, column: Int = 0 }
+
+pub Place is Ordered
+
+pub fn place_of(board: Board, choice: Choice) -> Place {
+  button = board.pages[choice.page].buttons[choice.button]
+  Place { page: choice.page, row: button.row, column: button.column }
+}
 
 pub fn Walk.page(self) -> Int { @pages[@pages.size - 1] }
 
@@ -75,10 +96,11 @@ pub fn Sample.thousandths(self, walk: Walk) -> Int {
 // Steps the highlight over the open page, and returns each cell with the walk that selects it.
 pub fn Sample.selections(self, walk: Walk) -> List<(Cell, Walk)> {
   var found = List<(Cell, Walk)>(), on_row = copy walk
-  for row in @pages[walk.page()] {
+  for row, cells in @pages[walk.page()] {
     var on_cell = Walk { ..on_row, presses: on_row.presses + 1 }
-    for cell in row {
-      found.push((cell, Walk { ..on_cell, presses: on_cell.presses + 1 }))
+    for column, cell in cells {
+      last = Place { page: walk.page(), row, column }
+      found.push((cell, Walk { ..on_cell, presses: on_cell.presses + 1, last }))
       on_cell.waits += 1
     }
 
@@ -105,9 +127,33 @@ pub fn Sample.walks_from(self, start: Int) -> List<Walk> {
 }
 
 pub fn Sample.best(self, walks: [Walk]) -> Walk? {
-  try walks.min_by(walk => (@thousandths(walk), walk.presses, walk.waits))
+  try walks.min_by(walk => (@thousandths(walk), walk.presses, walk.waits, walk.last))
 }
 
 pub fn Sample.best_walk_to(self, page: Int) -> Walk? {
   @best(@walks_from(0).filter(walk => walk.page() == page))
+}
+
+pub fn Sample.best_walk_saying(self, phrase: Phrase) -> Walk? {
+  selections = @walks_from(0).flat_map(walk => @selections(walk))
+  @best(selections.filter(((cell, _)) => cell.says == phrase).map(pair => pair.1))
+}
+
+pub fn Sample.first_page_with(self, phrase: Phrase) -> Int? {
+  try @pages.find_where(rows => rows.any(row => row.any(cell => cell.says == phrase)))
+}
+
+pub fn Sample.has_no_way_back(self, page: Int) -> Bool {
+  @best_walk_to(page) is not none and not @walks_from(page).any(walk => walk.page() == 0)
+}
+
+// Her limit in thousandths, or else the least effort that half of the phrases come within.
+pub fn Sample.limit(self) -> Int? {
+  if @buried_above is some(halves) { return 500 * halves }
+  efforts = Phrase.all.filter_map(phrase => @thousandths(try @best_walk_saying(phrase)))
+  efforts.filter(effort => 2 * efforts.count(other => other <= effort) >= efforts.size).min()
+}
+
+pub fn Sample.is_buried(self, walk: Walk) -> Bool {
+  @limit() is some(limit) and @thousandths(walk) > limit
 }
