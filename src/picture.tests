@@ -1,4 +1,5 @@
-import ./sample_boards { Sample, survey_of }
+import ./sample_boards { Sample, Walk, full_sample, survey_of }
+import ./seen_map { Look, Marker, SeenMap, center, is_about }
 
 // Returns how far from the center the SVG puts a page's marker.
 fn drawn_radius(file: Str, name: Str) -> F64? {
@@ -76,4 +77,79 @@ test "her limit is a dotted ring, which the panel explains" {
   file = draw(survey_of("buried above: 2.5\nfavorite: b\npage: Home\n| a | b"))
   expect file.count("0.5 6") == 2 and file.contains(">A favorite is buried above 2.5</text>")
   expect file.contains(">buried, 3</text>")
+}
+
+test "the picture shows what trying every walk finds" (sample: Sample) { expect_true(sample) }
+
+test "the picture shows what trying every walk finds on full boards" {
+  expect_true(full_sample(each(0..60)))
+}
+
+fn expect_true(sample: Sample) {
+  seen = SeenMap(draw(survey_of(sample.file())))
+  things = things_on(sample)
+  expect_markers(seen, things)
+  expect_rings(seen, things)
+}
+
+// A page or a favorite that should have a marker. Its effort is in thousandths.
+type Thing { name: Text, look: Look, walk: Walk, effort: Int }
+
+fn things_on(sample: Sample) -> List<Thing> {
+  var things = List<Thing>()
+  for page in 1..sample.pages.size {
+    walk = sample.best_walk_to(page) else continue
+    look: Look = if sample.has_no_way_back(page) { :no_entry } else { :dot }
+    things.push(Thing { name: "P{page}", look, walk, effort: sample.thousandths(walk) })
+  }
+
+  for favorite in Set.of(sample.favorites) {
+    walk = sample.best_walk_saying(favorite) else continue
+    look: Look = if sample.is_buried(walk) { :star_on_red } else { :gold_star }
+    things.push(Thing { name: favorite.name, look, walk, effort: sample.thousandths(walk) })
+  }
+
+  things
+}
+
+fn shown(thousandths: Int) -> F64 { F64(thousandths) / 1000 }
+
+fn counts(walk: Walk) -> Text {
+  "{walk.waits.with_noun("wait", "waits")}, {walk.presses} presses"
+}
+
+fn marker_of(seen: SeenMap, name: Str) -> Marker {
+  seen.markers().first_where(marker => marker.tip.starts_with("{name}: ")) else panic("no marker")
+}
+
+fn expect_markers(seen: SeenMap, things: [Thing]) {
+  expect seen.markers().size == things.size
+  for thing in things {
+    marker = marker_of(seen, thing.name)
+    expect marker.look == thing.look
+    expect marker.tip == "{thing.name}: effort {shown(thing.effort)} ({counts(thing.walk)})"
+  }
+}
+
+// How far out an effort is, going by the numbers on the first two rings.
+fn radius_by_rings(seen: SeenMap, effort: F64) -> F64 {
+  [first, second, ..] = seen.rings() else panic("it takes two rings to read a scale")
+  share = (effort - first.effort) / (second.effort - first.effort)
+  first.radius + share * (second.radius - first.radius)
+}
+
+fn expect_rings(seen: SeenMap, things: [Thing]) {
+  rings = seen.rings()
+  expect rings.is_empty() == things.all(thing => thing.effort == 0)
+  outermost = rings.last() else return
+
+  for ring in rings {
+    expect is_about(ring.radius, radius_by_rings(seen, ring.effort))
+  }
+
+  for thing in things {
+    radius = marker_of(seen, thing.name).at.distance(center)
+    expect is_about(radius, radius_by_rings(seen, shown(thing.effort)))
+    expect shown(thing.effort) <= outermost.effort
+  }
 }

@@ -1,0 +1,134 @@
+// Reads a finished SVG as she would, by its shapes, colors and positions, with README.md's key. It
+// shares no code with what draws the picture.
+import html { Tag }
+
+pub data Point { x: F64, y: F64 }
+
+pub const center = Point { x: 0, y: 0 }
+
+pub fn Point.distance(self, other: Point) -> F64 { (@x - other.x).hypot(@y - other.y) }
+
+// The file rounds each coordinate to a hundredth of a pixel.
+pub fn is_about(a: F64, b: F64) -> Bool { (a - b).abs() < 0.02 }
+
+pub fn Point.is_at(self, other: Point) -> Bool { is_about(@distance(other), 0) }
+
+// An element of the file, with what's inside it.
+pub type Shape { tag: Tag, text: Text = "", parts: List<Shape> = [] }
+
+pub type SeenMap { shapes: List<Shape> }
+
+pub fn SeenMap.new(file: Str) -> SeenMap {
+  var open: List<Shape> = [Shape { tag: Tag { name: "file" } }]
+  for token in html.tokens(file) {
+    match token {
+      :start(tag) if tag.is_self_closing => open[open.size - 1].parts.push(Shape { tag })
+      :start(tag) => open.push(Shape { tag })
+      :text(text) => open[open.size - 1].text += text
+      :end(name) => {
+        shape = open.remove(open.size - 1)
+        expect shape.tag.name == name
+        open[open.size - 1].parts.push(shape)
+      }
+      :comment(_) => {}
+    }
+  }
+
+  SeenMap { shapes: open[0].parts[0].parts }
+}
+
+fn Shape.get(self, attribute: Str) -> Str { @tag.get(attribute) else "" }
+
+fn Shape.number(self, attribute: Str) -> F64 { numbers(@get(attribute))[0] }
+
+fn numbers(text: Str) -> List<F64> {
+  text.words().map(word => word.to_float() else panic("expected a number"))
+}
+
+pub type Color = black | white | red | orange | gold | other
+
+// Names a color as a person would, so that a change of shade passes and a change of meaning
+// doesn't.
+fn Shape.color(self, attribute: Str) -> Color {
+  rgb = Int(@get(attribute).trim_prefix("#").parse_digits(16) else return :other)
+  color_name(rgb >> 16, (rgb >> 8) & 255, rgb & 255)
+}
+
+table color_name(red: Int, green: Int, blue: Int) -> Color {
+  ..80  | ..80     | ..80  => :black
+  240.. | 240..    | 240.. => :white
+  180.. | ..60     | ..100 => :red
+  180.. | 60..150  | ..100 => :orange
+  180.. | 150..245 | ..200 => :gold
+  _     | _        | _     => :other
+}
+
+// Where a group's transform puts its middle.
+fn Shape.position(self) -> Point {
+  var at = center, turn = 0.0
+  for step in @get("transform").split(')') {
+    (name, some(arguments)) = step.trim().cut('(') else continue
+    match (name, numbers(arguments)[..]) {
+      ("rotate", [degrees]) => turn += degrees.to_radians()
+      ("translate", [x, y]) => {
+        at.x += x * turn.cos() - y * turn.sin()
+        at.y += x * turn.sin() + y * turn.cos()
+      }
+      else => panic("unknown transform")
+    }
+  }
+
+  expect turn == 0  // Or else a no-entry sign would be tipped over.
+  at
+}
+
+pub type Look = dot | no_entry | gold_star | star_on_red
+
+type Figure = disc | bar | star | other
+
+fn Shape.figure(self) -> Figure {
+  if @tag.name == "circle" { return :disc }
+  if @get("d").count("L") == 9 { :star } else if @get("d").contains("H") { :bar } else { :other }
+}
+
+fn Shape.look(self) -> Look {
+  figures = @parts
+    .filter(part => part.tag.name != "title")
+    .map(part => (part.figure(), part.color("fill"), part.color("stroke")))
+  match figures[..] {
+    [(:disc, :other, :white)] => :dot
+    [(:disc, :black, _), (:bar, _, :white)] => :no_entry
+    [(:star, :gold, _)] => :gold_star
+    [(:disc, :red, _), (:star, :white, _)] => :star_on_red
+    else => panic("this marker isn't in the key")
+  }
+}
+
+pub data Marker { look: Look, at: Point, tip: Text }
+
+pub fn SeenMap.markers(self) -> List<Marker> {
+  @shapes.filter_map(shape => {
+    title = try shape.parts.first_where(part => part.tag.name == "title")
+    Marker { look: shape.look(), at: shape.position(), tip: title.text }
+  })
+}
+
+pub data Ring { radius: F64, effort: F64 }
+
+// A ring's number stands on top of it.
+pub fn SeenMap.rings(self) -> List<Ring> {
+  circles = @shapes.filter(shape => shape.tag.name == "circle" and shape.get("fill") == "none")
+  circles.map(circle => {
+    radius = circle.radius_around_center()
+    number = @shapes.first_where(shape => {
+      shape.tag.name == "text" and shape.number("x") == 0 and 0 < -shape.number("y") - radius < 8
+    }) else panic("a ring has no number")
+
+    Ring { radius, effort: numbers(number.text)[0] }
+  })
+}
+
+fn Shape.radius_around_center(self) -> F64 {
+  expect @get("cx") == "" and @get("cy") == "" and @get("transform") == ""
+  @number("r")
+}
