@@ -1,4 +1,4 @@
-import ./sample_boards { Sample, survey_of }
+import ./sample_boards { Sample, full_sample, place_of, survey_of }
 
 test "pages that only open each other have no way back" {
   survey = survey_of("""
@@ -51,22 +51,18 @@ test "a false shortcut comes first, and a way back or a tie is no detour" {
 }
 
 test "the detours are the costlier ways to carry on from each page" (sample: Sample) {
-  survey = survey_of(sample.file())
-  var expected = List<(Int, Int, Int)>()
-  for (page, route) in survey.reachable_pages() {
-    // Which of two equal routes a page hangs from is the program's choice, so the model follows it.
-    passed = route.choices(survey.routes).map(choice => Int(choice.page)) + [Int(page)]
-    for (cell, walk) in sample.selections(sample.best_walk_to(page) else panic("it has a route")) {
-      target = cell.opens else continue
-      best = sample.best_walk_to(target) else panic("this walk gets there")
-      extra = sample.thousandths(walk) - sample.thousandths(best)
-      if extra > 0 and not passed.has(target) { expected.push((page, target, extra)) }
-    }
-  }
+  expect_detours(sample)
+}
 
-  found: List<(Int, Int, Int)> = survey.detours.map(detour => {
-    (Int(detour.button.page), Int(detour.to), detour.extra.units)
+test "the detours are the costlier ways to carry on from each page on full boards" {
+  for seed in 0..200 { expect_detours(full_sample(seed)) }
+}
+
+fn expect_detours(sample: Sample) {
+  survey = survey_of(sample.file())
+  found = survey.detours.map(detour => {
+    (place_of(survey.board, detour.button), Int(detour.to), detour.extra.units)
   })
 
-  expect found.sorted() == expected.sorted()
+  expect found == sample.long_ways().map(way => (way.walk.last, way.to, way.extra))
 }

@@ -1,5 +1,5 @@
 import ./sample_boards { Sample, Walk, full_sample, survey_of }
-import ./seen_map { Look, Marker, SeenMap, center, is_about }
+import ./seen_map { Look, Marker, Point, SeenMap, center, is_about }
 
 // Returns how far from the center the SVG puts a page's marker.
 fn drawn_radius(file: Str, name: Str) -> F64? {
@@ -90,6 +90,10 @@ fn expect_true(sample: Sample) {
   things = things_on(sample)
   expect_markers(seen, things)
   expect_rings(seen, things)
+  expect_limit(seen, sample)
+  expect_lines(seen, things)
+  expect_wedges(seen, sample)
+  expect_arrows(seen, sample)
 }
 
 // A page or a favorite that should have a marker. Its effort is in thousandths.
@@ -151,5 +155,67 @@ fn expect_rings(seen: SeenMap, things: [Thing]) {
     radius = marker_of(seen, thing.name).at.distance(center)
     expect is_about(radius, radius_by_rings(seen, shown(thing.effort)))
     expect shown(thing.effort) <= outermost.effort
+  }
+}
+
+fn expect_limit(seen: SeenMap, sample: Sample) {
+  rim_effort = seen.rings().last()?.effort else 0
+  if sample.limit() is some(limit) and shown(limit) <= rim_effort and sample.favorites.size > 0 {
+    radius = seen.limit() else panic("there's no dotted ring")
+    expect is_about(seen.pale_radius(), radius)
+    if rim_effort > 0 { expect is_about(radius, radius_by_rings(seen, shown(limit))) }
+
+    for star in seen.markers().filter(marker => marker.look is :gold_star | :star_on_red) {
+      expect (star.at.distance(center) > radius + 0.001) == (star.look == :star_on_red)
+    }
+  } else {
+    expect seen.limit() is none
+    expect seen.wedges().all(wedge => is_about(wedge.radius, seen.pale_radius()))
+  }
+}
+
+fn page_at(seen: SeenMap, page: Int) -> Point {
+  if page == 0 { center } else { marker_of(seen, "P{page}").at }
+}
+
+fn expect_lines(seen: SeenMap, things: [Thing]) {
+  lines = seen.lines()
+  expect lines.size == things.size
+  for thing in things {
+    (from, to) = (page_at(seen, thing.walk.last.page), marker_of(seen, thing.name).at)
+    expect lines.any(line => line.from.is_at(from) and line.to.is_at(to))
+  }
+}
+
+// Two pages share a wedge just when their routes leave home for the same page.
+fn expect_wedges(seen: SeenMap, sample: Sample) {
+  var placed = List<(Int, Int)>()
+  for page in 1..sample.pages.size {
+    if sample.best_walk_to(page) is none { continue }
+    at = page_at(seen, page)
+    wedge = seen.wedges().find_where(wedge => {
+      wedge.from < at.angle() < wedge.to and at.distance(center) < wedge.radius
+    }) else panic("the page is in no wedge")
+
+    first = sample.trail_to(page)[1]
+    expect placed.all(
+      ((other_wedge, other_first)) => (other_wedge == wedge) == (other_first == first)
+    )
+    placed.push((wedge, first))
+  }
+}
+
+// An arrow stops at the edge of a marker, or of home's disc.
+fn touches(seen: SeenMap, point: Point, page: Int) -> Bool {
+  point.distance(page_at(seen, page)) < (if page == 0 { 47.0 } else { 12.0 })
+}
+
+fn expect_arrows(seen: SeenMap, sample: Sample) {
+  ways = sample.long_ways()
+  arrows = seen.arrows()
+  expect arrows.size == min(ways.size, 6)
+  for index, arrow in arrows {
+    way = ways[index]
+    expect touches(seen, arrow.from, way.walk.last.page) and touches(seen, arrow.to, way.to)
   }
 }

@@ -157,3 +157,31 @@ pub fn Sample.limit(self) -> Int? {
 pub fn Sample.is_buried(self, walk: Walk) -> Bool {
   @limit() is some(limit) and @thousandths(walk) > limit
 }
+
+// The walk ends by choosing the link, and its extra effort is in thousandths.
+pub data LongWay { walk: Walk, to: Int, extra: Int, extra_presses: Int }
+
+// The detours, in the order that NOTES.md gives.
+pub fn Sample.long_ways(self) -> List<LongWay> {
+  var found = List<LongWay>()
+  for page in 0..@pages.size {
+    here = @best_walk_to(page) else continue
+    for (cell, walk) in @selections(here) {
+      to = cell.opens else continue
+      best = @best_walk_to(to) else panic("this walk gets there")
+      extra = @thousandths(walk) - @thousandths(best)
+      if extra > 0 and not @trail_to(page).has(to) {
+        found.push(LongWay { walk, to, extra, extra_presses: walk.presses - best.presses })
+      }
+    }
+  }
+
+  found.sorted_by(way => (way.extra_presses.sign(), -way.extra))
+}
+
+// The pages from home to this one, each of which hangs from the one before.
+pub fn Sample.trail_to(self, page: Int) -> List<Int> {
+  if page == 0 { return [0] }
+  walk = @best_walk_to(page) else panic("the page can be reached")
+  @trail_to(walk.last.page) + [page]
+}

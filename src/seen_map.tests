@@ -132,3 +132,94 @@ fn Shape.radius_around_center(self) -> F64 {
   expect @get("cx") == "" and @get("cy") == "" and @get("transform") == ""
   @number("r")
 }
+
+// One command of a path, such as `L3 4`.
+data Step { command: Char, numbers: List<F64> }
+
+fn Shape.steps(self) -> List<Step> {
+  var steps = List<(Char, Text)>()
+  for c in @get("d").chars {
+    if c is 'A'..='Z' { steps.push((c, "")) } else { steps[steps.size - 1].1.push_char(c) }
+  }
+
+  steps.map(((command, text)) => Step { command, numbers: numbers(text) })
+}
+
+fn Step.end(self) -> Point {
+  [x, y] = @numbers.last_items(2) else panic("this step has no point")
+  Point { x, y }
+}
+
+// In degrees, clockwise from the top.
+pub fn Point.angle(self) -> F64 { 180 - @x.atan2(@y).to_degrees() }
+
+// Returns how many degrees an arc turns. Its flags could put its middle at either of two points,
+// and this expects the center.
+fn turn_around_center(from: Point, arc: Step) -> F64 {
+  [radius_x, radius_y, _, is_large, is_clockwise, _, _] = arc.numbers else panic("expected an arc")
+  for radius in [radius_y, from.distance(center), arc.end().distance(center)] {
+    expect is_about(radius, radius_x)
+  }
+
+  change = (arc.end().angle() - from.angle()) * (if is_clockwise == 1 { 1.0 } else { -1.0 })
+  turn = if change < 0 { change + 360 } else { change }
+  expect is_about(turn, 180) or (is_large == 1) == (turn > 180)
+  turn
+}
+
+// The radius of the red dotted ring, if there is one.
+pub fn SeenMap.limit(self) -> F64? {
+  ring = try @shapes.first_where(shape => shape.is_dashed() and shape.color("stroke") == :red)
+  [start, first, second] = ring.steps() else panic("expected two arcs")
+  turn = turn_around_center(start.end(), first) + turn_around_center(first.end(), second)
+  expect is_about(turn, 360) and first.numbers[4] == second.numbers[4]
+  start.end().distance(center)
+}
+
+fn Shape.is_dashed(self) -> Bool { @get("stroke-dasharray") != "" }
+
+// How far out the wedges are pale.
+pub fn SeenMap.pale_radius(self) -> F64 {
+  disc = @shapes.first_where(shape => shape.figure() == :disc and shape.get("fill-opacity") != "")
+    else panic("nothing is pale")
+  disc.radius_around_center()
+}
+
+pub data Wedge { from: F64, to: F64, radius: F64 }
+
+pub fn SeenMap.wedges(self) -> List<Wedge> {
+  group = @shapes.first_where(shape => shape.tag.name == "g" and shape.get("fill-opacity") != "")
+    else panic("there's no group of wedges")
+  group.parts.map(path => {
+    [tip, side, arc, _] = path.steps() else panic("expected a wedge")
+    expect tip.end() == center
+    from = side.end().angle()
+    to = from + turn_around_center(side.end(), arc)
+    Wedge { from, to, radius: side.end().distance(center) }
+  })
+}
+
+pub data Line { from: Point, to: Point }
+
+// The solid lines, which go round the center and then straight out.
+pub fn SeenMap.lines(self) -> List<Line> {
+  group = @shapes.first_where(shape => shape.tag.name == "g" and shape.get("fill") == "none")
+    else panic("there's no group of lines")
+  group.parts.flat_map(same_width => same_width.parts.map(path => {
+    steps = path.steps()
+    if steps[1].command == 'A' { _ = turn_around_center(steps[0].end(), steps[1]) }
+    Line { from: steps[0].end(), to: steps[steps.size - 1].end() }
+  }))
+}
+
+// The dashed orange arrows, each from its tail to its point.
+pub fn SeenMap.arrows(self) -> List<Line> {
+  @shapes.filter(shape => shape.is_arrow()).map(arrow => {
+    Line { from: arrow.parts[0].steps()[0].end(), to: arrow.parts[1].steps()[0].end() }
+  })
+}
+
+fn Shape.is_arrow(self) -> Bool {
+  [shaft, head] = @parts else return false
+  shaft.is_dashed() and shaft.color("stroke") == :orange and head.color("fill") == :orange
+}
