@@ -1,5 +1,5 @@
-import ./sample_boards { Sample, Walk, full_sample, survey_of }
-import ./seen_map { Look, Marker, Point, SeenMap, center, is_about }
+import ./sample_boards { LongWay, Phrase, Sample, Walk, full_sample, shown, survey_of }
+import ./seen_map { Color, Look, Marker, Point, SeenMap, center, is_about }
 
 // Returns how far from the center the SVG puts a page's marker.
 fn drawn_radius(file: Str, name: Str) -> F64? {
@@ -94,6 +94,9 @@ fn expect_true(sample: Sample) {
   expect_lines(seen, things)
   expect_wedges(seen, sample)
   expect_arrows(seen, sample)
+  expect_labels(seen, sample, things)
+  expect_legible(seen)
+  expect seen.panel() == panel_of(sample)
 }
 
 // A page or a favorite that should have a marker. Its effort is in thousandths.
@@ -115,8 +118,6 @@ fn things_on(sample: Sample) -> List<Thing> {
 
   things
 }
-
-fn shown(thousandths: Int) -> F64 { F64(thousandths) / 1000 }
 
 fn counts(walk: Walk) -> Text {
   "{walk.waits.with_noun("wait", "waits")}, {walk.presses} presses"
@@ -218,4 +219,96 @@ fn expect_arrows(seen: SeenMap, sample: Sample) {
     way = ways[index]
     expect touches(seen, arrow.from, way.walk.last.page) and touches(seen, arrow.to, way.to)
   }
+}
+
+table label_color(look: Look) -> Color {
+  :no_entry    => :black
+  :gold_star   => :gold
+  :star_on_red => :red
+  else         => :white
+}
+
+fn expect_labels(seen: SeenMap, sample: Sample, things: [Thing]) {
+  all = seen.labels()
+  for thing in things {
+    name = if thing.look is :dot | :no_entry { thing.name } else { "“{thing.name}”" }
+    warning = if thing.look == :no_entry { ", no way back" } else { "" }
+    label = all.first_where(each => each.words[0] == name) else panic("it has no label")
+    expect label.words == [name, "{shown(thing.effort)}{warning}"]
+    expect label.color == label_color(thing.look)
+    expect label.points_to.distance(marker_of(seen, thing.name).at) < 10.1
+  }
+
+  extras = sample.long_ways().first_items(6).map(way => "+{shown(way.extra)}")
+  expect all.filter(label => label.words[0] == "detour").map(label => label.words[1]) == extras
+  expect all.size == things.size + extras.size
+}
+
+// No label covers another or a marker, and nothing is cut off by the edge of the picture.
+fn expect_legible(seen: SeenMap) {
+  (all, markers) = (seen.labels(), seen.markers())
+  expect markers.all(marker => seen.view.has(marker.at))
+  for index, label in all {
+    area = label.area
+    expect all[..index].all(other => other.area.is_apart_from(area))
+    expect markers.all(marker => area.distance(marker.at) > 9.9) and area.distance(center) > 45.9
+    expect seen.view.has(Point { x: area.left, y: area.top })
+    expect seen.view.has(Point { x: area.right, y: area.bottom })
+  }
+}
+
+fn panel_of(sample: Sample) -> Text {
+  var parts: List<Text> = [
+    "Effort map The further from the center, the more effort.",
+    "A wait counts {shown(500 * sample.wait)}, and a press counts {shown(500 * sample.press)}.",
+    "[dot] A page, hanging from its cheapest route",
+  ]
+  if not sample.favorites.is_empty() {
+    if sample.limit() is some(limit) {
+      source = if sample.buried_above is none { ", the effort of the middle phrase" } else { "" }
+      parts.push("[dotted_line] A favorite is buried above {shown(limit)}{source}")
+    }
+
+    parts.push("Favorites")
+    for favorite in sample.worst_off_first() { parts.push(favorite_entry(sample, favorite)) }
+  }
+
+  ways = sample.long_ways()
+  if not ways.is_empty() { parts.push("Costly detours") }
+  for way in ways.first_items(6) { parts.push(detour_entry(sample, way)) }
+  if ways.size > 6 { parts.push("The report lists {ways.size - 6} more.") }
+
+  traps = things_on(sample).filter(thing => thing.look == :no_entry).sorted_by(trap => trap.effort)
+  if not traps.is_empty() {
+    parts.push("Pages with no way back [no_entry] {traps.map(trap => trap.name).join(", ")}")
+  }
+
+  lost = [1, 2, 3, 4, 5].filter(page => sample.best_walk_to(page) is none).map(page => "P{page}")
+  if not lost.is_empty() {
+    parts.push("Pages that can't be reached [broken_circle] {lost.join(", ")}")
+  }
+
+  parts.join(" ")
+}
+
+fn favorite_entry(sample: Sample, favorite: Phrase) -> Text {
+  name = favorite.name
+  page = sample.first_page_with(favorite)
+    else return "[broken_circle] {name} missing It isn't on any page."
+  walk = sample.best_walk_saying(favorite)
+    else return "[broken_circle] {name} out of reach It's on P{page}, which can't be reached."
+
+  effort = shown(sample.thousandths(walk))
+  route = "{sample.trail_text(walk)} · {counts(walk)}"
+  if sample.is_buried(walk) {
+    "[star_on_red] {name} buried, {effort} {route}"
+  } else {
+    "[gold_star] {name} {effort} {route}"
+  }
+}
+
+fn detour_entry(sample: Sample, way: LongWay) -> Text {
+  effort = sample.thousandths(way.walk)
+  "[arrow] P{way.walk.last.page} to P{way.to} +{shown(way.extra)} Opens {way.opens()} and costs "
+    + "{shown(effort)}, not {shown(effort - way.extra)} · {way.walk.last.position()}"
 }

@@ -185,3 +185,31 @@ pub fn Sample.trail_to(self, page: Int) -> List<Int> {
   walk = @best_walk_to(page) else panic("the page can be reached")
   @trail_to(walk.last.page) + [page]
 }
+
+pub fn Sample.worst_off_first(self) -> List<Phrase> {
+  Set.of(@favorites).keys().sorted_by(phrase => {
+    walk = @best_walk_saying(phrase)
+    (
+      @first_page_with(phrase) is not none,
+      walk is not none,
+      walk.map(best => -@thousandths(best)) else 0,
+    )
+  })
+}
+
+// How the panel and the report word things.
+pub fn shown(thousandths: Int) -> F64 { F64(thousandths) / 1000 }
+
+pub fn Sample.trail_text(self, walk: Walk) -> Text {
+  @trail_to(walk.last.page).map(page => "P{page}").join(" > ")
+}
+
+pub fn Place.position(self) -> Text { "row {@row + 1}, button {@column + 1}" }
+
+pub fn LongWay.opens(self) -> Str {
+  match @extra_presses {
+    ..0 => "fewer pages"
+    0 => "as many pages"
+    else => "more pages"
+  }
+}

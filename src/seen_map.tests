@@ -16,7 +16,7 @@ pub fn Point.is_at(self, other: Point) -> Bool { is_about(@distance(other), 0) }
 // An element of the file, with what's inside it.
 pub type Shape { tag: Tag, text: Text = "", parts: List<Shape> = [] }
 
-pub type SeenMap { shapes: List<Shape> }
+pub type SeenMap { shapes: List<Shape>, pub readonly view: Area }
 
 pub fn SeenMap.new(file: Str) -> SeenMap {
   var open: List<Shape> = [Shape { tag: Tag { name: "file" } }]
@@ -34,7 +34,9 @@ pub fn SeenMap.new(file: Str) -> SeenMap {
     }
   }
 
-  SeenMap { shapes: open[0].parts[0].parts }
+  root = open[0].parts[0]
+  [left, top, width, height] = numbers(root.get("viewbox")) else panic("expected a view")
+  SeenMap { shapes: root.parts, view: area_at(left, top, width, height) }
 }
 
 fn Shape.get(self, attribute: Str) -> Str { @tag.get(attribute) else "" }
@@ -82,7 +84,7 @@ fn Shape.position(self) -> Point {
   at
 }
 
-pub type Look = dot | no_entry | gold_star | star_on_red
+pub type Look = dot | no_entry | gold_star | star_on_red | broken_circle | dotted_line | arrow
 
 type Figure = disc | bar | star | other
 
@@ -92,6 +94,7 @@ fn Shape.figure(self) -> Figure {
 }
 
 fn Shape.look(self) -> Look {
+  if @parts.any(part => part.is_arrow()) { return :arrow }
   figures = @parts
     .filter(part => part.tag.name != "title")
     .map(part => (part.figure(), part.color("fill"), part.color("stroke")))
@@ -100,6 +103,8 @@ fn Shape.look(self) -> Look {
     [(:disc, :black, _), (:bar, _, :white)] => :no_entry
     [(:star, :gold, _)] => :gold_star
     [(:disc, :red, _), (:star, :white, _)] => :star_on_red
+    [(:disc, :other, :red)] => :broken_circle
+    [(:bar, _, :red)] => :dotted_line
     else => panic("this marker isn't in the key")
   }
 }
@@ -222,4 +227,60 @@ pub fn SeenMap.arrows(self) -> List<Line> {
 fn Shape.is_arrow(self) -> Bool {
   [shaft, head] = @parts else return false
   shaft.is_dashed() and shaft.color("stroke") == :orange and head.color("fill") == :orange
+}
+
+pub data Area { left: F64, top: F64, right: F64, bottom: F64 }
+
+pub fn Area.has(self, point: Point) -> Bool { @distance(point) == 0 }
+
+pub fn Area.distance(self, point: Point) -> F64 {
+  point.distance(Point { x: point.x.clamp(@left, @right), y: point.y.clamp(@top, @bottom) })
+}
+
+pub fn Area.is_apart_from(self, other: Area) -> Bool {
+  @right <= other.left or other.right <= @left or @bottom <= other.top or other.bottom <= @top
+}
+
+fn area_at(left: F64, top: F64, width: F64, height: F64) -> Area {
+  Area { left, top, right: left + width, bottom: top + height }
+}
+
+fn Shape.corner(self) -> Point { Point { x: @number("x"), y: @number("y") } }
+
+pub data Label { area: Area, color: Color, words: List<Text>, points_to: Point }
+
+// A label is a rounded box, the words in it, and the thin line that ends in it.
+pub fn SeenMap.labels(self) -> List<Label> {
+  texts = @shapes.filter(shape => shape.tag.name == "text")
+  leaders = @shapes.filter(shape => shape.tag.name == "path" and not shape.is_dashed())
+  @shapes.filter(shape => shape.get("rx") != "").map(pill => {
+    area = area_at(pill.number("x"), pill.number("y"), pill.number("width"), pill.number("height"))
+    [leader] = leaders.filter(path => area.has(path.steps()[1].end()))
+      else panic("expected one line to a label")
+    Label {
+      area,
+      color: pill.color("fill"),
+      words: texts.filter(text => area.has(text.corner())).map(text => text.text),
+      points_to: leader.steps()[0].end(),
+    }
+  })
+}
+
+// The panel as one run of text, in reading order, with each small marker named in brackets.
+pub fn SeenMap.panel(self) -> Text {
+  start = @shapes.find_where(shape => shape.get("font-size") == "32") else panic("there's no title")
+  var pieces = List<(Point, Text)>(), level = -F64.infinity()
+  for shape in @shapes[start..] {
+    is_text = shape.tag.name == "text"
+    at = if is_text { shape.corner() } else { shape.position() }
+    expect @view.has(at)
+
+    // A marker's middle is a little above the baseline of the text beside it.
+    if (at.y - level).abs() > 8 { level = at.y }
+    pieces.push(
+      (Point { x: at.x, y: level }, if is_text { shape.text } else { "[{shape.look().name}]" })
+    )
+  }
+
+  pieces.sorted_by(((at, _)) => (at.y, at.x)).map(piece => piece.1).join(" ")
 }
