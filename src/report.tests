@@ -1,4 +1,4 @@
-import ./sample_boards { survey_of }
+import ./sample_boards { Phrase, Place, Sample, Walk, full_sample, shown, survey_of }
 
 fn report_of(text: Str) -> Text { write(survey_of(text)) }
 
@@ -71,4 +71,63 @@ test "leaves out the sections that have nothing in them" {
     "Effort  Waits  Presses  Page  Opened from",
     "     0      0        0  Home",
   ]
+}
+
+test "the tables say what trying every walk finds" (sample: Sample) { expect_true(sample) }
+
+test "the tables say what trying every walk finds on full boards" {
+  expect_true(full_sample(each(0..100)))
+}
+
+fn expect_true(sample: Sample) {
+  report = report_of(sample.file())
+  expect rows_under(report, "Favorites")
+    == sample.worst_off_first().map(favorite => favorite_row(sample, favorite))
+
+  expect rows_under(report, "Costly detours") == sample.long_ways().map(way => {
+    "{counted(sample, way.walk)}|P{way.to}|+{shown(way.extra)}|{way.opens()}|{named(way.walk.last)}"
+  })
+
+  walks = [0, 1, 2, 3, 4, 5]
+    .filter_map(page => sample.best_walk_to(page))
+    .sorted_by(walk => sample.thousandths(walk))
+  traps = walks.filter(walk => sample.has_no_way_back(walk.page()))
+  expect rows_under(report, "Pages") == walks.map(walk => page_row(sample, walk))
+  expect rows_under(report, "Pages with no way back") == traps.map(walk => page_row(sample, walk))
+
+  sayable: List<Text> = Phrase.all.filter_map(phrase => {
+    walk = try sample.best_walk_saying(phrase)
+    "{counted(sample, walk)}|{phrase.name}|{named(walk.last)}"
+  })
+
+  expect rows_under(report, "Phrases").filter(row => not row.starts_with("-")).sorted()
+    == sayable.sorted()
+}
+
+// Returns a table's rows without its headings, and with a bar between cells.
+fn rows_under(report: Str, title: Str) -> List<Text> {
+  found =
+    report.split_text("\n\n").first_where(each => each.starts_with("{title}\n")) else return []
+  found.lines()[2..].map(line => {
+    line.split_text("  ").filter(cell => not cell.is_blank()).map(cell => cell.trim()).join("|")
+  })
+}
+
+fn counted(sample: Sample, walk: Walk) -> Text {
+  "{shown(sample.thousandths(walk))}|{walk.waits}|{walk.presses}"
+}
+
+fn named(cell: Place) -> Text { "P{cell.page}, {cell.position()}" }
+
+fn page_row(sample: Sample, walk: Walk) -> Text {
+  if walk.page() == 0 { return "0|0|0|P0" }
+  "{counted(sample, walk)}|P{walk.page()}|{named(walk.last)}"
+}
+
+fn favorite_row(sample: Sample, favorite: Phrase) -> Text {
+  name = favorite.name
+  first = sample.first_place_of(favorite) else return "-|-|-|{name}|missing|not on any page"
+  walk = sample.best_walk_saying(favorite) else return "-|-|-|{name}|out of reach|{named(first)}"
+  verdict = if sample.is_buried(walk) { "buried" } else { "ok" }
+  "{counted(sample, walk)}|{name}|{verdict}|{sample.trail_text(walk)}, {walk.last.position()}"
 }

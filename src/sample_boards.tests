@@ -139,9 +139,17 @@ pub fn Sample.best_walk_saying(self, phrase: Phrase) -> Walk? {
   @best(selections.filter(((cell, _)) => cell.says == phrase).map(pair => pair.1))
 }
 
-pub fn Sample.first_page_with(self, phrase: Phrase) -> Int? {
-  try @pages.find_where(rows => rows.any(row => row.any(cell => cell.says == phrase)))
+pub fn Sample.first_place_of(self, phrase: Phrase) -> Place? {
+  for page in 0..@pages.size {
+    for (cell, walk) in @selections(Walk { pages: [page] }) {
+      if cell.says == phrase { return walk.last }
+    }
+  }
+
+  none
 }
+
+pub fn Sample.first_page_with(self, phrase: Phrase) -> Int? { @first_place_of(phrase)?.page }
 
 pub fn Sample.has_no_way_back(self, page: Int) -> Bool {
   @best_walk_to(page) is not none and not @walks_from(page).any(walk => walk.page() == 0)
