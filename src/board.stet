@@ -32,8 +32,12 @@ pub const presses_per_choice = 2
 pub fn Button.count(self) -> Count { Count { waits: @row + @column, presses: presses_per_choice } }
 
 // Two names or phrases are the same if their keys are. Word processors and tablets curl
-// apostrophes without being asked, so those don't count, and nor does case.
-pub fn key(text: Str) -> Text { unicode.name_key(text.replace("’", "'")) }
+// apostrophes without being asked, and the other way at the start of a word, so those don't count,
+// and nor does case.
+pub fn key(text: Str) -> Text {
+  if text.is_ascii() { return unicode.name_key(text) }
+  unicode.name_key(text.replace("’", "'").replace("‘", "'").replace("ʼ", "'"))
+}
 
 expect Button { row: 0, column: 0 }.count() == Count { waits: 0, presses: 2 }
 expect Button { row: 2, column: 3 }.count() == Count { waits: 5, presses: 2 }

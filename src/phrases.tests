@@ -25,6 +25,12 @@ test "a favorite is listed once, however it's spelled" {
   expect favorite.text == "I’m OK" and favorite.standing is :found(_)
 }
 
+test "a favorite is found whichever way its apostrophe curls" {
+  (wanted, on_button) = (each("'", "’", "‘", "ʼ"), each("'", "’", "‘", "ʼ"))
+  favorites = favorites_of("favorite: {wanted}Cause\npage: Home\n| {on_button}cause")
+  expect favorites[0].standing is :found(_)
+}
+
 test "a button that only opens a page doesn't say its name" {
   expect favorites_of("favorite: Food\npage: Home\n| -> Food\npage: Food")[0].standing == :missing
 }
