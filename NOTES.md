@@ -43,3 +43,4 @@
   tooltip has all of it.
 - Names and phrases can't contain `|`, `->` or control characters. Only the first mistake in a board
   is reported.
+- A soft line break (U+2028 or U+2029) is a mistake, since it may or may not be meant to end a row.

@@ -9,6 +9,7 @@ pub data Mistake { line: Int, problem: Problem }
 
 pub type Problem =
   | control_character
+  | soft_line_break
   | unknown_line
   | no_value(Text)
   | set_twice(Text)
@@ -24,6 +25,7 @@ pub type Problem =
 pub fn Problem.message(self) -> Text {
   match self {
     :control_character => "this line has a control character in it"
+    :soft_line_break => "this line has a soft line break in it. Replace that with an ordinary one"
     :unknown_line => "expected a row that starts with |, or one of title:, wait:, press:, "
       + "buried above:, favorite: and page:"
     :no_value(name) => "there's nothing after \"{name}:\""
@@ -72,6 +74,10 @@ pub fn parse(text: Str) -> BoardFile {
 
 fn Reader.read_line(edit self, raw_line: Str, line_number: Int) {
   if raw_line.chars.any(is_forbidden) { fail Problem.control_character }
+
+  // An editor may show these as the end of a line or as a space, and the counts depend on which.
+  if raw_line.contains("\u{2028}") or raw_line.contains("\u{2029}") { fail Problem.soft_line_break }
+
   line = unicode.words(raw_line).join(" ")
   if line.is_empty() or line.starts_with("#") { return }
   if line.strip_prefix("|") is some(cells) { return @add_row(cells, line_number) }

@@ -75,6 +75,12 @@ test "refuses characters that can't be shown" {
   expect mistake_in("page: A\n| a{character}b") == (2, :control_character)
 }
 
+test "refuses a soft line break, which would join two rows or hide one in a comment" {
+  soft_break = each("\u{2028}", "\u{2029}")
+  expect mistake_in("page: A\n{each("| a | b", "# A note")}{soft_break}| c")
+    == (2, :soft_line_break)
+}
+
 test "damaged input is read, or refused at one of its lines" (position: u8, new_byte: u8?) {
   var input = copy "wait: 1.5\nfavorite: a\npage: A\n| a | | b -> B |\npage: B\n| -> A".bytes
   index = Int(position) % input.size
