@@ -1,4 +1,6 @@
 // Finds the cheapest button for each phrase, and what that means for her favorites.
+part proofs/phrases
+
 import ./board { Board }
 import ./effort { Effort, Weights }
 import ./routes { Choice, Route }
@@ -10,9 +12,24 @@ pub data Phrase { text: Text, button: Choice, route: Route? }
 pub type Phrases = Map<Text, Phrase>
 
 pub fn cheapest_phrases(board: Board, weights: Weights, page_routes: [Route?]) -> Phrases {
+  proved require routes.are_real(board, weights, page_routes)
+  claim are_cheapest(board, weights, page_routes, result)
+
   var phrases = Map<Text, Phrase>()
   for number, page in board.pages {
+    invariant are_on_board(board, weights, page_routes, phrases)
+    invariant every done: Choice {
+      if done.page < number { is_counted(board, weights, page_routes, phrases, done) }
+    }
+
     for index, button in page.buttons {
+      invariant are_on_board(board, weights, page_routes, phrases)
+      invariant every done: Choice {
+        if done.page < number or (done.page == number and done.button < index) {
+          is_counted(board, weights, page_routes, phrases, done)
+        }
+      }
+
       text = button.says else continue
       choice = Choice { page: number, button: index }
       route = page_routes[number].map(to_page => to_page.then(board, weights, choice))
@@ -24,6 +41,17 @@ pub fn cheapest_phrases(board: Board, weights: Weights, page_routes: [Route?]) -
 }
 
 fn keep_cheaper(edit phrases: Phrases, take phrase: Phrase) {
+  claim key_of(phrase.text) is some(key)
+    and phrases.get(key) is some(kept)
+    and is_as_cheap(kept, phrase)
+  claim every key, known in old phrases {
+    phrases.get(key) is some(kept) and is_as_cheap(kept, known)
+  }
+
+  claim every key, kept in phrases {
+    (old phrases).get(key) == kept or (kept == phrase and key_of(phrase.text) == key)
+  }
+
   key = board.key(phrase.text)
   if phrases.get(key) is some(known) and not phrase.is_better_than(known) { return }
   phrases[key] = phrase

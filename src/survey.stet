@@ -20,8 +20,11 @@ pub type Survey {
 }
   claim routes.are_real(@board, @preferences.weights, @routes)
   claim routes.cannot_be_improved(@board, @preferences.weights, @routes)
+  claim phrases.are_cheapest(@board, @preferences.weights, @routes, @phrases)
 
 pub fn Survey.new(take board: Board, take preferences: Preferences) -> Survey {
+  claim result.board == old board and result.preferences == old preferences
+
   page_routes = routes.cheapest_routes(board, preferences.weights)
   tree = Tree(page_routes)
   all_phrases = phrases.cheapest_phrases(board, preferences.weights, page_routes)

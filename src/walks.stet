@@ -1,4 +1,4 @@
-// Says what it means to work through a board, and proves that `cheapest_routes` is right about it.
+// Says what it means to work through a board, and proves that the routes are right about it.
 // A walk is any list of choices that she could make, starting on home. Nothing here runs.
 import ./board { Board, home }
 import ./effort { Weights }
@@ -7,7 +7,7 @@ import ./routes {
   thousandths, waits_for,
 }
 
-spec fn leads_to(board: Board, walk: [Choice], page: Size) -> Bool {
+pub spec fn leads_to(board: Board, walk: [Choice], page: Size) -> Bool {
   last = walk.last() else return page == home
   target_of(board, last) == page and leads_to(board, walk[..walk.size - 1], last.page)
 }
@@ -18,12 +18,12 @@ spec fn waits_on(board: Board, walk: [Choice]) -> Int {
 }
 
 // Each choice is one press for the row, and one for the button.
-spec fn effort_of(board: Board, weights: Weights, walk: [Choice]) -> Int {
+pub spec fn effort_of(board: Board, weights: Weights, walk: [Choice]) -> Int {
   thousandths(weights, waits_on(board, walk), 2 * walk.size)
 }
 
 // The walk that comes of following each page back to the one that it hangs from.
-spec fn hanging_walk(routes: [Route?], page: Size, length: Int) -> [Choice] {
+pub spec fn hanging_walk(routes: [Route?], page: Size, length: Int) -> [Choice] {
   decreases length
 
   if length <= 0 or page >= routes.size { return [] }
@@ -31,7 +31,7 @@ spec fn hanging_walk(routes: [Route?], page: Size, length: Int) -> [Choice] {
   hanging_walk(routes, choice.page, length - 1) + [choice]
 }
 
-spec fn is_walkable(
+pub spec fn is_walkable(
   board: Board,
   weights: Weights,
   routes: [Route?],
@@ -39,8 +39,11 @@ spec fn is_walkable(
   route: Route,
 ) -> Bool {
   walk = hanging_walk(routes, page, route.count.presses / 2)
-  leads_to(board, walk, page)
-    and route.count.waits == waits_on(board, walk)
+  leads_to(board, walk, page) and is_exact(board, weights, walk, route)
+}
+
+pub spec fn is_exact(board: Board, weights: Weights, walk: [Choice], route: Route) -> Bool {
+  route.count.waits == waits_on(board, walk)
     and route.count.presses == 2 * walk.size
     and route.effort.units == effort_of(board, weights, walk)
 }
@@ -65,7 +68,7 @@ pub proof fn every_route_can_be_taken(board: Board, weights: Weights, page: Size
   }
 }
 
-proof fn real_routes_are_walks(
+pub proof fn real_routes_are_walks(
   board: Board,
   weights: Weights,
   routes: [Route?],
@@ -79,4 +82,15 @@ proof fn real_routes_are_walks(
   if route.last is some(choice) and routes[choice.page] is some(before) {
     real_routes_are_walks(board, weights, routes, choice.page, before)
   }
+}
+
+pub proof fn settled_routes_are_cheapest(
+  board: Board,
+  weights: Weights,
+  routes: [Route?],
+  walk: [Choice],
+  page: Size,
+) {
+  require cannot_be_improved(board, weights, routes), leads_to(board, walk, page)
+  claim costs_at_most(routes, page, effort_of(board, weights, walk))
 }

@@ -1,0 +1,88 @@
+// The terms that the claims about phrases and favorites are written in. Of the code, they share
+// only `board.key`, which says when two spellings are one phrase.
+part of phrases
+
+// This is none only for a text so long that making its key would run out of memory.
+pub spec fn key_of(text: Str) -> Text? {
+  opaque
+  has_key = board.key(text) returns _
+  if has_key { board.key(text) } else { none }
+}
+
+pub spec fn said_by(board: Board, choice: Choice) -> Text? {
+  if not routes.is_button(board, choice) { return none }
+  text = board.pages[choice.page].buttons[choice.button].says else return none
+  key_of(text)
+}
+
+// The route is that of the button's page, and then the button.
+pub spec fn ends_on(
+  board: Board,
+  weights: Weights,
+  page_routes: [Route?],
+  button: Choice,
+  route: Route,
+) -> Bool {
+  button.page < page_routes.size
+    and page_routes[button.page] is some(before)
+    and route.last == button
+    and route.count.waits == before.count.waits + routes.waits_for(board, button)
+    and route.count.presses == before.count.presses + 2
+    and routes.is_weighed(weights, route)
+}
+
+pub spec fn is_on_board(
+  board: Board,
+  weights: Weights,
+  page_routes: [Route?],
+  key: Text,
+  phrase: Phrase,
+) -> Bool {
+  key_of(phrase.text) == key
+    and said_by(board, phrase.button) == key
+    and if phrase.route is some(route) {
+      ends_on(board, weights, page_routes, phrase.button, route)
+    } else {
+      true
+    }
+}
+
+pub spec fn are_on_board(
+  board: Board,
+  weights: Weights,
+  page_routes: [Route?],
+  phrases: Phrases,
+) -> Bool {
+  every key, phrase in phrases { is_on_board(board, weights, page_routes, key, phrase) }
+}
+
+// What the button says is listed, for no more than it costs by that button.
+pub spec fn is_counted(
+  board: Board,
+  weights: Weights,
+  page_routes: [Route?],
+  phrases: Phrases,
+  button: Choice,
+) -> Bool {
+  key = said_by(board, button) else return true
+  phrase = phrases.get(key) else return false
+  if button.page >= page_routes.size { return false }
+  before = page_routes[button.page] else return true
+  phrase.route is some(route)
+    and route.effort.units <= before.effort.units + routes.price(board, weights, button)
+}
+
+pub spec fn are_cheapest(
+  board: Board,
+  weights: Weights,
+  page_routes: [Route?],
+  phrases: Phrases,
+) -> Bool {
+  are_on_board(board, weights, page_routes, phrases)
+    and every button: Choice { is_counted(board, weights, page_routes, phrases, button) }
+}
+
+spec fn is_as_cheap(phrase: Phrase, other: Phrase) -> Bool {
+  other_route = other.route else return true
+  phrase.route is some(route) and route.effort <= other_route.effort
+}
