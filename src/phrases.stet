@@ -81,8 +81,17 @@ pub fn Favorite.route(self) -> Route? {
 
 // Returns each favorite once, with the worst off first.
 pub fn rate_favorites(wanted: [Text], phrases: Phrases, buried_above: Effort?) -> List<Favorite> {
+  claim are_listed(wanted, result)
+  claim every favorite in result { is_rated(phrases, buried_above, favorite) }
+
   var favorites = List<Favorite>(), seen = Set<Text>()
-  for text in wanted {
+  for index, text in wanted {
+    invariant are_listed(wanted[..index], favorites)
+    invariant every favorite in favorites { is_rated(phrases, buried_above, favorite) }
+    invariant every known in seen {
+      any favorite in favorites { key_of(favorite.text) == known }
+    }
+
     key = board.key(text)
     if seen.add(key) {
       favorites.push(Favorite { text, standing: standing(phrases, key, buried_above) })

@@ -1,6 +1,6 @@
 // The rules of NOTES.md, in terms of the walks that she could take. Each is proved of every Survey,
 // which is all that the report and the picture are made from. Nothing here runs.
-import ./phrases { key_of, said_by }
+import ./phrases { Favorite, key_of, said_by }
 import ./routes { Choice, Route }
 import ./survey { Survey }
 import ./walks { effort_of, hanging_walk, is_exact, leads_to }
@@ -43,6 +43,51 @@ pub proof fn no_way_to_a_phrase_is_cheaper(survey: Survey, walk: [Choice], butto
   weights = survey.preferences.weights
   walks.settled_routes_are_cheapest(survey.board, weights, survey.routes, walk, button.page)
   prove phrases.is_counted(survey.board, weights, survey.routes, survey.phrases, button)
+}
+
+spec fn says(survey: Survey, button: Choice, favorite: Favorite) -> Bool {
+  said_by(survey.board, button) is some(key) and key_of(favorite.text) == key
+}
+
+// Rule 5: she's never sent to a button that doesn't say her favorite, or by a route she can't take.
+pub proof fn a_favorite_is_where_it_is_shown(survey: Survey, favorite: Favorite) {
+  require survey.favorites.has(favorite)
+  claim if favorite.standing is :out_of_reach(button) { says(survey, button, favorite) }
+  claim if favorite.standing is :found(found) {
+    says(survey, found.button, favorite) and can_be_taken(survey, found.button, found.route)
+  }
+
+  if key_of(favorite.text) is some(key) { a_phrase_can_be_said_as_shown(survey, key) }
+}
+
+// Rule 5: a favorite that's on the board is never called missing.
+pub proof fn no_favorite_is_overlooked(survey: Survey, favorite: Favorite, button: Choice) {
+  require survey.favorites.has(favorite), says(survey, button, favorite)
+  claim favorite.standing is not :missing
+
+  prove phrases.is_counted(
+    survey.board, survey.preferences.weights, survey.routes, survey.phrases, button,
+  )
+}
+
+// Rule 5: if she can say a favorite, it's never called out of reach, or shown at a greater effort.
+// Nor is it called buried if she can say it within her limit.
+pub proof fn no_way_to_a_favorite_is_cheaper(
+  survey: Survey,
+  favorite: Favorite,
+  walk: [Choice],
+  button: Choice,
+) {
+  require survey.favorites.has(favorite), says(survey, button, favorite)
+  require leads_to(survey.board, walk, button.page)
+  claim favorite.standing is :found(found) and is_no_costlier(survey, found.route, walk + [button])
+  claim if survey.preferences.buried_above is some(limit)
+      and favorite.standing is :found(found)
+      and found.is_buried {
+    effort_of(survey.board, survey.preferences.weights, walk + [button]) > limit.units
+  }
+
+  no_way_to_a_phrase_is_cheaper(survey, walk, button)
 }
 
 proof fn a_last_choice_can_be_made(survey: Survey, button: Choice, route: Route) {

@@ -21,6 +21,9 @@ pub type Survey {
   claim routes.are_real(@board, @preferences.weights, @routes)
   claim routes.cannot_be_improved(@board, @preferences.weights, @routes)
   claim phrases.are_cheapest(@board, @preferences.weights, @routes, @phrases)
+  claim phrases.are_listed(@preferences.favorites, @favorites)
+  claim every favorite in @favorites { phrases.is_rated(@phrases, @buried_above, favorite) }
+  claim @preferences.buried_above is none or @buried_above == @preferences.buried_above
 
 pub fn Survey.new(take board: Board, take preferences: Preferences) -> Survey {
   claim result.board == old board and result.preferences == old preferences

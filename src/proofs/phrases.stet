@@ -86,3 +86,23 @@ spec fn is_as_cheap(phrase: Phrase, other: Phrase) -> Bool {
   other_route = other.route else return true
   phrase.route is some(route) and route.effort <= other_route.effort
 }
+
+// The favorite is rated by its phrase, and is buried just when that costs more than the limit.
+pub spec fn is_rated(phrases: Phrases, buried_above: Effort?, favorite: Favorite) -> Bool {
+  key = key_of(favorite.text) else return false
+  phrase = phrases.get(key) else return favorite.standing is :missing
+  match favorite.standing {
+    :missing => false
+    :out_of_reach(button) => button == phrase.button and phrase.route is none
+    :found(found) => found.button == phrase.button
+      and phrase.route == found.route
+      and found.is_buried == (buried_above is some(limit) and found.route.effort > limit)
+  }
+}
+
+// Each text that she gave is listed, in one spelling or another, and nothing else is.
+pub spec fn are_listed(wanted: [Text], favorites: [Favorite]) -> Bool {
+  (every favorite in favorites { wanted.has(favorite.text) }) and every text in wanted {
+    any favorite in favorites { key_of(favorite.text) == key_of(text) }
+  }
+}
