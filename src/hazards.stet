@@ -1,18 +1,66 @@
 // Finds the pages that she can't get home from, and the buttons that lead the long way round.
+part proofs/hazards
+
 import graph { Graph }
 import ./board { Board, home }
 import ./effort { Effort, Weights }
-import ./routes { Choice, Route }
+import ./routes { Choice, Route, target_of }
 import ./tree { Tree }
 
 // Says for each page whether she can get to it, but can't get home from it.
 pub fn traps(board: Board, routes: [Route?]) -> List<Bool> {
-  links: List<List<Int>> = board.pages.map(page => {
-    page.buttons.filter_map(button => button.opens.map(target => Int(target)))
-  })
+  proved require routes.size == board.pages.size
+  claim are_traps(board, routes, result)
 
-  leads_home = Graph.of_lists(links).reversed().reached([home])
-  List.filled_by(routes.size, page => routes[page] is not none and not leads_home[page])
+  has_way_back = ways_back(board)
+  List.filled_by(routes.size, page => routes[page] is not none and not has_way_back[page])
+}
+
+// Says for each page whether some buttons lead from it to home.
+fn ways_back(board: Board) -> List<Bool> {
+  claim result.size == board.pages.size
+  claim every page in 0..result.size { result[page] == can_get_home(board, page) }
+
+  // `from_edges` and `mark_reached` have the claims that the proof needs, and `reached` doesn't.
+  links = backward_links(board)
+  backward = Graph.from_edges(board.pages.size, links)
+    else panic("a board has fewer than a billion pages and links")
+  var is_marked = List.filled(board.pages.size, false)
+  found = backward.mark_reached(edit is_marked, [home], (_, _) => true)
+
+  prove is_search_order(board, found)
+  prove is_closed(board, is_marked)
+  prove every index in 0..found.size { can_get_home(board, found[index]) } by {
+    what_is_found_gets_home(board, found, index)
+  }
+
+  prove every page in 0..is_marked.size {
+    if can_get_home(board, page) { is_marked[page] }
+  } by {
+    prove every way: Way {
+      if leads_home(board, page, way.choices) { is_marked[page] }
+    } by {
+      what_gets_home_is_marked(board, is_marked, page, way.choices)
+    }
+  }
+
+  is_marked
+}
+
+// Returns a pair for each link: the page that it opens, and then the page that it's on.
+fn backward_links(board: Board) -> List<(Int, Int)> {
+  claim every link: (Int, Int) { result.has(link) == has_link(board, link.1, link.0) }
+
+  var links = List<(Int, Int)>()
+  for from, page in board.pages {
+    invariant every link: (Int, Int) {
+      links.has(link) == (link.1 < from and has_link(board, link.1, link.0))
+    }
+
+    links.append(page.buttons.filter_map(button => button.opens.map(to => (Int(to), Int(from)))))
+  }
+
+  links
 }
 
 // A button that opens a page for more than the page's cheapest route, when she gets to the button

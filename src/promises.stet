@@ -1,5 +1,6 @@
 // The rules of NOTES.md, in terms of the walks that she could take. Each is proved of every Survey,
 // which is all that the report and the picture are made from. Nothing here runs.
+import ./hazards { can_get_home }
 import ./phrases { Favorite, key_of, said_by }
 import ./routes { Choice, Route }
 import ./survey { Survey }
@@ -43,6 +44,29 @@ pub proof fn no_way_to_a_phrase_is_cheaper(survey: Survey, walk: [Choice], butto
   weights = survey.preferences.weights
   walks.settled_routes_are_cheapest(survey.board, weights, survey.routes, walk, button.page)
   prove phrases.is_counted(survey.board, weights, survey.routes, survey.phrases, button)
+}
+
+// Rule 4: a page that she can get to is marked just when no buttons lead from it to home.
+pub proof fn every_trap_is_marked(survey: Survey, walk: [Choice], page: Size) {
+  require leads_to(survey.board, walk, page)
+  claim survey.is_trap[page] == not can_get_home(survey.board, page)
+
+  walks.settled_routes_are_cheapest(
+    survey.board, survey.preferences.weights, survey.routes, walk, page,
+  )
+}
+
+// Rule 4: she isn't warned of a page that she can't get to.
+pub proof fn a_marked_page_can_be_reached(survey: Survey, page: Size) {
+  require page < survey.is_trap.size, survey.is_trap[page]
+  claim survey.routes[page] is some(route)
+    and walks.is_walkable(survey.board, survey.preferences.weights, survey.routes, page, route)
+
+  if survey.routes[page] is some(route) {
+    walks.real_routes_are_walks(
+      survey.board, survey.preferences.weights, survey.routes, page, route,
+    )
+  }
 }
 
 spec fn says(survey: Survey, button: Choice, favorite: Favorite) -> Bool {
