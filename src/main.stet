@@ -24,6 +24,18 @@ const not_written: u8 = 3
 
 data Failure { exit_code: u8, message: Text }
 
+// Rule 6: a file is only saved once the board has been read without a mistake, and found to be a
+// different file. Nothing else changes a file.
+claim before io.save_or_print(path, _) {
+  board_file.parse returned _
+    and io.read_text returned _
+    and if path is some(out) {
+      every io.read_text(source) returned _ { io.is_same_file(out, source) returned false }
+    }
+}
+
+claim never uses files except [files.read, io.save_or_print]
+
 fn run(options: Options) {
   survey = read_survey(options)
   output = if options.report { report.write(survey) } else { picture.draw(survey, options.detours) }
@@ -48,9 +60,6 @@ fn read_survey(options: Options) -> Survey {
 }
 
 fn write_output(options: Options, output: Str) {
-  // A file is only saved after checking that it isn't the board.
-  claim before io.save_or_print(path, _) { path is none or io.is_same_file returned false }
-
   if options.out is some(out) and io.is_same_file(out.path(), options.board.path()) {
     fail Failure { exit_code: bad_command, message: "--out would overwrite the board" }
   }
