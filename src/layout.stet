@@ -33,10 +33,21 @@ spec fn is_in_order(routes: [Route?], pages: [Spot?]) -> Bool {
   }
 }
 
+// Pages and favorites are all on the scale that the rings are drawn to.
+spec fn Layout.is_to_scale(self, survey: Survey) -> Bool {
+  @pages.size == survey.routes.size
+    and @favorites.size == survey.favorites.size
+    and (every page in 1..@pages.size { is_to_scale(survey.routes[page], @pages[page], @scale) })
+    and every index in 0..@favorites.size {
+      is_to_scale(survey.favorites[index].route(), @favorites[index], @scale)
+    }
+}
+
 // Starts with a small hub, and widens it until no two markers touch. That always ends, since every
 // marker has an angle of its own.
 pub fn lay_out(survey: Survey) -> Layout {
   claim is_in_order(survey.routes, result.pages)
+  claim result.is_to_scale(survey)
 
   shared = wedges.share_out(survey)
   var hub: Pixels = 64
@@ -49,6 +60,7 @@ pub fn lay_out(survey: Survey) -> Layout {
 
 fn lay_out_around(survey: Survey, shared: Wedges, hub: Pixels) -> Layout {
   claim is_in_order(survey.routes, result.pages)
+  claim result.is_to_scale(survey)
 
   favorite_routes = survey.favorites.map(favorite => favorite.route())
   efforts = (survey.routes + favorite_routes).filter_map(route => route?.effort)

@@ -48,8 +48,14 @@ pub fn Survey.new(take board: Board, take preferences: Preferences) -> Survey {
 
 pub fn Survey.name(self, page: Size) -> Str { @board.pages[page].name }
 
+spec fn Survey.is_route_to(self, page: Size, route: Route) -> Bool {
+  page < @routes.size and @routes[page] == route
+}
+
 // The pages that she can get to, cheapest first.
 pub fn Survey.reachable_pages(self) -> List<(Size, Route)> {
+  claim every entry: (Size, Route) { result.has(entry) == @is_route_to(entry.0, entry.1) }
+
   var pages = List<(Size, Route)>()
   for page, found in @routes {
     if found is some(route) { pages.push((page, route)) }
@@ -59,10 +65,19 @@ pub fn Survey.reachable_pages(self) -> List<(Size, Route)> {
 }
 
 pub fn Survey.traps(self) -> List<(Size, Route)> {
+  claim every entry: (Size, Route) {
+    result.has(entry)
+      == (@is_route_to(entry.0, entry.1) and not hazards.can_get_home(@board, entry.0))
+  }
+
   @reachable_pages().filter(((page, _)) => @is_trap[page])
 }
 
 pub fn Survey.unreachable_pages(self) -> List<Size> {
+  claim every page: Size {
+    result.has(page) == (page < @routes.size and @routes[page] is none)
+  }
+
   var pages = List<Size>()
   for page, found in @routes {
     if found is none { pages.push(page) }
