@@ -1,7 +1,7 @@
 // The rules of NOTES.md, in terms of the walks that she could take. Each is proved of every Survey,
 // which is all that the report and the picture are made from. Nothing here runs.
 import ./hazards { can_get_home }
-import ./phrases { Favorite, key_of, said_by }
+import ./phrases { Favorite, Found, key_of, said_by }
 import ./routes { Choice, Route }
 import ./survey { Survey }
 import ./walks { effort_of, hanging_walk, is_exact, leads_to }
@@ -82,6 +82,25 @@ pub proof fn a_favorite_is_where_it_is_shown(survey: Survey, favorite: Favorite)
   }
 
   if key_of(favorite.text) is some(key) { a_phrase_can_be_said_as_shown(survey, key) }
+}
+
+// Rule 1: the choices that are listed for a favorite lead to its button, for just the effort shown.
+pub proof fn the_directions_work(survey: Survey, favorite: Favorite, found: Found) {
+  require survey.favorites.has(favorite), favorite.standing == :found(found)
+  claim if found.route.choices(survey.routes) returns listed {
+    listed.last() == found.button
+      and leads_to(survey.board, listed[..listed.size - 1], found.button.page)
+      and is_exact(survey.board, survey.preferences.weights, listed, found.route)
+  }
+
+  (weights, page) = (survey.preferences.weights, found.button.page)
+  prove phrases.ends_on(survey.board, weights, survey.routes, found.button, found.route)
+  if found.route.choices(survey.routes) returns listed {
+    if survey.routes[page] is some(before) {
+      to_page = listed[..listed.size - 1]
+      walks.trails_are_walks(survey.board, weights, survey.routes, page, before, to_page)
+    }
+  }
 }
 
 // Rule 5: a favorite that's on the board is never called missing.

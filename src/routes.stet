@@ -133,8 +133,15 @@ fn Frontier.add_links(edit self, board: Board, weights: Weights, page: Size, rou
 
 // Returns all of a route's choices, starting with the one on home.
 pub fn Route.choices(self, routes: [Route?]) -> List<Choice> {
+  claim is_trail(routes, result, @last)
+
   var choices = List<Choice>(), next = @last
   while next is some(choice) {
+    invariant (choices.first() else next) == @last
+    invariant every index in 0..choices.size {
+      hangs_from(routes, choices[index].page, choices.get(index + 1) else next)
+    }
+
     choices.push(choice)
     next = (routes[choice.page] else panic("a route only passes pages that have one")).last
   }

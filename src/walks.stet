@@ -3,8 +3,8 @@
 import ./board { Board, home }
 import ./effort { Weights }
 import ./routes {
-  Choice, Route, are_real, cannot_be_improved, cheapest_routes, costs_at_most, price, target_of,
-  thousandths, waits_for,
+  Choice, Route, are_real, cannot_be_improved, cheapest_routes, costs_at_most, is_trail, price,
+  target_of, thousandths, waits_for,
 }
 
 pub spec fn leads_to(board: Board, walk: [Choice], page: Size) -> Bool {
@@ -93,4 +93,22 @@ pub proof fn settled_routes_are_cheapest(
 ) {
   require cannot_be_improved(board, weights, routes), leads_to(board, walk, page)
   claim costs_at_most(routes, page, effort_of(board, weights, walk))
+}
+
+pub proof fn trails_are_walks(
+  board: Board,
+  weights: Weights,
+  routes: [Route?],
+  page: Size,
+  route: Route,
+  trail: [Choice],
+) {
+  require are_real(board, weights, routes), page < routes.size, routes[page] == route
+  require is_trail(routes, trail, route.last)
+  decreases trail.size
+  claim leads_to(board, trail, page) and is_exact(board, weights, trail, route)
+
+  if route.last is some(choice) and routes[choice.page] is some(before) {
+    trails_are_walks(board, weights, routes, choice.page, before, trail[..trail.size - 1])
+  }
 }

@@ -147,3 +147,14 @@ spec fn is_followed(
     true
   }
 }
+
+spec fn hangs_from(routes: [Route?], page: Size, link: Choice?) -> Bool {
+  page < routes.size and routes[page] is some(route) and route.last == link
+}
+
+// The choices end with `last`, and each is on a page that hangs from the choice before it.
+pub spec fn is_trail(routes: [Route?], choices: [Choice], last: Choice?) -> Bool {
+  choices.last() == last and every index in 0..choices.size {
+    hangs_from(routes, choices[index].page, choices.get(index - 1))
+  }
+}
