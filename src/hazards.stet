@@ -4,7 +4,7 @@ part proofs/hazards
 import graph { Graph }
 import ./board { Board, home }
 import ./effort { Effort, Weights }
-import ./routes { Choice, Route, target_of }
+import ./routes { Choice, Route, are_real, ends_on, target_of }
 import ./tree { Tree }
 
 // Says for each page whether she can get to it, but can't get home from it.
@@ -76,6 +76,9 @@ pub data Detour {
 // Returns the detours that look like shortcuts first, since she's likeliest to take those, then the
 // ones that look no longer, and then the rest. Each group starts with its costliest.
 pub fn detours(board: Board, weights: Weights, routes: [Route?], tree: Tree) -> List<Detour> {
+  proved require are_real(board, weights, routes)
+  claim every detour in result { is_long_way(board, weights, routes, detour) }
+
   var found = List<Detour>()
   for page, reached in routes {
     route_here = reached else continue

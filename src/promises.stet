@@ -1,6 +1,6 @@
 // The rules of NOTES.md, in terms of the walks that she could take. Each is proved of every Survey,
 // which is all that the report and the picture are made from. Nothing here runs.
-import ./hazards { can_get_home }
+import ./hazards { Detour, can_get_home }
 import ./phrases { Favorite, Found, key_of, said_by }
 import ./routes { Choice, Route }
 import ./survey { Survey }
@@ -44,6 +44,14 @@ pub proof fn no_way_to_a_phrase_is_cheaper(survey: Survey, walk: [Choice], butto
   weights = survey.preferences.weights
   walks.settled_routes_are_cheapest(survey.board, weights, survey.routes, walk, button.page)
   prove phrases.is_counted(survey.board, weights, survey.routes, survey.phrases, button)
+}
+
+// Rule 1, for detours.
+pub proof fn a_detour_can_be_taken(survey: Survey, detour: Detour) {
+  require survey.detours.has(detour)
+  claim can_be_taken(survey, detour.button, detour.route)
+
+  a_last_choice_can_be_made(survey, detour.button, detour.route)
 }
 
 // Rule 4: a page that she can get to is marked just when no buttons lead from it to home.
@@ -94,7 +102,7 @@ pub proof fn the_directions_work(survey: Survey, favorite: Favorite, found: Foun
   }
 
   (weights, page) = (survey.preferences.weights, found.button.page)
-  prove phrases.ends_on(survey.board, weights, survey.routes, found.button, found.route)
+  prove routes.ends_on(survey.board, weights, survey.routes, found.button, found.route)
   if found.route.choices(survey.routes) returns listed {
     if survey.routes[page] is some(before) {
       to_page = listed[..listed.size - 1]
@@ -134,7 +142,7 @@ pub proof fn no_way_to_a_favorite_is_cheaper(
 }
 
 proof fn a_last_choice_can_be_made(survey: Survey, button: Choice, route: Route) {
-  require phrases.ends_on(survey.board, survey.preferences.weights, survey.routes, button, route)
+  require routes.ends_on(survey.board, survey.preferences.weights, survey.routes, button, route)
   claim can_be_taken(survey, button, route)
 
   if survey.routes[button.page] is some(before) {

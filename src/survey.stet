@@ -21,6 +21,9 @@ pub type Survey {
   claim routes.are_real(@board, @preferences.weights, @routes)
   claim routes.cannot_be_improved(@board, @preferences.weights, @routes)
   claim hazards.are_traps(@board, @routes, @is_trap)
+  claim every detour in @detours {
+    hazards.is_long_way(@board, @preferences.weights, @routes, detour)
+  }
   claim phrases.are_cheapest(@board, @preferences.weights, @routes, @phrases)
   claim phrases.are_listed(@preferences.favorites, @favorites)
   claim every favorite in @favorites { phrases.is_rated(@phrases, @buried_above, favorite) }

@@ -1,4 +1,5 @@
-// What it means to have a way back, and why searching backward from home finds just those pages.
+// What it means to be a trap or a detour, and why searching backward from home finds just the pages
+// that have a way back.
 part of hazards
 
 pub spec fn leads_home(board: Board, page: Int, way: [Choice]) -> Bool {
@@ -16,6 +17,16 @@ pub spec fn are_traps(board: Board, routes: [Route?], is_trap: [Bool]) -> Bool {
   is_trap.size == routes.size and every page in 0..routes.size {
     is_trap[page] == (routes[page] is not none and not can_get_home(board, page))
   }
+}
+
+// The button opens the page, for just that much more than the page's route.
+pub spec fn is_long_way(board: Board, weights: Weights, routes: [Route?], detour: Detour) -> Bool {
+  target_of(board, detour.button) == detour.to
+    and ends_on(board, weights, routes, detour.button, detour.route)
+    and detour.to < routes.size
+    and routes[detour.to] is some(cheapest)
+    and detour.extra.units == detour.route.effort.units - cheapest.effort.units
+    and detour.extra > 0
 }
 
 spec fn has_link(board: Board, from: Int, to: Int) -> Bool {

@@ -15,22 +15,6 @@ pub spec fn said_by(board: Board, choice: Choice) -> Text? {
   key_of(text)
 }
 
-// The route is that of the button's page, and then the button.
-pub spec fn ends_on(
-  board: Board,
-  weights: Weights,
-  page_routes: [Route?],
-  button: Choice,
-  route: Route,
-) -> Bool {
-  button.page < page_routes.size
-    and page_routes[button.page] is some(before)
-    and route.last == button
-    and route.count.waits == before.count.waits + routes.waits_for(board, button)
-    and route.count.presses == before.count.presses + 2
-    and routes.is_weighed(weights, route)
-}
-
 pub spec fn is_on_board(
   board: Board,
   weights: Weights,
@@ -41,7 +25,7 @@ pub spec fn is_on_board(
   key_of(phrase.text) == key
     and said_by(board, phrase.button) == key
     and if phrase.route is some(route) {
-      ends_on(board, weights, page_routes, phrase.button, route)
+      routes.ends_on(board, weights, page_routes, phrase.button, route)
     } else {
       true
     }

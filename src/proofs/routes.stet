@@ -78,6 +78,22 @@ pub spec fn are_real(board: Board, weights: Weights, routes: [Route?]) -> Bool {
   }
 }
 
+// The route is that of the button's page, and then the button.
+pub spec fn ends_on(
+  board: Board,
+  weights: Weights,
+  routes: [Route?],
+  button: Choice,
+  route: Route,
+) -> Bool {
+  button.page < routes.size
+    and routes[button.page] is some(before)
+    and route.last == button
+    and route.count.waits == before.count.waits + waits_for(board, button)
+    and route.count.presses == before.count.presses + 2
+    and is_weighed(weights, route)
+}
+
 pub spec fn costs_at_most(routes: [Route?], page: Int, limit: Int) -> Bool {
   0 <= page < routes.size and routes[page] is some(route) and route.effort.units <= limit
 }
