@@ -1,5 +1,6 @@
 // These tests run the real main on a simulated machine.
 import server/scenarios { CommandResult, read_file, run_command }
+import ./seen_map { SeenMap }
 
 const small_board = "page: Home\n| Yes | -> Food\npage: Food\n| Pizza"
 
@@ -21,6 +22,14 @@ test "saves the picture that it would print" with scenarios {
     expect printed.starts_with("<svg ") and printed.ends_with("</svg>\n")
     expect run_command("board -o map.svg") == CommandResult {}
     expect read_file("map.svg") == printed
+  })
+}
+
+test "--detours says how many detours to draw" with scenarios {
+  with_board("page: Home\n{"| -> A".repeat(10)}\npage: A", () => {
+    expect SeenMap(run_command("board").stdout).arrows().size == 6
+    expect SeenMap(run_command("board --detours 8").stdout).arrows().size == 8
+    expect SeenMap(run_command("board --detours 0").stdout).arrows().size == 0
   })
 }
 
