@@ -244,8 +244,9 @@ fn expect_labels(seen: SeenMap, sample: Sample, things: [Thing]) {
   expect all.size == things.size + extras.size
 }
 
-// No label covers another or a marker, and nothing is cut off by the edge of the picture.
+// No label or marker is covered, or cut off by the edge of the picture.
 fn expect_legible(seen: SeenMap) {
+  expect seen.is_background_behind()
   (all, markers) = (seen.labels(), seen.markers())
   expect markers.all(marker => seen.view.has(marker.at))
   for index, label in all {

@@ -190,6 +190,13 @@ pub fn SeenMap.pale_radius(self) -> F64 {
   disc.radius_around_center()
 }
 
+// Whether the paper, the wedges and their pale part are painted first, so that they veil nothing.
+pub fn SeenMap.is_background_behind(self) -> Bool {
+  [_title, paper, wedges, pale, ..] = @shapes else return false
+  (paper.tag.name, wedges.tag.name, pale.tag.name) == ("rect", "g", "circle")
+    and @shapes[4..].all(shape => shape.get("fill-opacity") == "")
+}
+
 pub data Wedge { from: F64, to: F64, radius: F64 }
 
 pub fn SeenMap.wedges(self) -> List<Wedge> {
