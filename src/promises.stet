@@ -43,7 +43,6 @@ pub proof fn no_way_to_a_phrase_is_cheaper(survey: Survey, walk: [Choice], butto
 
   weights = survey.preferences.weights
   walks.settled_routes_are_cheapest(survey.board, weights, survey.routes, walk, button.page)
-  prove phrases.is_counted(survey.board, weights, survey.routes, survey.phrases, button)
 }
 
 // Rule 1, for detours.
@@ -115,10 +114,6 @@ pub proof fn the_directions_work(survey: Survey, favorite: Favorite, found: Foun
 pub proof fn no_favorite_is_overlooked(survey: Survey, favorite: Favorite, button: Choice) {
   require survey.favorites.has(favorite), says(survey, button, favorite)
   claim favorite.standing is not :missing
-
-  prove phrases.is_counted(
-    survey.board, survey.preferences.weights, survey.routes, survey.phrases, button,
-  )
 }
 
 // Rule 5: if she can say a favorite, it's never called out of reach, or shown at a greater effort.

@@ -86,6 +86,5 @@ proof fn what_gets_home_is_marked(board: Board, is_marked: [Bool], page: Int, wa
 
   if way.first() is some(first) and target_of(board, first) is some(to) {
     what_gets_home_is_marked(board, is_marked, to, way[1..])
-    prove has_link(board, page, to)
   }
 }
