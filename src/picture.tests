@@ -85,6 +85,8 @@ test "the picture shows what trying every walk finds on full boards" {
   expect_true(full_sample(each(0..60)))
 }
 
+test "the picture is true of any full board" (seed: u32) { expect_true(full_sample(seed)) }
+
 fn expect_true(sample: Sample) {
   seen = SeenMap(draw(survey_of(sample.file())))
   things = things_on(sample)
