@@ -59,14 +59,33 @@ The panel gives the route to each favorite, and lists the favorites and pages th
 ## What's proved and what's tested
 
 Proved, for every board and all weights, in any run that finishes:
-- Each page's route is one that she can take, and its waits, presses and effort are exact.
-- If there's any way to a page, the page has a route, and no way to it is cheaper.
-- The layout never gives a costlier page a smaller distance from the center than a cheaper one.
+- The route to each page, phrase and favorite, and through each detour, is one that she can take, and
+  its waits, presses and effort are exact. So is a detour's extra effort.
+- If there's any way to a page, a phrase or a favorite, it has a route, and no way to it is cheaper.
+- A page is found to have no way back exactly when she can get to it and no buttons lead from it to
+  home.
+- None of her favorites is left out. One is missing only if no button says it, and out of reach only
+  if it's on the board and she can't get to any button that says it. If she gives a limit, one that
+  she can say is buried exactly when it costs more.
+- The layout never gives a costlier page a smaller distance from the center than a cheaper one, and
+  it puts favorites on the same scale as pages.
 
-Only tested, against a slow model that tries every walk through generated boards: the phrases and
-favorites, the pages with no way back, the detours, and that the SVG has every reachable page, in
-order of effort. Reading the board file, which favorites are buried, how ties are broken, the lines
-and labels, and the wording of the report and the panel are only tested too.
+These proofs start from the board as it was read, and stop at the findings and the distances, before
+anything is drawn or written. They take the program's word for which spellings are the same phrase.
+They're stated in src/promises.stet, src/walks.stet, src/survey.stet and src/layout.stet.
 
-That `--out` isn't the board file is checked on every run. A board of 100,000 pages and a million
-phrases takes about 3 seconds and 1 GB.
+Only tested, against a slow model that tries every walk through generated boards of six pages:
+- The picture. The tests read the finished SVG by its shapes, colors and positions, with the key
+  above. They check that every marker is there, its look, its place against the numbered and dotted
+  rings, the wedges, where each line and arrow starts and ends, the labels and the panel.
+- The report's tables.
+- How ties are broken, the middle phrase's effort, which buttons count as detours, and the order of
+  pages, favorites and detours.
+
+Reading the board file, pointing out its mistakes and matching spellings are only tested too. No test
+uses a real font, so that words fit their labels rests on an estimate.
+
+That `--out` isn't the board file is checked on every run. It's proved that no file is saved without
+that check, or after a mistake was found in the board.
+
+A board of 100,000 pages and a million phrases takes about 3 seconds and 1 GB.
