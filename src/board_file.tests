@@ -81,6 +81,12 @@ test "refuses a soft line break, which would join two rows or hide one in a comm
     == (2, :soft_line_break)
 }
 
+test "refuses a favorite that was copied from a row with its link or its neighbor" {
+  favorite = each("I'm hungry -> Food", "Yes | No")
+  text = "page: Home\n| Yes | No | I'm hungry -> Food\npage: Food\nfavorite: {favorite}"
+  expect mistake_in(text) is some((4, _))
+}
+
 test "damaged input is read, or refused at one of its lines" (position: u8, new_byte: u8?) {
   var input = copy "wait: 1.5\nfavorite: a\npage: A\n| a | | b -> B |\npage: B\n| -> A".bytes
   index = Int(position) % input.size
