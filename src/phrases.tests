@@ -1,3 +1,4 @@
+import ./board_file
 import ./sample_boards { Sample, full_sample, place_of, survey_of }
 
 fn favorites_of(text: Str) -> List<Favorite> { survey_of(text).favorites }
@@ -66,4 +67,34 @@ fn expect_standings(sample: Sample) {
       }
     }
   }
+}
+
+// Any text, with plenty of the marks that mean something in a board file.
+type Piece = words(Text) | mark(Mark)
+
+table Mark | text: Str {
+  bar      | "|"
+  dash     | "-"
+  point    | ">"
+  colon    | ":"
+  hash     | "#"
+  space    | " "
+}
+
+test "any favorite that's accepted is found once she puts it on a button" (pieces: List<Piece>) {
+  var wanted = ""
+  for piece in pieces {
+    match piece {
+      :words(text) => wanted += text.replace("\n", " ")
+      :mark(mark) => wanted += mark.text
+    }
+  }
+
+  without_button = "favorite: {wanted}\npage: Home\n"
+  _ = board_file.parse(without_button) catch mistake {
+    expect mistake.line == 1
+    return
+  }
+
+  expect favorites_of("{without_button}| {wanted}\n")[0].standing is :found(_)
 }
