@@ -15,6 +15,7 @@ pub type Problem =
   | set_twice(Text)
   | bad_weight
   | bad_limit
+  | bad_favorite
   | bad_page_name
   | page_twice(Text)
   | row_before_page
@@ -32,6 +33,7 @@ pub fn Problem.message(self) -> Text {
     :set_twice(name) => "\"{name}:\" was already given"
     :bad_weight => "a weight is a number from 0 to 1000000, with at most 3 decimal places"
     :bad_limit => "expected an effort of 0 or more, with at most 3 decimal places"
+    :bad_favorite => "a favorite is just what one button says, so it can't have | or -> in it"
     :bad_page_name => "a page's name can't have | or -> in it"
     :page_twice(name) => "there's already a page called \"{name}\""
     :row_before_page => "a row needs a \"page:\" line above it"
@@ -113,6 +115,7 @@ fn Reader.set(edit self, setting: Setting, value: Str) {
     :wait => @preferences.weights.wait = parse_weight(value) else fail Problem.bad_weight
     :press => @preferences.weights.press = parse_weight(value) else fail Problem.bad_weight
     :buried_above => @preferences.buried_above = parse_limit(value) else fail Problem.bad_limit
+    :favorite if has_row_marks(value) => fail Problem.bad_favorite
     :favorite => @preferences.favorites.push(value)
     :page => @add_page(value)
   }
@@ -125,8 +128,11 @@ fn parse_limit(text: Str) -> Effort? {
   if limit >= 0 { limit } else { none }
 }
 
+// A row is split at these, so no button could say such a text, or open a page by that name.
+fn has_row_marks(text: Str) -> Bool { text.contains("|") or text.contains("->") }
+
 fn Reader.add_page(edit self, name: Str) {
-  if name.contains("|") or name.contains("->") { fail Problem.bad_page_name }
+  if has_row_marks(name) { fail Problem.bad_page_name }
   key = board.key(name)
   if @page_numbers.has(key) { fail Problem.page_twice(name) }
 

@@ -84,7 +84,7 @@ test "refuses a soft line break, which would join two rows or hide one in a comm
 test "refuses a favorite that was copied from a row with its link or its neighbor" {
   favorite = each("I'm hungry -> Food", "Yes | No")
   text = "page: Home\n| Yes | No | I'm hungry -> Food\npage: Food\nfavorite: {favorite}"
-  expect mistake_in(text) is some((4, _))
+  expect mistake_in(text) == (4, :bad_favorite)
 }
 
 test "damaged input is read, or refused at one of its lines" (position: u8, new_byte: u8?) {
