@@ -32,6 +32,16 @@ test "a favorite is found whichever way its apostrophe curls" {
   expect favorites[0].standing is :found(_)
 }
 
+test "a favorite is found when her keyboard has another mark for an apostrophe" {
+  favorites = favorites_of("favorite: I{each("´", "`", "＇", "′", "‛")}m OK\npage: Home\n| I'm OK")
+  expect favorites[0].standing is :found(_)
+}
+
+test "a favorite is found when it differs from its button only in what can't be seen" {
+  wanted = each("I love you ❤\u{fe0f}", "\u{200e}I love you ❤", "I lo\u{ad}ve \u{200b} you ❤")
+  expect favorites_of("favorite: {wanted}\npage: Home\n| I love you ❤")[0].standing is :found(_)
+}
+
 test "a button that only opens a page doesn't say its name" {
   expect favorites_of("favorite: Food\npage: Home\n| -> Food\npage: Food")[0].standing == :missing
 }
