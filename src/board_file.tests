@@ -87,6 +87,17 @@ test "refuses a favorite that was copied from a row with its link or its neighbo
   expect mistake_in(text) == (4, :bad_favorite)
 }
 
+test "an invisible character changes nothing, wherever it's pasted into plain text" {
+  text = "# Note\nwait: 1.5\nfavorite: a b\n\npage: A\n| a b | | c -> B\npage: B\n| -> A\n"
+  plain = parse(text)
+  for code in 0..0x110000 {
+    character = Char.of(u32(code)) else continue
+    if not unicode.is_default_ignorable(character) { continue }
+    if unicode.category(character) == :unassigned { continue }
+    for at in 0..=text.size { expect parse("{text[..at]}{character}{text[at..]}") == plain }
+  }
+}
+
 test "damaged input is read, or refused at one of its lines" (position: u8, new_byte: u8?) {
   var input = copy "wait: 1.5\nfavorite: a\npage: A\n| a | | b -> B |\npage: B\n| -> A".bytes
   index = Int(position) % input.size

@@ -42,6 +42,25 @@ test "a favorite is found when it differs from its button only in what can't be 
   expect favorites_of("favorite: {wanted}\npage: Home\n| I love you ❤")[0].standing is :found(_)
 }
 
+test "a symbol matches whether or not it asks to be shown as an emoji" (offset: u8) {
+  symbol = Char.of(0x2600 + u32(offset)) else panic("these are all symbols")
+  (wanted, on_button) = (each("", "\u{fe0e}", "\u{fe0f}"), each("", "\u{fe0e}", "\u{fe0f}"))
+  favorites = favorites_of("favorite: {symbol}{wanted}\npage: Home\n| {symbol}{on_button}")
+  expect favorites[0].text == "{symbol}{wanted}" and favorites[0].standing is :found(_)
+}
+
+test "an invisible character counts where it makes a different word or picture" {
+  england = "🏴\u{e0067}\u{e0062}\u{e0065}\u{e006e}\u{e0067}\u{e007f}"
+  scotland = "🏴\u{e0067}\u{e0062}\u{e0073}\u{e0063}\u{e0074}\u{e007f}"
+  for (wanted, other) in [
+    (england, scotland),
+    ("👩\u{200d}🏫", "👩🏫"),
+    ("نامه\u{200c}ای", "نامهای"),
+  ] {
+    expect favorites_of("favorite: {wanted}\npage: Home\n| {other}")[0].standing == :missing
+  }
+}
+
 test "a button that only opens a page doesn't say its name" {
   expect favorites_of("favorite: Food\npage: Home\n| -> Food\npage: Food")[0].standing == :missing
 }
@@ -89,6 +108,7 @@ table Mark | text: Str {
   colon    | ":"
   hash     | "#"
   space    | " "
+  joiner   | "\u{200d}"
 }
 
 test "any favorite that's accepted is found once she puts it on a button" (pieces: List<Piece>) {
