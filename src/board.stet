@@ -31,12 +31,19 @@ pub const presses_per_choice = 2
 // The highlight starts on the first row, and after a press, on that row's first button.
 pub fn Button.count(self) -> Count { Count { waits: @row + @column, presses: presses_per_choice } }
 
-// Two names or phrases are the same if their keys are. Word processors and tablets curl
-// apostrophes without being asked, and the other way at the start of a word, so those don't count,
-// and nor does case.
+// Two names or phrases are the same if their keys are. Case doesn't count, and nor does what a
+// keyboard chooses for her: the style of an apostrophe, or whether a symbol is shown as an emoji.
 pub fn key(text: Str) -> Text {
-  if text.is_ascii() { return unicode.name_key(text) }
-  unicode.name_key(text.replace("’", "'").replace("‘", "'").replace("ʼ", "'"))
+  var plain = ""
+  for c in text.chars {
+    match c {
+      '’' | '‘' | '‛' | 'ʼ' | '＇' | '′' | '´' | '`' => plain.push('\'')
+      '\u{fe0e}' | '\u{fe0f}' => {}
+      else => plain.push_char(c)
+    }
+  }
+
+  unicode.name_key(plain)
 }
 
 expect Button { row: 0, column: 0 }.count() == Count { waits: 0, presses: 2 }

@@ -80,7 +80,7 @@ fn Reader.read_line(edit self, raw_line: Str, line_number: Int) {
   // An editor may show these as the end of a line or as a space, and the counts depend on which.
   if raw_line.contains("\u{2028}") or raw_line.contains("\u{2029}") { fail Problem.soft_line_break }
 
-  line = unicode.words(raw_line).join(" ")
+  line = unicode.words(without_strays(raw_line)).join(" ")
   if line.is_empty() or line.starts_with("#") { return }
   if line.strip_prefix("|") is some(cells) { return @add_row(cells, line_number) }
 
@@ -93,6 +93,18 @@ fn Reader.read_line(edit self, raw_line: Str, line_number: Int) {
 // These would upset a terminal, or can't be written in an SVG.
 fn is_forbidden(c: Char) -> Bool {
   (unicode.category(c) == :control and c != '\t') or c is '\u{fffe}' | '\u{ffff}'
+}
+
+// Pasted text brings invisible characters, which she couldn't find and remove. They're only kept
+// as part of an emoji or a letter beyond ASCII, where they can change its shape.
+fn without_strays(line: Str) -> Text {
+  if line.is_ascii() { return line }
+  unicode.graphemes(line)
+    .map(grapheme => {
+      visible = unicode.split_where(grapheme, unicode.is_default_ignorable).join("")
+      if visible.is_ascii() or visible.is_blank() { visible } else { Text(grapheme) }
+    })
+    .join("")
 }
 
 table Setting  | label: Str     | may_repeat: Bool {
