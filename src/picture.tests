@@ -52,6 +52,30 @@ test "draws as many detours as she asks for, with what each one adds" {
   expect arrow_count(worst) == 1 and worst.contains(">+4<") and worst.contains("lists 1 more")
 }
 
+test "a crowd of labels leaves a detour's arrowhead in sight" {
+  seen = SeenMap(draw(survey_of("""
+    wait: 800
+    favorite: Phrase 0
+    favorite: Phrase 1
+    favorite: Phrase 2
+    favorite: Phrase 3
+    page: Home
+    | -> Page 1 | | -> Page 4 | Phrase 3
+    page: Page 1
+    | -> Page 2 | -> Page 3
+    page: Page 2
+    | Phrase 1 | -> Page 4
+    page: Page 3
+    | Phrase 2 | -> Home
+    | Phrase 0
+    page: Page 4
+    """)))
+  expect seen.arrows().size == 1
+  for point in seen.arrowhead_points() {
+    expect not seen.labels().any(label => label.area.has(point))
+  }
+}
+
 test "every number in the picture is finite" (sample: Sample) {
   file = draw(survey_of(sample.file()), max_detours: 100).lower_ascii()
   expect not file.contains("nan") and not file.contains("inf")

@@ -231,6 +231,14 @@ pub fn SeenMap.arrows(self) -> List<Line> {
   })
 }
 
+// The three corners and the middle of each arrow's head.
+pub fn SeenMap.arrowhead_points(self) -> List<Point> {
+  @shapes.filter(shape => shape.is_arrow()).flat_map(arrow => {
+    corners = arrow.parts[1].steps()[..3].map(step => step.end())
+    corners + [Point { x: corners.sum(each => each.x) / 3, y: corners.sum(each => each.y) / 3 }]
+  })
+}
+
 fn Shape.is_arrow(self) -> Bool {
   [shaft, head] = @parts else return false
   shaft.is_dashed() and shaft.color("stroke") == :orange and head.color("fill") == :orange
