@@ -1,4 +1,6 @@
-import ./sample_boards { LongWay, Phrase, Sample, Walk, full_sample, shown, survey_of }
+import ./sample_boards {
+  LongWay, Phrase, Sample, Walk, crowded_board, full_sample, shown, survey_of,
+}
 import ./seen_map { Color, Look, Marker, Point, SeenMap, center, is_about }
 
 // Returns how far from the center the SVG puts a page's marker.
@@ -110,6 +112,14 @@ test "the picture shows what trying every walk finds on full boards" {
 }
 
 test "the picture is true of any full board" (seed: u32) { expect_true(full_sample(seed)) }
+
+test "nothing is hidden on crowded boards" {
+  expect_legible(SeenMap(draw(survey_of(crowded_board(each(0..100))))))
+}
+
+test "nothing is hidden on any crowded board" (seed: u32) {
+  expect_legible(SeenMap(draw(survey_of(crowded_board(seed)))))
+}
 
 fn expect_true(sample: Sample) {
   seen = SeenMap(draw(survey_of(sample.file())))
@@ -270,15 +280,16 @@ fn expect_labels(seen: SeenMap, sample: Sample, things: [Thing]) {
   expect all.size == things.size + extras.size
 }
 
-// No label or marker is covered, or cut off by the edge of the picture.
+// No label, marker or arrowhead is covered, or cut off by the edge of the picture.
 fn expect_legible(seen: SeenMap) {
   expect seen.is_background_behind()
-  (all, markers) = (seen.labels(), seen.markers())
-  expect markers.all(marker => seen.view.has(marker.at))
+  (all, markers, heads) = (seen.labels(), seen.markers(), seen.arrowhead_points())
+  expect markers.all(marker => seen.view.has(marker.at)) and heads.all(at => seen.view.has(at))
   for index, label in all {
     area = label.area
     expect all[..index].all(other => other.area.is_apart_from(area))
     expect markers.all(marker => area.distance(marker.at) > 9.9) and area.distance(center) > 45.9
+    expect not heads.any(point => area.has(point))
     expect seen.view.has(Point { x: area.left, y: area.top })
     expect seen.view.has(Point { x: area.right, y: area.bottom })
   }
