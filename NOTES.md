@@ -42,8 +42,8 @@
   then those that open as many, and then the rest. Each group starts with the greatest extra effort.
   The picture draws the first few, and the report lists them all.
 - Favorites are listed with the worst off first: missing, out of reach, and then by effort.
-- Labels stay level and don't cover each other or a marker. A long one is cut short, and the marker's
-  tooltip has all of it.
+- Labels stay level and don't cover each other, a marker or an arrowhead. A long one is cut short,
+  and the marker's tooltip has all of it.
 - Names and phrases can't contain `|`, `->` or control characters. Only the first mistake in a board
   is reported.
 - A soft line break (U+2028 or U+2029) is a mistake, since it may or may not be meant to end a row.

@@ -31,6 +31,9 @@ pub fn for_detours(detours: [Detour], layout: Layout, edit placer: Placer) -> Li
     arrows.push(best)
   }
 
+  // A label may cover part of a line, but only the head says where an arrow leads.
+  for arrow in arrows { placer.keep_clear(Head(arrow.control, arrow.end).bounds()) }
+
   arrows
 }
 
@@ -60,9 +63,22 @@ pub fn draw(arrows: [Arrow]) -> Drawing {
   Drawing { shapes: Html.join(shapes), bounds }
 }
 
+// A triangle, whose other corners are a `barb` to each side of the neck.
+type Head { tip: Point, neck: Point, barb: Point }
+
+fn Head.new(from: Point, tip: Point) -> Head {
+  neck = space.toward(tip, from, 12)
+  Head { tip, neck, barb: vec2(neck.y - tip.y, tip.x - neck.x).scale(0.45) }
+}
+
+fn Head.bounds(self) -> Rect {
+  Rect.around(@tip, 2, 2)
+    .joined(Rect.around(@neck + @barb, 2, 2))
+    .joined(Rect.around(@neck - @barb, 2, 2))
+}
+
 pub fn shape(start: Point, control: Point, end: Point) -> Html {
-  neck = space.toward(end, control, 12)
-  barb = vec2(neck.y - end.y, end.x - neck.x).scale(0.45)
+  Head { neck, barb, .. } = Head(control, end)
   """
     <g class="detour">
     <path d="M{pair(start)}Q{pair(control)} {pair(neck)}" fill="none" stroke="{svg.orange}"
