@@ -78,6 +78,15 @@ test "a crowd of labels leaves a detour's arrowhead in sight" {
   }
 }
 
+test "a ring's long number isn't covered by the page beside it" {
+  var text = "wait: 200000\npress: 600000\npage: Home\n"
+  for number in 0..30 { text += "| -> P{number}\n" }
+  for number in 0..30 { text += "page: P{number}\n" }
+
+  seen = SeenMap(draw(survey_of(text)))
+  expect seen.rings()[0].digits.distance(marker_of(seen, "P0").at) > 9.9
+}
+
 test "every number in the picture is finite" (sample: Sample) {
   file = draw(survey_of(sample.file()), max_detours: 100).lower_ascii()
   expect not file.contains("nan") and not file.contains("inf")

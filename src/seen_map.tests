@@ -118,7 +118,7 @@ pub fn SeenMap.markers(self) -> List<Marker> {
   })
 }
 
-pub data Ring { radius: F64, effort: F64 }
+pub data Ring { radius: F64, effort: F64, digits: Area }
 
 // A ring's number stands on top of it.
 pub fn SeenMap.rings(self) -> List<Ring> {
@@ -129,7 +129,11 @@ pub fn SeenMap.rings(self) -> List<Ring> {
       shape.tag.name == "text" and shape.number("x") == 0 and 0 < -shape.number("y") - radius < 8
     }) else panic("a ring has no number")
 
-    Ring { radius, effort: numbers(number.text)[0] }
+    // These are the proportions of Arial's digits.
+    height = 0.72 * number.number("font-size")
+    width = 0.556 * number.number("font-size") * F64(number.text.size)
+    digits = area_at(-width / 2, number.number("y") - height, width, height)
+    Ring { radius, effort: numbers(number.text)[0], digits }
   })
 }
 
