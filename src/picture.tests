@@ -289,11 +289,16 @@ fn expect_labels(seen: SeenMap, sample: Sample, things: [Thing]) {
   expect all.size == things.size + extras.size
 }
 
-// No label, marker or arrowhead is covered, or cut off by the edge of the picture.
+// No label, marker, arrowhead or ring's number is covered, or cut off by the edge of the picture.
 fn expect_legible(seen: SeenMap) {
   expect seen.is_background_behind()
   (all, markers, heads) = (seen.labels(), seen.markers(), seen.arrowhead_points())
   expect markers.all(marker => seen.view.has(marker.at)) and heads.all(at => seen.view.has(at))
+  for ring in seen.rings() {
+    expect markers.all(marker => ring.digits.distance(marker.at) > 9.9)
+    expect all.all(label => label.area.is_apart_from(ring.digits))
+  }
+
   for index, label in all {
     area = label.area
     expect all[..index].all(other => other.area.is_apart_from(area))
