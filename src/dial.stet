@@ -2,9 +2,7 @@
 import markup
 import vectors { vec2 }
 import ./board { home }
-import ./effort
-import ./layout { Layout, Spot }
-import ./lettering { Style }
+import ./layout { Layout, Spot, ring_style }
 import ./placement { Placer }
 import ./scale { to_float }
 import ./space { Point, Rect, polar }
@@ -46,17 +44,12 @@ fn wedges(layout: Layout) -> Html {
 }
 
 fn rings(layout: Layout, edit placer: Placer) -> Html {
-  style = Style { size: 13, color: svg.faint_ink }
   var shapes = List<Html>()
-  for ring in 1..=layout.scale.ring_count {
-    ring_effort = layout.scale.ring_effort * ring
-    radius = to_float(layout.scale.radius(ring_effort))
-    shapes.push("<circle r='{number(radius)}' fill='none' stroke='{svg.ink}' opacity='0.16'/>\n")
-
-    text = effort.show(ring_effort)
-    at = vec2(0.0, -radius - 8)
-    shapes.push(style.write(text, at, :middle))
-    placer.keep_clear(Rect.around(at, style.width(text) + 4, 14))
+  for ring in layout.rings() {
+    radius = number(ring.radius)
+    shapes.push("<circle r='{radius}' fill='none' stroke='{svg.ink}' opacity='0.16'/>\n")
+    shapes.push(ring_style.write(ring.number, ring.number_point(), :middle))
+    placer.keep_clear(ring.number_room())
   }
 
   Html.join(shapes)

@@ -1,11 +1,15 @@
 // Puts each page and favorite on its spoke, as far from the center as its effort says.
 part proofs/layout
 
+import vectors { vec2 }
 import ./board { home }
+import ./effort
+import ./lettering { Style }
 import ./routes { Route }
 import ./scale { Pixels, Scale }
 import ./space { Point, Rect, Space }
 import ./survey { Survey }
+import ./svg
 import ./wedges { Spoke, Wedge, Wedges }
 
 pub data Spot { radius: Pixels, angle: F64, wedge: Size }
@@ -43,8 +47,8 @@ spec fn Layout.is_to_scale(self, survey: Survey) -> Bool {
     }
 }
 
-// Starts with a small hub, and widens it until no two markers touch. That always ends, since every
-// marker has an angle of its own.
+// Starts with a small hub, and widens it until no marker touches another or a ring's number. That
+// always ends, since every marker has an angle of its own, and none is straight up.
 pub fn lay_out(survey: Survey) -> Layout {
   claim is_in_order(survey.routes, result.pages)
   claim result.is_to_scale(survey)
@@ -93,8 +97,27 @@ pub fn Layout.markers(self) -> List<Rect> {
   (@pages + @favorites).filter_map(found => found.map(each => each.marker()))
 }
 
+pub data Ring { radius: F64, number: Text }
+
+pub const ring_style = Style { size: 13, color: svg.faint_ink }
+
+pub fn Layout.rings(self) -> List<Ring> {
+  List.filled_by(@scale.ring_count, index => {
+    ring_effort = @scale.ring_effort * (index + 1)
+    Ring { radius: scale.to_float(@scale.radius(ring_effort)), number: effort.show(ring_effort) }
+  })
+}
+
+// A ring's number stands on top of it.
+pub fn Ring.number_point(self) -> Point { vec2(0.0, -@radius - 8) }
+
+pub fn Ring.number_room(self) -> Rect {
+  Rect.around(@number_point(), ring_style.width(@number) + 4, 14)
+}
+
 fn Layout.is_crowded(self) -> Bool {
   var taken = Space()
+  for ring in @rings() { taken.occupy(ring.number_room()) }
   for marker in @markers() {
     if not taken.is_free(marker) { return true }
     taken.occupy(marker)
