@@ -87,6 +87,11 @@ test "a ring's long number isn't covered by the page beside it" {
   expect seen.rings()[0].digits.distance(marker_of(seen, "P0").at) > 9.9
 }
 
+test "home's name is in a tooltip when it's cut short" {
+  file = draw(survey_of("page: Main menu for school"))
+  expect file.contains("…</text>") and file.contains("<title>Main menu for school</title>")
+}
+
 test "every number in the picture is finite" (sample: Sample) {
   file = draw(survey_of(sample.file()), max_detours: 100).lower_ascii()
   expect not file.contains("nan") and not file.contains("inf")
