@@ -92,6 +92,22 @@ test "home's name is in a tooltip when it's cut short" {
   expect file.contains("…</text>") and file.contains("<title>Main menu for school</title>")
 }
 
+test "whatever is cut short is whole in a tooltip" (sample: Sample, length: u8) {
+  var text = sample.file(), names = List<Text>()
+  for name in ["P0", "P1", "P2", "P3", "P4", "P5", "yes", "no", "more", "stop"] {
+    longer = name + "x".repeat(Int(length))
+    text = text.replace(name, longer)
+    names.push(longer)
+  }
+
+  seen = SeenMap(draw(survey_of(text)))
+  for words in seen.words_in("text") {
+    start = words.trim_prefix("“").strip_suffix("…") else continue
+    name = names.first_where(each => each.starts_with(start)) else panic("only names are cut short")
+    expect seen.words_in("title").any(tip => tip.starts_with(name))
+  }
+}
+
 test "every number in the picture is finite" (sample: Sample) {
   file = draw(survey_of(sample.file()), max_detours: 100).lower_ascii()
   expect not file.contains("nan") and not file.contains("inf")

@@ -118,6 +118,15 @@ pub fn SeenMap.markers(self) -> List<Marker> {
   })
 }
 
+// The words in every element of one kind, such as "text", wherever it is.
+pub fn SeenMap.words_in(self, element: Str) -> List<Text> { words_among(@shapes, element) }
+
+fn words_among(shapes: [Shape], element: Str) -> List<Text> {
+  shapes.flat_map(shape => {
+    if shape.tag.name == element { [shape.text] } else { words_among(shape.parts, element) }
+  })
+}
+
 pub data Ring { radius: F64, effort: F64, digits: Area }
 
 // A ring's number stands on top of it.
