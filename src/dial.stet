@@ -3,6 +3,7 @@ import markup
 import vectors { vec2 }
 import ./board { home }
 import ./layout { Layout, Spot, ring_style }
+import ./lettering { Style }
 import ./placement { Placer }
 import ./scale { to_float }
 import ./space { Point, Rect, polar }
@@ -22,7 +23,7 @@ pub fn draw(survey: Survey, layout: Layout, edit placer: Placer) -> Drawing {
     shallows(survey, layout),
     rings(layout, edit placer),
     route_lines(survey, layout, edit placer),
-    home_disc(edit placer),
+    home_disc(survey.name(home), edit placer),
     page_markers(survey, layout),
     favorite_markers(survey, layout),
   ]
@@ -107,10 +108,18 @@ fn trace_elbow(from: Spot, to: Spot) -> List<Point> {
     + space.along(outer - inner, share => polar(inner + share * (outer - inner), to.angle))
 }
 
-fn home_disc(edit placer: Placer) -> Html {
+fn home_disc(name: Str, edit placer: Placer) -> Html {
   radius = layout.home_radius
   placer.keep_clear(Rect.around(vec2(0.0, 0.0), 2 * radius, 2 * radius))
-  "<circle r='{number(radius)}' fill='{svg.paper}' stroke='{svg.ink}' stroke-width='3'/>\n"
+
+  style = Style { size: 17, color: svg.ink, is_bold: true }
+  words = style.write(style.shortened(name, 2 * radius - 10), vec2(0.0, 0.0), :middle)
+  """
+    <g><title>{name}</title>
+    <circle r="{number(radius)}" fill="{svg.paper}" stroke="{svg.ink}" stroke-width="3"/>
+    {words}</g>
+
+    """
 }
 
 fn page_markers(survey: Survey, layout: Layout) -> Html {

@@ -44,7 +44,7 @@ pub fn draw(survey: Survey, layout: Layout, arrows: [Arrow], edit placer: Placer
     bounds = bounds.joined(rect)
   }
 
-  Drawing { shapes: Html.join(leaders + tags + [home_name(survey)]), bounds }
+  Drawing { shapes: Html.join(leaders + tags), bounds }
 }
 
 // Pages come first, from the center outward, since there's least room there.
@@ -84,10 +84,4 @@ fn leader(label: Label, rect: Rect) -> Html {
   to = rect.grown(-3).nearest_to(label.marker)
   from = space.toward(label.marker, to, label.kind.marker_radius)
   "<path d='M{pair(from)}L{pair(to)}' stroke='{svg.faint_ink}'/>\n"
-}
-
-fn home_name(survey: Survey) -> Html {
-  style = Style { size: 17, color: svg.ink, is_bold: true }
-  name = style.shortened(survey.name(home), 2 * layout.home_radius - 10)
-  style.write(name, vec2(0.0, 0.0), :middle)
 }

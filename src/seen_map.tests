@@ -111,9 +111,11 @@ fn Shape.look(self) -> Look {
 
 pub data Marker { look: Look, at: Point, tip: Text }
 
+// Home's disc isn't among these.
 pub fn SeenMap.markers(self) -> List<Marker> {
   @shapes.filter_map(shape => {
     title = try shape.parts.first_where(part => part.tag.name == "title")
+    if shape.position() == center { return none }
     Marker { look: shape.look(), at: shape.position(), tip: title.text }
   })
 }
