@@ -83,3 +83,10 @@ test "wraps at spaces where it can, and loses nothing" {
   style = Style { size: 10, color: "black" }
   expect style.wrapped("a b cc ありがとう", 30) == ["a b cc", "あり", "がと", "う"]
 }
+
+// Chromium measured these in Liberation Sans, which has Arial's widths, and Noto Color Emoji.
+test "wide letters, dashes and hearts get all the room that they take" {
+  style = Style { size: 1000, color: "black" }
+  (text, measured) = each(("❤\u{fe0f}", 1248.0), ("—", 1000.0), ("Ж", 923.0), ("O", 778.0))
+  expect style.width(text) >= measured
+}
