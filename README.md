@@ -82,8 +82,12 @@ Only tested, against a slow model that tries every walk through generated boards
 - How ties are broken, the middle phrase's effort, which buttons count as detours, and the order of
   pages, favorites and detours.
 
-Reading the board file, pointing out its mistakes and matching spellings are only tested too. No test
-uses a real font, so that words fit their labels rests on an estimate.
+Reading the board file, pointing out its mistakes and matching spellings are only tested too. So is
+that labels, markers, arrowheads and the rings' numbers stay in sight, on boards of up to 40 pages.
+
+That words fit their labels rests on an estimate. Where Chromium and a font with Arial's widths are
+installed, test/fonts.py checks it for Latin, Greek, Cyrillic, Hebrew, and common symbols and emoji.
+Other scripts and fonts aren't tested.
 
 That `--out` isn't the board file is checked on every run. It's proved that no file is saved without
 that check, or after a mistake was found in the board.

@@ -1,5 +1,5 @@
 // Measures and writes text. The viewer chooses the font, so a width is an estimate, which is meant
-// to be a little generous for Arial and the fonts that stand in for it.
+// to be a little generous for Arial and the fonts that stand in for it. test/fonts.py tries it.
 import markup
 import unicode
 import unicode/wrapping
@@ -16,13 +16,29 @@ pub fn Style.width(self, text: Str) -> F64 {
 
 fn em_width(c: Char) -> F64 {
   match c {
-    'i' | 'j' | 'l' | '\'' | '’' => 0.24
-    ' ' | 'f' | 't' | 'I' | '.' | ',' | ':' | ';' | '!' => 0.29
-    'r' | '-' | '(' | ')' | '“' | '”' => 0.35
-    'm' | 'w' | 'M' | 'W' | '@' | '%' | '…' => 0.9
-    'A'..='Z' | '&' => 0.72
-    ' '..='~' => 0.56
-    else => 0.66 * F64(unicode.char_width(c))
+    ' ' | 'i' | 'j' | 'l' | 'I' | '.' | ',' | '\'' | '‘' | '’' => 0.28
+    'f' | 't' | ':' | ';' | '!' | '·' => 0.34
+    'r' | '-' | '(' | ')' => 0.37
+    '“' | '”' => 0.47
+    '0'..='9' | 'a' | 'c' | 'e' | 'k' | 's' | 'v' | 'x' | 'y' | 'z' => 0.56
+    'G' | 'O' | 'Q' | 'w' => 0.78
+    'm' | 'M' | '%' | 'ŵ' | 'π' | 'ψ' | 'ω' | 'ώ' | 'ф' | 'ш' | 'щ' | 'ы' | 'ю' | 'њ' => 0.89
+    'W' | '@' | 'Æ' | 'æ' | 'Œ' | 'œ' | 'Щ' | 'Ю' | 'Љ' | 'љ' | 'Њ' => 1.06
+    'A'..='Z' | '&' => 0.73
+    ' '..='~' => 0.59
+    // This makes an emoji of what's before it, which may be as narrow as a digit.
+    '\u{fe0f}' => 0.7
+    else => em_width_by_category(c)
+  }
+}
+
+fn em_width_by_category(c: Char) -> F64 {
+  match (unicode.char_width(c), unicode.category(c)) {
+    (0, _) => 0
+    (2, _) | (_, :other_symbol | :currency_symbol) => 1.32
+    (_, :uppercase_letter) => 0.95
+    (_, :lowercase_letter | :other_letter) => 0.7
+    else => 1
   }
 }
 
