@@ -62,6 +62,8 @@ Proved, for every board and all weights, in any run that finishes:
 - The route to each page, phrase and favorite, and through each detour, is one that she can take, and
   its waits, presses and effort are exact. So is a detour's extra effort.
 - If there's any way to a page, a phrase or a favorite, it has a route, and no way to it is cheaper.
+- A button that she can get to, and that opens a page for more than its cheapest route, is a detour
+  unless it was found to lead back the way she came. Finding that is only tested.
 - A page is found to have no way back exactly when she can get to it and no buttons lead from it to
   home.
 - None of her favorites is left out. One is missing only if no button says it, and out of reach only
@@ -79,8 +81,8 @@ Only tested, against a slow model that tries every walk through generated boards
   above. They check that every marker is there, its look, its place against the numbered and dotted
   rings, the wedges, where each line and arrow starts and ends, the labels and the panel.
 - The report's tables.
-- How ties are broken, the middle phrase's effort, which buttons count as detours, and the order of
-  pages, favorites and detours.
+- How ties are broken, the middle phrase's effort, which buttons lead back the way she came, and the
+  order of pages, favorites and detours.
 
 Reading the board file, pointing out its mistakes and matching spellings are only tested too. So is
 that labels, markers, arrowheads and the rings' numbers stay in sight, on boards of up to 40 pages.

@@ -4,7 +4,7 @@ part proofs/hazards
 import graph { Graph }
 import ./board { Board, home }
 import ./effort { Effort, Weights }
-import ./routes { Choice, Route, are_real, ends_on, target_of }
+import ./routes { Choice, Route, are_real, ends_on, price, target_of }
 import ./tree { Tree }
 
 // Says for each page whether she can get to it, but can't get home from it.
@@ -73,11 +73,28 @@ pub data Detour {
 pub fn detours(board: Board, weights: Weights, routes: [Route?], tree: Tree) -> List<Detour> {
   proved require are_real(board, weights, routes)
   claim every detour in result { is_long_way(board, weights, routes, detour) }
+  claim every button: Choice {
+    is_listed_if_costly(board, weights, routes, tree, result, button)
+  }
 
   var found = List<Detour>()
   for page, reached in routes {
+    invariant every detour in found { is_long_way(board, weights, routes, detour) }
+    invariant every done: Choice {
+      if done.page < page {
+        is_listed_if_costly(board, weights, routes, tree, found, done)
+      }
+    }
+
     route_here = reached else continue
     for index, each in board.pages[page].buttons {
+      invariant every detour in found { is_long_way(board, weights, routes, detour) }
+      invariant every done: Choice {
+        if done.page < page or (done.page == page and done.button < index) {
+          is_listed_if_costly(board, weights, routes, tree, found, done)
+        }
+      }
+
       to = each.opens else continue
       is_way_back = tree.passes(to: page, through: to)
       if is_way_back { continue }

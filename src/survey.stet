@@ -24,6 +24,9 @@ pub type Survey {
   claim every detour in @detours {
     hazards.is_long_way(@board, @preferences.weights, @routes, detour)
   }
+  claim every button: Choice {
+    hazards.is_listed_if_costly(@board, @preferences.weights, @routes, @tree, @detours, button)
+  }
   claim phrases.are_cheapest(@board, @preferences.weights, @routes, @phrases)
   claim phrases.are_listed(@preferences.favorites, @favorites)
   claim every favorite in @favorites { phrases.is_rated(@phrases, @buried_above, favorite) }

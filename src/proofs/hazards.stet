@@ -29,6 +29,26 @@ pub spec fn is_long_way(board: Board, weights: Weights, routes: [Route?], detour
     and detour.extra > 0
 }
 
+// If the button opens a page for more than that page's route, it's listed, unless the tree says
+// that it leads back the way she came.
+pub spec fn is_listed_if_costly(
+  board: Board,
+  weights: Weights,
+  routes: [Route?],
+  tree: Tree,
+  listed: [Detour],
+  button: Choice,
+) -> Bool {
+  to = target_of(board, button) else return true
+  if button.page >= routes.size or to >= routes.size { return true }
+  before = routes[button.page] else return true
+  cheapest = routes[to] else return true
+  before.effort.units + price(board, weights, button) <= cheapest.effort.units
+    or (tree.passes(to: button.page, through: to) returns _
+      and tree.passes(to: button.page, through: to))
+    or any detour in listed { detour.button == button }
+}
+
 spec fn has_link(board: Board, from: Int, to: Int) -> Bool {
   0 <= from < board.pages.size
     and any button in board.pages[from].buttons { button.opens is some(target) and target == to }
