@@ -80,15 +80,9 @@ pub fn detours(board: Board, weights: Weights, routes: [Route?], tree: Tree) -> 
   var found = List<Detour>()
   for page, reached in routes {
     invariant every detour in found { is_long_way(board, weights, routes, detour) }
-    invariant every done: Choice {
-      if done.page < page {
-        is_listed_if_costly(board, weights, routes, tree, found, done)
-      }
-    }
 
     route_here = reached else continue
     for index, each in board.pages[page].buttons {
-      invariant every detour in found { is_long_way(board, weights, routes, detour) }
       invariant every done: Choice {
         if done.page < page or (done.page == page and done.button < index) {
           is_listed_if_costly(board, weights, routes, tree, found, done)
