@@ -13,6 +13,12 @@
   the way she came, for more effort than that page's cheapest route.
 - **Can a favorite take several buttons,** as in "I want" and then "juice"? We assume that one
   button says all of it.
+- **Should something that's nearly a link be a mistake?** Only `->` opens a page. So `→ Food`, as a
+  word processor may write it, is a phrase, and `--> Food` says "-" and opens Food. We could refuse
+  both, but then no button could say such a thing.
+- **Does her board have Hebrew or Arabic on it?** We assume that it reads from left to right. The
+  counts are right either way, but in the panel a number can land on the far side of such a name,
+  away from its word "waits". We could set each name apart, or lay the panel out from the right.
 
 ## Rules that must always hold
 1. The effort shown is exactly my waits and presses on a route that I can really take, weighted as I
