@@ -1,18 +1,6 @@
 # Notes
 
 ## Open questions about the spec
-- **How does her device scan?** We assume that the highlight starts on the first row of a page, and
-  on the first button of a row, and that every choice takes two presses, even in a row with one
-  button. Some devices skip that second press, or pause before the first row.
-- **Where does a route start?** We count every route from home, and assume that a page stays open
-  after a phrase is spoken, unless the button names another page. A button that goes back to
-  "wherever I was" has to be written as a link to one page.
-- **How deep is too deep?** She can say. If she doesn't, a favorite is buried when it costs more
-  than the board's middle phrase.
-- **What is a costly detour?** We take it to be a button that leads on to a page, and not back along
-  the way she came, for more effort than that page's cheapest route.
-- **Can a favorite take several buttons,** as in "I want" and then "juice"? We assume that one
-  button says all of it.
 - **Should something that's nearly a link be a mistake?** Only `->` opens a page. So `→ Food`, as a
   word processor may write it, is a phrase, and `--> Food` says "-" and opens Food. We could refuse
   both, but then no button could say such a thing.
@@ -32,6 +20,14 @@
 6. My board file is never overwritten, and a mistake in it is pointed out and never guessed at.
 
 ## Other rules
+- The highlight starts on the first row of a page, and on the first button of a row, with no pause
+  before it. Every choice takes two presses, even in a row with one button.
+- Every route starts from home. A page stays open after a phrase is spoken, unless the button names
+  another page. A button that goes back to "wherever I was" has to be written as a link to one page.
+- Unless she gives a limit, a favorite is buried when it costs more than the board's middle phrase.
+- A costly detour is a button that leads on to a page, and not back along the way she came, for more
+  effort than that page's cheapest route.
+- One button says all of a favorite. It isn't built from several, as in "I want" and then "juice".
 - Of two routes with the same effort, the one with fewer presses wins, then the one with fewer waits,
   and then the one whose last button is earlier in the file.
 - Page names and phrases match whatever their case, spacing or style of apostrophe. Accents and other
