@@ -60,3 +60,81 @@ test "a board that can't be read exits with 2" with scenarios {
       == CommandResult { exit_code: 2, stderr: "effort-map: \"x\": no such file or folder\n" }
   })
 }
+
+// The board is refused with this message, and nothing is printed or saved.
+fn expect_refused(text: Str, message: Str) {
+  with_board(text, () => {
+    for command in ["board", "board --report", "board -o map.svg"] {
+      expect run_command(command)
+        == CommandResult { exit_code: 1, stderr: "effort-map: {message}\n" }
+    }
+
+    expect read_file("map.svg") is none
+  })
+}
+
+test "an arrow in a row that isn't quite -> is shown, with how to write a link" with scenarios {
+  (text, line, mark) = each(
+    (
+      "favorite: Louder\npage: Home\n| -> Quick | Yes | No | Help | -> Music\n"
+        + "page: Quick\n| → Music | -> Home\npage: Music\n| Louder | -> Home\n",
+      5,
+      "→",
+    ),
+    ("page: Home\n| Yes | --> Food\npage: Food\n| Water | -> Home\n", 2, "-->"),
+    ("page: Home\n| Yes | -> Food\npage: Food\n| Water | I'm full –> Home\n| —> Home\n", 4, "–>"),
+    ("page: Home\n| Yes | No\n| ← | →\n", 3, "→"),
+  )
+  expect_refused(text, "line {line}: a row can't have {mark} in it. A link is written ->")
+}
+
+test "such an arrow is a mistake in a favorite" with scenarios {
+  expect_refused(
+    "# Her favorites\nfavorite: I'm hungry —> Food\n"
+      + "page: Home\n| I'm hungry -> Food\npage: Food\n| -> Home\n",
+    "line 2: a favorite can't have —> in it",
+  )
+}
+
+test "such an arrow is a mistake in a page's name" with scenarios {
+  expect_refused(
+    "page: Home\n| Yes\npage: Food → Drinks\n| Water | -> Home\n",
+    "line 3: a page's name can't have → in it",
+  )
+}
+
+test "a title or a comment may have such an arrow, and other signs are phrases" with scenarios {
+  text = """
+    # Home --> Math → Home
+    title: Spring → Summer
+    favorite: 3 > 2
+    page: Home
+    | - -> Math | => Math
+    page: Math
+    | 3 > 2 | -> Home
+    """
+  stdout = """
+    Spring → Summer
+    A wait counts 1, and a press counts 1.
+    A favorite is buried above 3, the effort of the middle phrase.
+
+    Favorites
+    Effort  Waits  Presses  Phrase  Verdict  Route
+         4      0        4  3 > 2   buried   Home > Math, row 1, button 1
+
+    Pages
+    Effort  Waits  Presses  Page  Opened from
+         0      0        0  Home
+         2      0        2  Math  Home, row 1, button 1
+
+    Phrases
+    Effort  Waits  Presses  Phrase   Cheapest button
+         2      0        2  -        Home, row 1, button 1
+         3      1        2  => Math  Home, row 1, button 2
+         4      0        4  3 > 2    Math, row 1, button 1
+
+    """
+  with_board(text, () => {
+    expect run_command("board --report") == CommandResult { stdout }
+  })
+}
