@@ -87,6 +87,48 @@ test "refuses a favorite that was copied from a row with its link or its neighbo
   expect mistake_in(text) == (4, :bad_favorite)
 }
 
+// Every run of up to four signs that an arrow might be made of, as it's typed and as it's seen.
+fn runs_of_signs() -> List<(Text, Text)> {
+  var runs: List<(Text, Text)> = [("", "")]
+  for _ in 0..4 {
+    var longer: List<(Text, Text)> = [("", "")]
+    for (typed, seen) in runs {
+      for sign in "-–—−=> →➡".chars { longer.push(("{typed}{sign}", "{seen}{sign}")) }
+      for invisible in "\u{200d}\u{fe0f}".chars { longer.push(("{typed}{invisible}", seen)) }
+    }
+
+    runs = longer
+  }
+
+  runs
+}
+
+test "signs are refused just when one of the four arrows is seen among them" {
+  for (typed, seen) in runs_of_signs() {
+    is_refused = ["→", "-->", "–>", "—>"].any(mark => seen.contains(mark))
+    expect mistake_in("# {typed}\ntitle: a{typed}\npage: A") is none
+
+    for line in [
+      "| {typed}A",
+      "| a | b{typed}",
+      "| {typed} -> A",
+      "page: b{typed}",
+      "favorite: {typed}A",
+    ] {
+      mistake = mistake_in("page: A\n{line}")
+      if is_refused {
+        expect mistake is some((2, _))
+      } else if not seen.contains("->") {
+        expect mistake is none
+      }
+    }
+
+    if not is_refused and seen.count("->") == 1 and seen.ends_with("->") {
+      expect parse("page: A\n| {typed} A").board.pages[0].buttons[0].opens == 0
+    }
+  }
+}
+
 test "an invisible character changes nothing, wherever it's pasted into plain text" {
   text = "# Note\nwait: 1.5\nfavorite: a b\n\npage: A\n| a b | | c -> B\npage: B\n| -> A\n"
   plain = parse(text)
