@@ -1,9 +1,6 @@
 # Notes
 
 ## Open questions about the spec
-- **Should something that's nearly a link be a mistake?** Only `->` opens a page. So `→ Food`, as a
-  word processor may write it, is a phrase, and `--> Food` says "-" and opens Food. We could refuse
-  both, but then no button could say such a thing.
 - **Does her board have Hebrew or Arabic on it?** We assume that it reads from left to right. The
   counts are right either way, but in the panel a number can land on the far side of such a name,
   away from its word "waits". We could set each name apart, or lay the panel out from the right.
@@ -18,6 +15,8 @@
 5. None of my favorites is left out. Each is shown at its cheapest button, or I'm told that it's
    missing or out of reach.
 6. My board file is never overwritten, and a mistake in it is pointed out and never guessed at.
+7. A row, a page's name or a favorite with `→`, `-->`, `–>` or `—>` in it is always pointed out, and
+   never counted as a link or a phrase.
 
 ## Other rules
 - The highlight starts on the first row of a page, and on the first button of a row, with no pause
@@ -48,4 +47,5 @@
   and the marker's tooltip has all of it.
 - Names and phrases can't contain `|`, `->` or control characters. Only the first mistake in a board
   is reported.
+- An invisible character inside one of the four refused arrows doesn't hide it.
 - A soft line break (U+2028 or U+2029) is a mistake, since it may or may not be meant to end a row.

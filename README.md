@@ -33,6 +33,9 @@ A board is a UTF-8 text file. The first page is home, and everything but a page 
 
 - Each row starts with `|`. `Yes` says a phrase, `-> Food` opens a page, and `I'm hungry -> Food`
   does both. An empty cell still costs a wait, so leave it out if her device skips it.
+- Only `->` makes a link. Four marks that look like it are mistakes anywhere in a row, a page's name
+  or a favorite: `→`, `-->`, `–>` (with an en dash) and `—>` (with an em dash). A title or a comment
+  may have them. Any other arrow, such as `=>` or `➡`, is read as part of a phrase.
 - `wait` and `press` say what one step of the highlight and one press cost her. Each is 1 by default,
   and can be from 0 to 1000000, with up to three decimal places.
 - A favorite is buried if it costs more than `buried above`, or without that line, more than the

@@ -20,6 +20,9 @@ pub type Problem =
   | page_twice(Text)
   | row_before_page
   | no_page_after_arrow
+  | false_arrow_in_row(Text)
+  | false_arrow_in_page_name(Text)
+  | false_arrow_in_favorite(Text)
   | unknown_page(Text)
   | no_pages
 
@@ -38,6 +41,9 @@ pub fn Problem.message(self) -> Text {
     :page_twice(name) => "there's already a page called \"{name}\""
     :row_before_page => "a row needs a \"page:\" line above it"
     :no_page_after_arrow => "expected a page's name after ->"
+    :false_arrow_in_row(mark) => "a row can't have {mark} in it. A link is written ->"
+    :false_arrow_in_page_name(mark) => "a page's name can't have {mark} in it"
+    :false_arrow_in_favorite(mark) => "a favorite can't have {mark} in it"
     :unknown_page(name) => "there's no page called \"{name}\""
     :no_pages => "the board has no pages. Start one with a line such as \"page: Home\""
   }
@@ -101,10 +107,15 @@ fn without_strays(line: Str) -> Text {
   if line.is_ascii() { return line }
   unicode.graphemes(line)
     .map(grapheme => {
-      visible = unicode.split_where(grapheme, unicode.is_default_ignorable).join("")
+      visible = visible_part(grapheme)
       if visible.is_ascii() or visible.is_blank() { visible } else { Text(grapheme) }
     })
     .join("")
+}
+
+fn visible_part(text: Str) -> Text {
+  if text.is_ascii() { return text }
+  unicode.split_where(text, unicode.is_default_ignorable).join("")
 }
 
 table Setting  | label: Str     | may_repeat: Bool {
@@ -127,8 +138,7 @@ fn Reader.set(edit self, setting: Setting, value: Str) {
     :wait => @preferences.weights.wait = parse_weight(value) else fail Problem.bad_weight
     :press => @preferences.weights.press = parse_weight(value) else fail Problem.bad_weight
     :buried_above => @preferences.buried_above = parse_limit(value) else fail Problem.bad_limit
-    :favorite if has_row_marks(value) => fail Problem.bad_favorite
-    :favorite => @preferences.favorites.push(value)
+    :favorite => @add_favorite(value)
     :page => @add_page(value)
   }
 }
@@ -143,7 +153,23 @@ fn parse_limit(text: Str) -> Effort? {
 // A row is split at these, so no button could say such a text, or open a page by that name.
 fn has_row_marks(text: Str) -> Bool { text.contains("|") or text.contains("->") }
 
+// Each of these may or may not be meant as a link. The last two have an en dash and an em dash.
+const false_arrows: List<Text> = ["→", "-->", "–>", "—>"]
+
+// An invisible character can be left after a long dash, where it mustn't hide an arrow.
+fn false_arrow_in(text: Str) -> Text? {
+  visible = visible_part(text)
+  try false_arrows.first_where(mark => visible.contains(mark))
+}
+
+fn Reader.add_favorite(edit self, phrase: Str) {
+  if false_arrow_in(phrase) is some(mark) { fail Problem.false_arrow_in_favorite(mark) }
+  if has_row_marks(phrase) { fail Problem.bad_favorite }
+  @preferences.favorites.push(phrase)
+}
+
 fn Reader.add_page(edit self, name: Str) {
+  if false_arrow_in(name) is some(mark) { fail Problem.false_arrow_in_page_name(mark) }
   if has_row_marks(name) { fail Problem.bad_page_name }
   key = board.key(name)
   if @page_numbers.has(key) { fail Problem.page_twice(name) }
@@ -155,6 +181,7 @@ fn Reader.add_page(edit self, name: Str) {
 
 // An empty cell has no button, but the highlight still stops on it, so it keeps its column.
 fn Reader.add_row(edit self, cells: Str, line: Int) {
+  if false_arrow_in(cells) is some(mark) { fail Problem.false_arrow_in_row(mark) }
   if @pages.is_empty() { fail Problem.row_before_page }
   page = @pages.size - 1
   edit buttons = @pages[page].buttons
