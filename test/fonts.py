@@ -85,11 +85,14 @@ def misfits(picture):
 
 
 characters = [chr(code) for first, last in RANGES for code in range(first, last + 1)]
-characters = [c for c in characters if c.isprintable() and c != "|"] + EMOJI
+characters = [c for c in characters if c.isprintable() and c not in "|→"] + EMOJI
 # The number keeps a capital's name apart from its small letter's.
 names = [f"{c * 60} {number}" for number, c in enumerate(characters)]
 
 pictures = [draw_names(names[at:at + 20]) for at in range(0, len(names), 20)]
+# Only a title may have this arrow.
+Path("board.txt").write_text(f"title: {'→' * 60}\npage: Home", encoding="utf-8")
+pictures.append(draw("board.txt"))
 found = measure(pictures + [draw(Path(__file__).parent / "../examples/maya.txt")])
 if not found["has_arial_widths"]:
     skip("there's no font with Arial's widths")
