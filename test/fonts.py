@@ -1,13 +1,8 @@
 #!/usr/bin/env python3
 """Has Chromium set the built program's pictures in real fonts, and checks that the words fit."""
-import html
-import json
-import os
-import re
-import shutil
-import subprocess
-import sys
 from pathlib import Path
+
+from browser import draw, measure, skip
 
 # Latin, Greek, Cyrillic, Hebrew, Vietnamese, punctuation, money, arrows, symbols and faces.
 RANGES = [
@@ -38,31 +33,11 @@ found.textContent = JSON.stringify({
 """
 
 
-def skip(reason):
-    Path(os.environ["SKIP_FILE"]).write_text(reason)
-    sys.exit(0)
-
-
-def draw(board):
-    return subprocess.check_output([os.environ["PROGRAM"], board], encoding="utf-8")
-
-
 def draw_names(names):
     """Each name is a page, which is bold, and a favorite, which isn't."""
     board = "buried above: 1000\npage: Home\n" + "".join(f"| {name} -> {name}\n" for name in names)
     board += "".join(f"favorite: {name}\npage: {name}\n| -> Home\n" for name in names)
-    Path("board.txt").write_text(board, encoding="utf-8")
-    return draw("board.txt")
-
-
-def measure(pictures):
-    browser = shutil.which("chromium") or skip("Chromium isn't installed")
-    Path("page.html").write_text("<meta charset=utf-8>" + "".join(pictures) + MEASURE, "utf-8")
-    command = [browser, "--headless", "--user-data-dir=profile", "--dump-dom", "page.html"]
-    if os.geteuid() == 0:
-        command.append("--no-sandbox")  # Chromium has no sandbox for root.
-    page = subprocess.run(command, capture_output=True, check=True, encoding="utf-8", timeout=120)
-    return json.loads(html.unescape(re.search('<pre id="found">(.*)</pre>', page.stdout)[1]))
+    return draw(board)
 
 
 def misfits(picture):
@@ -91,9 +66,9 @@ names = [f"{c * 60} {number}" for number, c in enumerate(characters)]
 
 pictures = [draw_names(names[at:at + 20]) for at in range(0, len(names), 20)]
 # Only a title may have this arrow.
-Path("board.txt").write_text(f"title: {'→' * 60}\npage: Home", encoding="utf-8")
-pictures.append(draw("board.txt"))
-found = measure(pictures + [draw(Path(__file__).parent / "../examples/maya.txt")])
+pictures.append(draw(f"title: {'→' * 60}\npage: Home"))
+example = (Path(__file__).parent / "../examples/maya.txt").read_text("utf-8")
+found = measure(pictures + [draw(example)], MEASURE)
 if not found["has_arial_widths"]:
     skip("there's no font with Arial's widths")
 
