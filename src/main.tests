@@ -138,3 +138,38 @@ test "a title or a comment may have such an arrow, and other signs are phrases" 
     expect run_command("board --report") == CommandResult { stdout }
   })
 }
+
+test "the report has Hebrew names just as she wrote them" with scenarios {
+  text = """
+    buried above: 6
+    favorite: מים
+    page: בית
+    | כן | לא | -> אוכל
+    page: אוכל
+    | -> בית | מים
+    """
+  stdout = """
+    Effort map
+    A wait counts 1, and a press counts 1.
+    A favorite is buried above 6.
+
+    Favorites
+    Effort  Waits  Presses  Phrase  Verdict  Route
+         7      3        4  מים     buried   בית > אוכל, row 1, button 2
+
+    Pages
+    Effort  Waits  Presses  Page  Opened from
+         0      0        0  בית
+         4      2        2  אוכל  בית, row 1, button 3
+
+    Phrases
+    Effort  Waits  Presses  Phrase  Cheapest button
+         2      0        2  כן      בית, row 1, button 1
+         3      1        2  לא      בית, row 1, button 2
+         7      3        4  מים     אוכל, row 1, button 2
+
+    """
+  with_board(text, () => {
+    expect run_command("board --report") == CommandResult { stdout }
+  })
+}
