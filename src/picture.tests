@@ -108,6 +108,34 @@ test "whatever is cut short is whole in a tooltip" (sample: Sample, length: u8) 
   }
 }
 
+test "her Hebrew is isolated from the program's words on every line" (seed: u32, length: u8) {
+  var text = "title: כותרת\n{full_sample(seed).file()}"
+  for index, name in ["P0", "P1", "P2", "P3", "P4", "P5", "yes", "no", "more", "stop"] {
+    text = text.replace(name, "א".repeat(index + 1) + " אב".repeat(Int(length) % 40))
+  }
+
+  seen = SeenMap(draw(survey_of(text)))
+  for line in seen.words_in("text") + seen.words_in("title") {
+    var is_isolated = false
+    for c in line.chars {
+      if c != ' ' { expect is_isolated == (c is 'א'..='ת' | '…' | '\u{2069}') }
+      if c is '\u{2067}' | '\u{2069}' { is_isolated = not is_isolated }
+    }
+
+    expect not is_isolated
+  }
+}
+
+test "a Hebrew route never leaves a count on one line and its word on the next" {
+  seen = SeenMap(draw(survey_of("favorite: Hi\npage: {"א".repeat(each(1..100))}\n| | Hi")))
+  expect seen.words_in("text").any(line => line.ends_with("1 wait, 2 presses"))
+}
+
+test "a board with nothing that runs from right to left gets no direction marks" (sample: Sample) {
+  file = draw(survey_of(sample.file().replace("P1", "Été Жук ありがとう ❤")))
+  expect not file.chars.any(c => c is '\u{2066}'..='\u{2069}')
+}
+
 test "every number in the picture is finite" (sample: Sample) {
   file = draw(survey_of(sample.file()), max_detours: 100).lower_ascii()
   expect not file.contains("nan") and not file.contains("inf")
