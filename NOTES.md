@@ -1,9 +1,9 @@
 # Notes
 
 ## Open questions about the spec
-- **Does her board have Hebrew or Arabic on it?** We assume that it reads from left to right. The
-  counts are right either way, but in the panel a number can land on the far side of such a name,
-  away from its word "waits". We could set each name apart, or lay the panel out from the right.
+- **May a long left-to-right route wrap between a count and its word,** as in "3" and then "waits"?
+  We assume so, since a board with no right-to-left letters is to keep its look. After a route with
+  a right-to-left name, the counts move to the next line together. We could do that for every route.
 
 ## Rules that must always hold
 1. The effort shown is exactly my waits and presses on a route that I can really take, weighted as I
@@ -17,6 +17,8 @@
 6. My board file is never overwritten, and a mistake in it is pointed out and never guessed at.
 7. A row, a page's name or a favorite with `→`, `-->`, `–>` or `—>` in it is always pointed out, and
    never counted as a link or a phrase.
+8. In the picture, each number stays beside the word that says what it counts, whatever language my
+   board is in.
 
 ## Other rules
 - The highlight starts on the first row of a page, and on the first button of a row, with no pause
@@ -43,6 +45,8 @@
   then those that open as many, and then the rest. Each group starts with the greatest extra effort.
   The picture draws the first few, and the report lists them all.
 - Favorites are listed with the worst off first: missing, out of reach, and then by effort.
+- A name in Arabic digits is set apart like one in Arabic letters, since it too could turn a route
+  round.
 - Labels stay level and don't cover each other, a marker or an arrowhead. A long one is cut short,
   and the marker's tooltip has all of it.
 - Names and phrases can't contain `|`, `->` or control characters. Only the first mistake in a board

@@ -33,6 +33,8 @@ A board is a UTF-8 text file. The first page is home, and everything but a page 
 
 - Each row starts with `|`. `Yes` says a phrase, `-> Food` opens a page, and `I'm hungry -> Food`
   does both. An empty cell still costs a wait, so leave it out if her device skips it.
+- Write a row's buttons in the order in which the highlight visits them, even if it moves from right
+  to left on her device.
 - Only `->` makes a link. Four marks that look like it are mistakes anywhere in a row, a page's name
   or a favorite: `→`, `-->`, `–>` (with an en dash) and `—>` (with an em dash). A title or a comment
   may have them. Any other arrow, such as `=>` or `➡`, is read as part of a phrase.
@@ -58,6 +60,8 @@ route. The numbers are efforts.
 | A dashed orange arrow | A button that opens a page for more than its cheapest route |
 
 The panel gives the route to each favorite, and lists the favorites and pages that can't be reached.
+It reads from left to right in any language, and so does a route, with home first. Each name, phrase
+or title reads in its own direction, which is that of its first letter.
 
 ## What's proved and what's tested
 
@@ -93,6 +97,10 @@ that labels, markers, arrowheads and the rings' numbers stay in sight, on boards
 That words fit their labels rests on an estimate. Where Chromium and a font with Arial's widths are
 installed, test/fonts.py checks it for Latin, Greek, Cyrillic, Hebrew, and common symbols and emoji.
 Other scripts and fonts aren't tested.
+
+That Hebrew or Arabic names don't move the words and numbers beside them is only tested. Where
+Chromium is installed, test/directions.py measures the order of every line, and of each tooltip's
+text when it's set as a line.
 
 That `--out` isn't the board file is checked on every run. It's proved that no file is saved without
 that check, or after a mistake was found in the board.

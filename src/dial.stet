@@ -2,6 +2,7 @@
 import markup
 import vectors { vec2 }
 import ./board { home }
+import ./direction { isolated }
 import ./layout { Layout, Spot, ring_style }
 import ./lettering { Style }
 import ./placement { Placer }
@@ -23,7 +24,7 @@ pub fn draw(survey: Survey, layout: Layout, edit placer: Placer) -> Drawing {
     shallows(survey, layout),
     rings(layout, edit placer),
     route_lines(survey, layout, edit placer),
-    home_disc(survey.name(home), edit placer),
+    home_disc(isolated(survey.name(home)), edit placer),
     page_markers(survey, layout),
     favorite_markers(survey, layout),
   ]
@@ -133,7 +134,7 @@ fn page_markers(survey: Survey, layout: Layout) -> Html {
       svg.page_marker(color_of(spot.wedge))
     }
 
-    markers.push(marker("page", spot, "{survey.name(page)}: {route.summary()}", shape))
+    markers.push(marker("page", spot, "{isolated(survey.name(page))}: {route.summary()}", shape))
   }
 
   Html.join(markers)
@@ -143,7 +144,7 @@ fn favorite_markers(survey: Survey, layout: Layout) -> Html {
   var markers = List<Html>()
   for index, favorite in survey.favorites {
     :found(found) = favorite.standing else continue
-    tip = "{favorite.text}: {found.route.summary()}"
+    tip = "{isolated(favorite.text)}: {found.route.summary()}"
     markers.push(
       marker("favorite", layout.favorite(index), tip, svg.favorite_marker(found.is_buried))
     )

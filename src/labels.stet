@@ -3,6 +3,7 @@ import markup
 import vectors { vec2 }
 import ./arrows { Arrow }
 import ./board { home }
+import ./direction { isolated }
 import ./effort
 import ./layout { Layout }
 import ./lettering { Style }
@@ -56,7 +57,7 @@ fn labels(survey: Survey, layout: Layout) -> List<Label> {
     all.push(Label {
       kind: if is_trap { :trap } else { :page },
       marker: layout.page(page).point(),
-      name: survey.name(page),
+      name: isolated(survey.name(page)),
       note: effort.show(route.effort) + (if is_trap { ", no way back" } else { "" }),
     })
   }
@@ -66,7 +67,7 @@ fn labels(survey: Survey, layout: Layout) -> List<Label> {
     all.push(Label {
       kind: if found.is_buried { :buried } else { :favorite },
       marker: layout.favorite(index).point(),
-      name: "“{favorite.text}”",
+      name: "“{isolated(favorite.text)}”",
       note: effort.show(found.route.effort),
     })
   }

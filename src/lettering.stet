@@ -3,6 +3,7 @@
 import markup
 import unicode
 import unicode/wrapping
+import ./direction
 import ./space { Point }
 import ./svg { number }
 
@@ -51,7 +52,7 @@ pub fn Style.shortened(self, text: Str, max_width: F64) -> Text {
     kept += grapheme
   }
 
-  "{kept.trim_end()}…"
+  direction.closed("{kept.trim_end()}…")
 }
 
 // Breaks text into lines at its spaces, or anywhere in a word that's too wide, as a sentence in
@@ -73,6 +74,7 @@ pub fn Style.wrapped(self, text: Str, max_width: F64) -> List<Text> {
     lines.push(line)
   }
 
+  direction.isolate_across(edit lines)
   lines
 }
 

@@ -2,6 +2,7 @@
 import markup
 import vectors { vec2 }
 import ./arrows
+import ./direction { isolated }
 import ./effort { Effort }
 import ./hazards { Detour }
 import ./lettering { Style }
@@ -24,7 +25,7 @@ type Column { left: F64, y: F64, shapes: List<Html> = [] }
 
 pub fn draw(survey: Survey, drawn_detours: [Detour], left: F64, top: F64) -> Drawing {
   var column = Column { left, y: top }
-  column.paragraph(survey.preferences.title, title_style, inset: 0)
+  column.paragraph(isolated(survey.preferences.title), title_style, inset: 0)
   column.y += 4
   column.paragraph("The further from the center, the more effort.", body_style, inset: 0)
   column.paragraph(survey.weights_sentence(), body_style, inset: 0)
@@ -51,26 +52,39 @@ fn Column.favorites(edit self, survey: Survey) {
     match favorite.standing {
       :missing => @lost_favorite(favorite, "missing", "It isn't on any page.")
       :out_of_reach(button) => {
-        reason = "It's on {survey.name(button.page)}, which can't be reached."
+        reason = "It's on {isolated(survey.name(button.page))}, which can't be reached."
         @lost_favorite(favorite, "out of reach", reason)
       }
       :found(found) => {
         amount = effort.show(found.route.effort)
         marker = svg.favorite_marker(found.is_buried)
         if found.is_buried {
-          @entry(marker, favorite.text, "buried, {amount}", warning_style)
+          @entry(marker, isolated(favorite.text), "buried, {amount}", warning_style)
         } else {
-          @entry(marker, favorite.text, amount)
+          @entry(marker, isolated(favorite.text), amount)
         }
 
-        @detail("{survey.trail(found.route)} · {found.route.count.summary()}")
+        @route(survey.trail(found.route, isolated), found.route.count.summary())
       }
     }
   }
 }
 
+// A number that ended a line of right-to-left names would seem to start the last of them. So there
+// the counts move to the next line together.
+fn Column.route(edit self, trail: Str, counts: Str) {
+  whole = "{trail} · {counts}"
+  is_torn = direction.has_right_to_left(trail)
+    and detail_style.wrapped(whole, width - indent).last() is some(line)
+    and not line.ends_with(counts)
+  if not is_torn { return @detail(whole) }
+
+  @paragraph("{trail} ·", detail_style, inset: indent)
+  @detail(counts)
+}
+
 fn Column.lost_favorite(edit self, favorite: Favorite, verdict: Str, reason: Str) {
-  @entry(svg.lost_marker(), favorite.text, verdict, warning_style)
+  @entry(svg.lost_marker(), isolated(favorite.text), verdict, warning_style)
   @detail(reason)
 }
 
@@ -79,7 +93,7 @@ fn Column.detours(edit self, survey: Survey, drawn: [Detour]) {
   @heading("Costly detours")
   marker = arrows.shape(vec2(-13.0, 0.0), vec2(-6.0, 0.0), vec2(14.0, 0.0))
   for detour in drawn {
-    ends = "{survey.name(detour.button.page)} to {survey.name(detour.to)}"
+    ends = "{isolated(survey.name(detour.button.page))} to {isolated(survey.name(detour.to))}"
     @entry(marker, ends, "+{effort.show(detour.extra)}")
     costs =
       "{effort.show(detour.route.effort)}, not {effort.show(detour.route.effort - detour.extra)}"
@@ -91,14 +105,14 @@ fn Column.detours(edit self, survey: Survey, drawn: [Detour]) {
 }
 
 fn Column.traps(edit self, survey: Survey) {
-  names = survey.traps().map(((page, _)) => survey.name(page))
+  names = survey.traps().map(((page, _)) => isolated(survey.name(page)))
   if names.is_empty() { return }
   @heading("Pages with no way back")
   @entry(svg.trap_marker(), names.join(", "))
 }
 
 fn Column.unreachable_pages(edit self, survey: Survey) {
-  names = survey.unreachable_pages().map(page => survey.name(page))
+  names = survey.unreachable_pages().map(page => isolated(survey.name(page)))
   if names.is_empty() { return }
   @heading("Pages that can't be reached")
   @entry(svg.lost_marker(), names.join(", "))

@@ -1,6 +1,7 @@
 // Puts the whole map together as an SVG file.
 import ./arrows
 import ./dial
+import ./direction { isolated }
 import ./labels
 import ./layout
 import ./panel
@@ -23,5 +24,6 @@ pub fn draw(survey: Survey, max_detours: Size = default_max_detours) -> Text {
 
   map = round_part.under(arrows.draw(detours)).under(names)
   whole = map.under(panel.draw(survey, drawn_detours, map.bounds.right + margin, map.bounds.top))
-  svg.document(survey.preferences.title, Drawing { ..whole, bounds: whole.bounds.grown(margin) })
+  title = isolated(survey.preferences.title)
+  svg.document(title, Drawing { ..whole, bounds: whole.bounds.grown(margin) })
 }

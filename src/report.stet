@@ -29,7 +29,7 @@ fn favorites(survey: Survey) -> Text {
     :out_of_reach(button) => no_costs + [favorite.text, "out of reach", place(survey, button)]
     :found(found) => {
       verdict = if found.is_buried { "buried" } else { "ok" }
-      route = "{survey.trail(found.route)}, {survey.position(found.button)}"
+      route = "{survey.trail(found.route, name => name)}, {survey.position(found.button)}"
       costs(found.route) + [favorite.text, verdict, route]
     }
   })

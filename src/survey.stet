@@ -93,8 +93,8 @@ pub fn Survey.unreachable_pages(self) -> List<Size> {
 }
 
 // Names the pages on which a route's choices are made, as in "Home > Chat > Jokes".
-pub fn Survey.trail(self, route: Route) -> Text {
-  route.choices(@routes).map(choice => @name(choice.page)).join(" > ")
+pub fn Survey.trail(self, route: Route, show_name: fn(Str) -> Text) -> Text {
+  route.choices(@routes).map(choice => show_name(@name(choice.page))).join(" > ")
 }
 
 // Says where a button is, as in "row 2, button 1".
