@@ -1,9 +1,7 @@
 # Notes
 
 ## Open questions about the spec
-- **May a long left-to-right route wrap between a count and its word,** as in "3" and then "waits"?
-  We assume so, since a board with no right-to-left letters is to keep its look. After a route with
-  a right-to-left name, the counts move to the next line together. We could do that for every route.
+None.
 
 ## Rules that must always hold
 1. The effort shown is exactly my waits and presses on a route that I can really take, weighted as I
@@ -19,6 +17,12 @@
    never counted as a link or a phrase.
 8. In the picture, each number stays beside the word that says what it counts, whatever language my
    board is in.
+9. If I add any or all of the suggested buttons, each of those favorites then costs exactly what was
+   promised, and every page and every other phrase costs what it did.
+10. No cell is suggested twice or already has a button, and no favorite is refused a cheaper free
+    cell that it may have.
+11. Every buried, missing or out-of-reach favorite gets one suggestion, or "no room" when there
+    really is none.
 
 ## Other rules
 - The highlight starts on the first row of a page, and on the first button of a row, with no pause
@@ -47,9 +51,15 @@
 - Favorites are listed with the worst off first: missing, out of reach, and then by effort.
 - A name in Arabic digits is set apart like one in Arabic letters, since it too could turn a route
   round.
+- When a route in the panel wraps, its counts move to the next line together. So do a suggestion's
+  row and button, its uses, and what it saves.
 - Labels stay level and don't cover each other, a marker or an arrowhead. A long one is cut short,
   and the marker's tooltip has all of it.
 - Names and phrases can't contain `|`, `->` or control characters. Only the first mistake in a board
-  is reported.
+  is reported. Reading stops at a line that can't be read, so a `grid:` below it isn't applied.
+- A grid and uses are written in the digits 0 to 9, with no sign, comma or point. Their words, "by"
+  and "a day", match whatever their case, as a setting's name does.
+- The rings reach as far as the costliest suggestion, and the wedges make room for each one, so the
+  same page may be in a different place with `--suggest`.
 - An invisible character inside one of the four refused arrows doesn't hide it.
 - A soft line break (U+2028 or U+2029) is a mistake, since it may or may not be meant to end a row.
