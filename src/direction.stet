@@ -14,7 +14,7 @@ fn is_right_to_left(c: Char) -> Bool {
     | 0x1e800..=0x1efff
 }
 
-pub fn has_right_to_left(text: Str) -> Bool { text.chars.any(is_right_to_left) }
+fn has_right_to_left(text: Str) -> Bool { text.chars.any(is_right_to_left) }
 
 // Every name, phrase or title of hers goes through this on its way into the picture. Its direction
 // is stated, and not left to the viewer, because the line that it wraps onto may start with a word

@@ -70,13 +70,11 @@ fn Column.favorites(edit self, survey: Survey) {
   }
 }
 
-// A number that ended a line of right-to-left names would seem to start the last of them. So there
-// the counts move to the next line together.
+// The counts move to the next line together, so that no number is parted from its word.
 fn Column.route(edit self, trail: Str, counts: Str) {
   whole = "{trail} · {counts}"
-  is_torn = direction.has_right_to_left(trail)
-    and detail_style.wrapped(whole, width - indent).last() is some(line)
-    and not line.ends_with(counts)
+  is_torn =
+    detail_style.wrapped(whole, width - indent).last() is some(line) and not line.ends_with(counts)
   if not is_torn { return @detail(whole) }
 
   @paragraph("{trail} ·", detail_style, inset: indent)

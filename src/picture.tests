@@ -126,8 +126,9 @@ test "her Hebrew is isolated from the program's words on every line" (seed: u32,
   }
 }
 
-test "a Hebrew route never leaves a count on one line and its word on the next" {
-  seen = SeenMap(draw(survey_of("favorite: Hi\npage: {"א".repeat(each(1..100))}\n| | Hi")))
+test "a route never leaves a count on one line and its word on the next" {
+  name = each("א", "a").repeat(each(1..100))
+  seen = SeenMap(draw(survey_of("favorite: Hi\npage: {name}\n| | Hi")))
   expect seen.words_in("text").any(line => line.ends_with("1 wait, 2 presses"))
 }
 
