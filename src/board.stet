@@ -12,10 +12,18 @@ pub data Page { name: Text, buttons: List<Button> = [] }
 
 pub data Board { pages: List<Page> } where is_complete(pages)
 
+pub type GridSide = Int where 1 <= it <= 100
+
+// The room that every page has.
+pub data Grid { rows: GridSide, columns: GridSide }
+
+pub fn Grid.has(self, row: Size, column: Size) -> Bool { row < @rows and column < @columns }
+
 pub data Preferences {
   title: Text = "Effort map",
   weights: Weights = Weights {},
   buried_above: Effort? = none,
+  grid: Grid? = none,
   favorites: List<Text> = [],
 }
 
@@ -30,6 +38,9 @@ pub const presses_per_choice = 2
 
 // The highlight starts on the first row, and after a press, on that row's first button.
 pub fn Button.count(self) -> Count { Count { waits: @row + @column, presses: presses_per_choice } }
+
+// Says where a cell is, as in "row 2, button 1".
+pub fn position(row: Size, column: Size) -> Text { "row {row + 1}, button {column + 1}" }
 
 // Two names or phrases are the same if their keys are. Case doesn't count, and nor does what a
 // keyboard chooses for her: the style of an apostrophe, or whether a symbol is shown as an emoji.

@@ -1,6 +1,6 @@
 // Reads the text that describes a board. README.md has the format.
 import unicode
-import ./board { Board, Button, Page, Preferences }
+import ./board { Board, Button, Grid, GridSide, Page, Preferences }
 import ./effort { Effort, Weight }
 
 pub data BoardFile { board: Board, preferences: Preferences }
@@ -15,6 +15,8 @@ pub type Problem =
   | set_twice(Text)
   | bad_weight
   | bad_limit
+  | bad_grid
+  | outside_grid(Text)
   | bad_favorite
   | bad_page_name
   | page_twice(Text)
@@ -31,11 +33,13 @@ pub fn Problem.message(self) -> Text {
     :control_character => "this line has a control character in it"
     :soft_line_break => "this line has a soft line break in it. Replace that with an ordinary one"
     :unknown_line => "expected a row that starts with |, or one of title:, wait:, press:, "
-      + "buried above:, favorite: and page:"
+      + "buried above:, grid:, favorite: and page:"
     :no_value(name) => "there's nothing after \"{name}:\""
     :set_twice(name) => "\"{name}:\" was already given"
     :bad_weight => "a weight is a number from 0 to 1000000, with at most 3 decimal places"
     :bad_limit => "expected an effort of 0 or more, with at most 3 decimal places"
+    :bad_grid => "a grid is written as in \"grid: 5 by 6\", with whole numbers from 1 to 100"
+    :outside_grid(position) => "{position} is outside the grid"
     :bad_favorite => "a favorite is just what one button says, so it can't have | or -> in it"
     :bad_page_name => "a page's name can't have | or -> in it"
     :page_twice(name) => "there's already a page called \"{name}\""
@@ -52,10 +56,14 @@ pub fn Problem.message(self) -> Text {
 // A button may open a page that's further down the file, so links are looked up at the end.
 type Link { line: Int, page: Size, button: Size, target: Text }
 
+// The grid may be further down too, so where each row's last button is has to be kept.
+type RowEnd { line: Int, row: Size, column: Size }
+
 type Reader {
   pages: List<Page> = [],
   page_numbers: Map<Text, Size> = Map(),
   links: List<Link> = [],
+  row_ends: List<RowEnd> = [],
   next_row: Size = 0,
   preferences: Preferences = Preferences {},
   settings_given: Set<Text> = Set(),
@@ -64,20 +72,31 @@ type Reader {
 pub fn parse(text: Str) -> BoardFile {
   var reader = Reader {}
   for index, line in text.trim_prefix("\u{feff}").lines() {
-    reader.read_line(line, index + 1) catch problem { fail Mistake { line: index + 1, problem } }
+    reader.read_line(line, index + 1) catch problem {
+      fail reader.first_outside_grid() else Mistake { line: index + 1, problem }
+    }
   }
 
+  outside_grid = reader.first_outside_grid()
   Reader { pages, page_numbers, links, preferences, .. } = take reader
   if pages.is_empty() { fail Mistake { line: 1, problem: :no_pages } }
 
   var linked = pages
   for link in links {
+    if outside_grid is some(earlier) and earlier.line < link.line { break }
     target = page_numbers.get(board.key(link.target))
       else fail Mistake { line: link.line, problem: :unknown_page(link.target) }
     linked[link.page].buttons[link.button].opens = target
   }
 
+  if outside_grid is some(mistake) { fail mistake }
   BoardFile { board: Board { pages: linked }, preferences }
+}
+
+fn Reader.first_outside_grid(self) -> Mistake? {
+  grid = try @preferences.grid
+  end = try @row_ends.first_where(each => not grid.has(each.row, each.column))
+  Mistake { line: end.line, problem: :outside_grid(board.position(end.row, end.column)) }
 }
 
 fn Reader.read_line(edit self, raw_line: Str, line_number: Int) {
@@ -123,6 +142,7 @@ table Setting  | label: Str     | may_repeat: Bool {
   wait         | "wait"         | false
   press        | "press"        | false
   buried_above | "buried above" | false
+  grid         | "grid"         | false
   favorite     | "favorite"     | true
   page         | "page"         | true
 }
@@ -138,6 +158,7 @@ fn Reader.set(edit self, setting: Setting, value: Str) {
     :wait => @preferences.weights.wait = parse_weight(value) else fail Problem.bad_weight
     :press => @preferences.weights.press = parse_weight(value) else fail Problem.bad_weight
     :buried_above => @preferences.buried_above = parse_limit(value) else fail Problem.bad_limit
+    :grid => @preferences.grid = parse_grid(value) else fail Problem.bad_grid
     :favorite => @add_favorite(value)
     :page => @add_page(value)
   }
@@ -148,6 +169,15 @@ fn parse_weight(text: Str) -> Weight? { Weight.of(try Effort.read(text)) }
 fn parse_limit(text: Str) -> Effort? {
   limit = try Effort.read(text)
   if limit >= 0 { limit } else { none }
+}
+
+fn parse_grid(text: Str) -> Grid? {
+  lower = text.lower_ascii()
+  (rows, some(columns)) = lower.cut_text(" by ") else return none
+  Grid {
+    rows: try GridSide.of(try rows.parse_digits(10)),
+    columns: try GridSide.of(try columns.parse_digits(10)),
+  }
 }
 
 // A row is split at these, so no button could say such a text, or open a page by that name.
@@ -196,6 +226,10 @@ fn Reader.add_row(edit self, cells: Str, line: Int) {
 
     says: Text? = if phrase.is_blank() { none } else { phrase.trim() }
     buttons.push(Button { row: @next_row, column, says })
+  }
+
+  if buttons.last() is some(last) and last.row == @next_row {
+    @row_ends.push(RowEnd { line, row: last.row, column: last.column })
   }
 
   @next_row += 1

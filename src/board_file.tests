@@ -87,6 +87,39 @@ test "refuses a favorite that was copied from a row with its link or its neighbo
   expect mistake_in(text) == (4, :bad_favorite)
 }
 
+test "reads a grid, wherever it's given" {
+  text = each("grid: 1 by 100\npage: A\n| a", "page: A\n| a\nGrid:1  BY 100")
+  expect parse(text).preferences.grid == Grid { rows: 1, columns: 100 }
+}
+
+test "refuses a grid with a wrong form or number, or a second one" {
+  grid = each("5", "5x6", "5by6", "5 by", "by 6", "5 by 6 by 7", "5 by 6 buttons")
+  expect mistake_in("grid: {grid}") == (1, :bad_grid)
+  for side in ["0", "101", "-1", "+5", "5.0", "five", "99999999999999999999"] {
+    expect mistake_in("grid: {side} by 6") == (1, :bad_grid)
+    expect mistake_in("grid: 5 by {side}") == (1, :bad_grid)
+  }
+
+  expect mistake_in("grid: 5 by 6\ngrid: 5 by 6") == (2, :set_twice("grid"))
+}
+
+test "a button outside the grid is a mistake on its row's line, and an empty cell isn't" {
+  (row, column, button) = (each(0..4), each(0..5), each("Hi", "-> A"))
+  pages = "page: A\n| a\npage: B\n{"|\n".repeat(row)}{"|".repeat(column)}| {button} | | | |\n|\n|"
+  mistake = mistake_in(each("grid: 2 by 3\n{pages}", "\n{pages}\ngrid: 2 by 3"))
+  if row < 2 and column < 3 {
+    expect mistake is none
+  } else {
+    expect mistake == (5 + row, :outside_grid("row {row + 1}, button {column + 1}"))
+  }
+}
+
+test "of a button outside the grid and another mistake, the earlier is reported" {
+  other = each("| -> Nowhere", "nonsense")
+  expect mistake_in("grid: 2 by 1\npage: A\n| a | b\n{other}") is some((3, :outside_grid(_)))
+  expect mistake_in("grid: 2 by 1\npage: A\n{other}\n| a | b") is some((3, _))
+}
+
 // Every run of up to four signs that an arrow might be made of, as it's typed and as it's seen.
 fn runs_of_signs() -> List<(Text, Text)> {
   var runs: List<(Text, Text)> = [("", "")]

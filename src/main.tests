@@ -173,3 +173,10 @@ test "the report has Hebrew names just as she wrote them" with scenarios {
     expect run_command("board --report") == CommandResult { stdout }
   })
 }
+
+test "a button outside the grid is refused, though the grid comes last" with scenarios {
+  expect_refused(
+    "page: Home\n| Yes | No | |\n| Help | | Stop\n| Again\ngrid: 2 by 2\n",
+    "line 3: row 2, button 3 is outside the grid",
+  )
+}

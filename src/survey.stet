@@ -100,7 +100,7 @@ pub fn Survey.trail(self, route: Route, show_name: fn(Str) -> Text) -> Text {
 // Says where a button is, as in "row 2, button 1".
 pub fn Survey.position(self, choice: Choice) -> Text {
   button = @board.pages[choice.page].buttons[choice.button]
-  "row {button.row + 1}, button {button.column + 1}"
+  board.position(button.row, button.column)
 }
 
 pub fn Survey.weights_sentence(self) -> Text {
