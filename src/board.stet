@@ -19,13 +19,19 @@ pub data Grid { rows: GridSide, columns: GridSide }
 
 pub fn Grid.has(self, row: Size, column: Size) -> Bool { row < @rows and column < @columns }
 
+// How many times a day she says a favorite.
+pub type Uses = Int where 0 <= it <= 1000
+
 pub data Preferences {
   title: Text = "Effort map",
   weights: Weights = Weights {},
   buried_above: Effort? = none,
   grid: Grid? = none,
   favorites: List<Text> = [],
+  given_uses: Map<Text, Uses> = Map(),  // By each favorite's key.
 }
+
+pub fn Preferences.uses_of(self, favorite: Str) -> Uses { @given_uses.get(key(favorite)) else 1 }
 
 // Whether there's a home page, and every page that a button opens is there.
 fn is_complete(pages: [Page]) -> Bool {

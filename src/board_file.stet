@@ -1,6 +1,6 @@
 // Reads the text that describes a board. README.md has the format.
 import unicode
-import ./board { Board, Button, Grid, GridSide, Page, Preferences }
+import ./board { Board, Button, Grid, GridSide, Page, Preferences, Uses }
 import ./effort { Effort, Weight }
 
 pub data BoardFile { board: Board, preferences: Preferences }
@@ -18,6 +18,9 @@ pub type Problem =
   | bad_grid
   | outside_grid(Text)
   | bad_favorite
+  | bad_uses
+  | uses_without_phrase
+  | different_uses(Uses)
   | bad_page_name
   | page_twice(Text)
   | row_before_page
@@ -40,7 +43,11 @@ pub fn Problem.message(self) -> Text {
     :bad_limit => "expected an effort of 0 or more, with at most 3 decimal places"
     :bad_grid => "a grid is written as in \"grid: 5 by 6\", with whole numbers from 1 to 100"
     :outside_grid(position) => "{position} is outside the grid"
-    :bad_favorite => "a favorite is just what one button says, so it can't have | or -> in it"
+    :bad_favorite => "a favorite is just what one button says, so it can't have | or -> in it. "
+      + "Its uses may follow it, as in \"Yes | 6 a day\""
+    :bad_uses => "a favorite's uses are a whole number from 0 to 1000, as in \"Yes | 6 a day\""
+    :uses_without_phrase => "expected a phrase before |"
+    :different_uses(earlier) => "this favorite was already given as {earlier} a day"
     :bad_page_name => "a page's name can't have | or -> in it"
     :page_twice(name) => "there's already a page called \"{name}\""
     :row_before_page => "a row needs a \"page:\" line above it"
@@ -192,10 +199,26 @@ fn false_arrow_in(text: Str) -> Text? {
   try false_arrows.first_where(mark => visible.contains(mark))
 }
 
-fn Reader.add_favorite(edit self, phrase: Str) {
-  if false_arrow_in(phrase) is some(mark) { fail Problem.false_arrow_in_favorite(mark) }
+fn Reader.add_favorite(edit self, value: Str) {
+  if false_arrow_in(value) is some(mark) { fail Problem.false_arrow_in_favorite(mark) }
+  (before_bar, after_bar) = value.cut_last('|')
+  phrase = before_bar.trim()
   if has_row_marks(phrase) { fail Problem.bad_favorite }
+  if after_bar is some(text) { @set_uses(phrase, parse_uses(text.trim())) }
   @preferences.favorites.push(phrase)
+}
+
+fn parse_uses(text: Str) -> Uses {
+  lower = text.lower_ascii()
+  digits = lower.strip_suffix(" a day") else fail Problem.bad_favorite
+  number = digits.parse_digits(10) else fail Problem.bad_uses
+  Uses.of(number) else fail Problem.bad_uses
+}
+
+fn Reader.set_uses(edit self, phrase: Str, uses: Uses) {
+  if phrase.is_empty() { fail Problem.uses_without_phrase }
+  first = @preferences.given_uses.get_or_insert(board.key(phrase), uses)
+  if first != uses { fail Problem.different_uses(first) }
 }
 
 fn Reader.add_page(edit self, name: Str) {

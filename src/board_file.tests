@@ -120,6 +120,34 @@ test "of a button outside the grid and another mistake, the earlier is reported"
   expect mistake_in("grid: 2 by 1\npage: A\n{other}\n| a | b") is some((3, _))
 }
 
+test "a favorite's uses come from any of its lines, and are 1 if none gives them" {
+  preferences = parse("""
+    favorite: I'm OK
+    favorite: I’M ok | 1000 a day
+    favorite: i'm ok|1000  A Day
+    favorite: I'm OK
+    favorite: Never | 0 a day
+    favorite: 6 a day
+    page: Home
+    """).preferences
+  expect preferences.favorites.map(favorite => "{favorite}={preferences.uses_of(favorite)}")
+    == ["I'm OK=1000", "I’M ok=1000", "i'm ok=1000", "I'm OK=1000", "Never=0", "6 a day=1"]
+}
+
+test "refuses uses with a wrong form or number" {
+  for number in ["1001", "-1", "+6", "1.5", "1,000", "six", "6 6", "99999999999999999999"] {
+    expect mistake_in("favorite: Hi | {number} a day") == (1, :bad_uses)
+  }
+
+  for rest in ["|", "| 6", "| a day", "| 6a day", "| 6 a week", "| 6 a day |", "| b | 6 a day"] {
+    expect mistake_in("favorite: Hi {rest}") == (1, :bad_favorite)
+  }
+
+  expect mistake_in("favorite: Hi -> A | 6 a day") == (1, :bad_favorite)
+  expect mistake_in("favorite: | 6 a day") == (1, :uses_without_phrase)
+  expect mistake_in("favorite: a | 1 a day\nfavorite: A | 0 a day") == (2, :different_uses(1))
+}
+
 // Every run of up to four signs that an arrow might be made of, as it's typed and as it's seen.
 fn runs_of_signs() -> List<(Text, Text)> {
   var runs: List<(Text, Text)> = [("", "")]

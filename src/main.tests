@@ -180,3 +180,11 @@ test "a button outside the grid is refused, though the grid comes last" with sce
     "line 3: row 2, button 3 is outside the grid",
   )
 }
+
+test "two different uses for one favorite are refused on the later line" with scenarios {
+  expect_refused(
+    "grid: 2 by 2\nfavorite: Yes | 3 a day\nfavorite: yes | 3 a day\nfavorite: YES | 4 a day\n"
+      + "page: Home\n| Yes\n",
+    "line 4: this favorite was already given as 3 a day",
+  )
+}

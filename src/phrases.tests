@@ -120,7 +120,7 @@ test "any favorite that's accepted is found once she puts it on a button" (piece
     }
   }
 
-  without_button = "favorite: {wanted}\npage: Home\n"
+  without_button = "favorite: {wanted}{each("", "| 2 a day")}\npage: Home\n"
   _ = board_file.parse(without_button) catch mistake {
     expect mistake.line == 1
     return
