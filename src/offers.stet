@@ -1,0 +1,44 @@
+// Finds the cheapest free cell on some pages.
+import ./board { Button }
+import ./free_cells { Cell, FreeCells }
+import ./routes { Choice, Route }
+import ./survey { Survey }
+
+// A free cell, and the route to a new button there. That button isn't on the board, so the route's
+// last choice is just past the end of the page's buttons.
+pub data Offer { cell: Cell, route: Route }
+
+fn comes_first(a: Offer, b: Offer) -> Bool { a.route.is_better_than(b.route) }
+
+// One offer from each page that has room. An offer whose cell has been filled is only replaced when
+// it comes to the top, which is soon enough, since the page's next cell is no cheaper.
+pub type Offers { heap: Heap<Offer> }
+
+// Leaves out the pages that she can't reach, and those with no way back.
+pub fn Offers.new(survey: Survey, free: FreeCells, pages: [Size]) -> Offers {
+  var offers = Offers { heap: Heap() }
+  for page in pages { offers.add_nearest(survey, free, page) }
+  offers
+}
+
+fn Offers.add_nearest(edit self, survey: Survey, free: FreeCells, page: Size) {
+  if nearest_offer(survey, free, page) is some(offer) { @heap.push(offer, comes_first) }
+}
+
+fn nearest_offer(survey: Survey, free: FreeCells, page: Size) -> Offer? {
+  to_page = try survey.routes[page]
+  if survey.is_trap[page] { return none }
+  cell = try free.nearest[page]
+  count = to_page.count.plus(Button { row: cell.row, column: cell.column }.count())
+  last = Choice { page, button: survey.board.pages[page].buttons.size }
+  Offer { cell, route: Route { count, effort: survey.preferences.weights.effort(count), last } }
+}
+
+pub fn Offers.cheapest(edit self, survey: Survey, free: FreeCells) -> Offer? {
+  loop {
+    best = try @heap.peek()
+    if not free.taken.has(best.cell) { return best }
+    @heap.pop(comes_first)
+    @add_nearest(survey, free, best.cell.page)
+  }
+}
