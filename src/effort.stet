@@ -23,6 +23,16 @@ pub fn Weights.effort(self, count: Count) -> Effort { @wait * count.waits + @pre
 
 pub fn show(effort: Effort) -> Text { effort.text().without_trailing_zeros() }
 
+// Many uses of many favorites can add up to more than an Effort holds.
+pub type Thousandths = i128 where it >= 0
+
+pub fn show_thousandths(amount: Thousandths) -> Text {
+  "{amount / 1000}.{Int(amount % 1000).zero_pad(3)}".without_trailing_zeros()
+}
+
+expect show_thousandths(0) == "0" and show_thousandths(10_050) == "10.05"
+expect show_thousandths(100_000_000_000_000_000_001) == "100000000000000000.001"
+
 test "weights multiply exactly" {
   weights = Weights { wait: 0.1, press: 2.5 }
   expect show(weights.effort(Count { waits: 3, presses: 4 })) == "10.3"

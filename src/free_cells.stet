@@ -3,6 +3,8 @@ import ./board { Board, Grid }
 
 pub data Cell { page: Size, row: Size, column: Size }
 
+pub fn Cell.position(self) -> Text { board.position(@row, @column) }
+
 pub type FreeCells {
   pub readonly grid: Grid,
   pub readonly taken: Set<Cell>,

@@ -5,14 +5,16 @@ import system
 import ./board_file
 import ./picture
 import ./report
+import ./suggestions { Suggestion, suggest }
 import ./survey { Survey }
 
 // Counts the waits and presses that it takes to reach everything on a speech board, and draws its
 // pages in rings by that effort, as an SVG.
 data Options {
   board: cli.File,
-  out: cli.File?,                               // save to this file, in place of printing
-  report: Bool,                                 // write tables of text, in place of the picture
+  out: cli.File?,  // save to this file, in place of printing
+  report: Bool,  // write tables of text, in place of the picture
+  suggest: Bool,  // suggest where to add the favorites that are hard to say
   detours: Size = picture.default_max_detours,  // draw at most this many detours
 }
 
@@ -38,7 +40,13 @@ claim never uses files except [files.read, io.save_or_print]
 
 fn run(options: Options) {
   survey = read_survey(options)
-  output = if options.report { report.write(survey) } else { picture.draw(survey, options.detours) }
+  suggestions = suggestions_if_asked(options, survey)
+  output = if options.report {
+    report.write(survey, suggestions)
+  } else {
+    picture.draw(survey, options.detours)
+  }
+
   write_output(options, output) catch io.Error(e) {
     fail Failure { exit_code: not_written, message: "the output wasn't written: {e}" }
   }
@@ -57,6 +65,16 @@ fn read_survey(options: Options) -> Survey {
   }
 
   Survey(file.board, file.preferences)
+}
+
+fn suggestions_if_asked(options: Options, survey: Survey) -> List<Suggestion>? {
+  if not options.suggest { return none }
+  grid = survey.preferences.grid else fail Failure {
+    exit_code: bad_command,
+    message: "--suggest needs the size of a page. Add a line such as \"grid: 5 by 6\" to the board",
+  }
+
+  suggest(survey, grid)
 }
 
 fn write_output(options: Options, output: Str) {

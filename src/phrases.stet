@@ -104,8 +104,11 @@ pub fn rate_favorites(wanted: [Text], phrases: Phrases, buried_above: Effort?) -
 fn standing(phrases: Phrases, key: Str, buried_above: Effort?) -> Standing {
   phrase = phrases.get(key) else return :missing
   route = phrase.route else return :out_of_reach(phrase.button)
-  is_buried = buried_above is some(limit) and route.effort > limit
-  :found(Found { button: phrase.button, route, is_buried })
+  :found(Found { button: phrase.button, route, is_buried: is_buried(route, buried_above) })
+}
+
+pub fn is_buried(route: Route, buried_above: Effort?) -> Bool {
+  buried_above is some(limit) and route.effort > limit
 }
 
 table Standing.sort_key(self) -> (Int, Effort) {

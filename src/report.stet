@@ -2,12 +2,14 @@
 import unicode
 import ./effort { Effort }
 import ./routes { Choice, Route }
+import ./suggestions { Suggestion, conclusion }
 import ./survey { Survey }
 
-pub fn write(survey: Survey) -> Text {
+pub fn write(survey: Survey, suggestions: List<Suggestion>? = none) -> Text {
   sections = [
     heading(survey),
     favorites(survey),
+    if suggestions is some(asked_for) { suggestion_table(survey, asked_for) } else { "" },
     page_table(survey, "Pages with no way back", survey.traps()),
     unreachable_pages(survey),
     detours(survey),
@@ -35,6 +37,24 @@ fn favorites(survey: Survey) -> Text {
   })
 
   section("Favorites", cost_columns + ["Phrase", "Verdict", "Route"], rows)
+}
+
+fn suggestion_table(survey: Survey, suggestions: [Suggestion]) -> Text {
+  rows = suggestions.map(suggestion => {
+    about: List<Text> = [
+      suggestion.favorite.text,
+      suggestion.verdict(survey).label,
+      "{suggestion.uses}",
+      suggestion.saving().map(effort.show_thousandths) else "-",
+    ]
+    offer = suggestion.offer else return no_costs + about + ["-"]
+    trail = survey.trail(offer.route, name => name)
+    costs(offer.route) + about + ["{trail}, {offer.cell.position()}"]
+  })
+
+  columns = cost_columns + ["Phrase", "Verdict", "Uses", "Saves", "Add at"]
+  listed = if rows.is_empty() { "Suggestions\n" } else { section("Suggestions", columns, rows) }
+  "{listed}{conclusion(suggestions)}\n"
 }
 
 fn unreachable_pages(survey: Survey) -> Text {

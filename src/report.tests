@@ -1,4 +1,5 @@
 import ./sample_boards { Phrase, Place, Sample, Walk, full_sample, shown, survey_of }
+import ./sample_plans { Plan, suggestions_for, tight_plan }
 
 fn report_of(text: Str) -> Text { write(survey_of(text)) }
 
@@ -130,4 +131,33 @@ fn favorite_row(sample: Sample, favorite: Phrase) -> Text {
   walk = sample.best_walk_saying(favorite) else return "-|-|-|{name}|out of reach|{named(first)}"
   verdict = if sample.is_buried(walk) { "buried" } else { "ok" }
   "{counted(sample, walk)}|{name}|{verdict}|{sample.trail_text(walk)}, {walk.last.position()}"
+}
+
+test "the suggestions are those that trying every cell finds" (plan: Plan) { expect_moves(plan) }
+
+test "the suggestions are those that trying every cell finds on tight boards" {
+  expect_moves(tight_plan(each(0..100)))
+}
+
+fn expect_moves(plan: Plan) {
+  survey = survey_of(plan.file())
+  rows: List<Text> = plan.moves().map(move => {
+    saves = if plan.saving(move) is some(amount) { "{shown(amount)}" } else { "-" }
+    about = "{move.phrase.name}|{plan.verdict(move)}|{plan.uses(move.phrase)}|{saves}"
+    walk = move.new else return "-|-|-|{about}|-"
+    "{counted(plan.sample, walk)}|{about}|{plan.sample.trail_text(walk)}, {walk.last.position()}"
+  })
+
+  report = write(survey, suggestions_for(survey))
+  if rows.is_empty() {
+    expect report.contains("\n\nSuggestions\n{plan.last_line()}\n\n")
+  } else {
+    expect rows_under(report, "Suggestions") == rows + [plan.last_line()]
+  }
+
+  // The rest is as it would be with no grid and no uses.
+  plain = report_of(plan.sample.file())
+  expect write(survey) == plain
+  expect report.split_text("\n\n").filter(part => not part.starts_with("Suggestions")).join("\n\n")
+    == plain
 }

@@ -84,6 +84,22 @@ fn Plan.walks_to_free_cells(self) -> List<Walk> {
 // How she says a favorite today, and how she would with its new button.
 pub data Move { phrase: Phrase, today: Walk?, new: Walk? }
 
+pub fn Plan.verdict(self, move: Move) -> Str {
+  walk = move.new else return "no room"
+  if @sample.is_buried(walk) { "buried" } else { "ok" }
+}
+
+// In thousandths.
+pub fn Plan.saving(self, move: Move) -> Int? {
+  (@sample.thousandths(try move.today) - @sample.thousandths(try move.new)) * @uses(move.phrase)
+}
+
+pub fn Plan.last_line(self) -> Text {
+  moves = @moves()
+  if moves.is_empty() { return "No favorite needs a new button." }
+  "In all, this saves {sample_boards.shown(moves.sum(move => @saving(move) else 0))} a day."
+}
+
 pub fn Plan.moves(self) -> List<Move> {
   sample = @sample
   var free = @walks_to_free_cells(), moves = List<Move>()
