@@ -5,21 +5,22 @@ title: Maya's board
 wait: 1
 press: 3
 buried above: 24
+grid: 5 by 6
 
-favorite: Wait, I'm not finished
-favorite: I love you
+favorite: Wait, I'm not finished | 20 a day
+favorite: I love you | 3 a day
 favorite: That's so funny
-favorite: Please move me
-favorite: My hip hurts
-favorite: Leave me alone
+favorite: Please move me | 8 a day
+favorite: My hip hurts | 6 a day
+favorite: Leave me alone | 2 a day
 favorite: Pizza, please
 favorite: Play Taylor Swift
 favorite: Text Jasmine
 favorite: I know the answer
 favorite: Hot chocolate
 favorite: Knock knock
-favorite: Merry Christmas
-favorite: Talk to me, not my mom
+favorite: Merry Christmas | 0 a day
+favorite: Talk to me, not my mom | 4 a day
 
 page: Home
 | -> Quick  | Yes       | No         | Wait, I'm not finished

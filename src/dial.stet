@@ -8,6 +8,7 @@ import ./lettering { Style }
 import ./placement { Placer }
 import ./scale { to_float }
 import ./space { Point, Rect, polar }
+import ./suggestions { Suggestion }
 import ./survey { Survey }
 import ./svg { Drawing, number, pair }
 
@@ -17,16 +18,23 @@ const wedge_colors: List<Text> = ["#2f74c0", "#2c8c57", "#7d56c2", "#0f8f9c", "#
 fn color_of(wedge: Size) -> Str { wedge_colors[wedge % wedge_colors.size] }
 
 // Tells the placer where everything is, so that the labels can keep off it.
-pub fn draw(survey: Survey, layout: Layout, edit placer: Placer) -> Drawing {
+pub fn draw(
+  survey: Survey,
+  suggestions: [Suggestion],
+  layout: Layout,
+  edit placer: Placer,
+) -> Drawing {
   for marker in layout.markers() { placer.keep_clear(marker) }
   layers = [
     wedges(layout),
     shallows(survey, layout),
     rings(layout, edit placer),
     route_lines(survey, layout, edit placer),
+    suggestion_lines(suggestions, layout, edit placer),
     home_disc(isolated(survey.name(home)), edit placer),
     page_markers(survey, layout),
     favorite_markers(survey, layout),
+    suggestion_markers(suggestions, layout),
   ]
   diameter = 2 * edge(layout)
   Drawing { shapes: Html.join(layers), bounds: Rect.around(vec2(0.0, 0.0), diameter, diameter) }
@@ -93,6 +101,18 @@ fn route_lines(survey: Survey, layout: Layout, edit placer: Placer) -> Html {
     """
 }
 
+// These are dashed, since she can't take them yet.
+fn suggestion_lines(suggestions: [Suggestion], layout: Layout, edit placer: Placer) -> Html {
+  var lines = List<Html>()
+  for index, suggestion in suggestions {
+    offer = suggestion.offer else continue
+    lines.push(elbow(layout.page(offer.cell.page), layout.suggestion(index), edit placer))
+  }
+
+  if lines.is_empty() { return "" }
+  "<g fill='none' stroke-width='1.2' stroke-dasharray='3 3'>{lines}</g>\n"
+}
+
 // The line goes round and then straight out, so its straight part is as long as the choice is
 // costly.
 fn elbow(from: Spot, to: Spot, edit placer: Placer) -> Html {
@@ -148,6 +168,17 @@ fn favorite_markers(survey: Survey, layout: Layout) -> Html {
     markers.push(
       marker("favorite", layout.favorite(index), tip, svg.favorite_marker(found.is_buried))
     )
+  }
+
+  Html.join(markers)
+}
+
+fn suggestion_markers(suggestions: [Suggestion], layout: Layout) -> Html {
+  var markers = List<Html>()
+  for index, suggestion in suggestions {
+    route = suggestion.route() else continue
+    tip = "{isolated(suggestion.favorite.text)}, if added: {route.summary()}"
+    markers.push(marker("suggestion", layout.suggestion(index), tip, svg.suggestion_marker()))
   }
 
   Html.join(markers)

@@ -8,7 +8,7 @@ fn food_hangs_from(text: Str) -> List<Text> {
   survey = survey_of(text)
   spots = layout.lay_out(survey)
   var placer = Placer()
-  shapes = draw(survey, spots, edit placer).shapes.into_text()
+  shapes = draw(survey, [], spots, edit placer).shapes.into_text()
   lines = shapes.lines().filter(line => line.contains("L{pair(spots.page(2).point())}"))
 
   [0, 1]

@@ -1,4 +1,4 @@
-// Names the pages, favorites and detours on the map.
+// Names the pages, favorites, suggestions and detours on the map.
 import markup
 import vectors { vec2 }
 import ./arrows { Arrow }
@@ -9,15 +9,17 @@ import ./layout { Layout }
 import ./lettering { Style }
 import ./placement { Placer }
 import ./space { Point, Rect }
+import ./suggestions { Suggestion }
 import ./survey { Survey }
 import ./svg { Drawing, number, pair }
 
-table Kind | fill: Str   | outline: Str | color: Str | is_bold: Bool | marker_radius: F64 {
-  page     | svg.paper   | "#c5ccd2"    | svg.ink    | true          | 7
-  trap     | svg.ink     | svg.ink      | svg.paper  | true          | 9
-  favorite | "#fff1b8"   | "#c79a12"    | svg.ink    | false         | 7
-  buried   | svg.crimson | svg.crimson  | svg.paper  | true          | 10
-  detour   | "#ffe6d1"   | svg.orange   | "#7a3400"  | false         | 0
+table Kind   | fill: Str   | outline: Str | color: Str | is_bold: Bool | marker_radius: F64 {
+  page       | svg.paper   | "#c5ccd2"    | svg.ink    | true          | 7
+  trap       | svg.ink     | svg.ink      | svg.paper  | true          | 9
+  favorite   | "#fff1b8"   | "#c79a12"    | svg.ink    | false         | 7
+  buried     | svg.crimson | svg.crimson  | svg.paper  | true          | 10
+  suggestion | svg.paper   | svg.ink      | svg.ink    | false         | 10
+  detour     | "#ffe6d1"   | svg.orange   | "#7a3400"  | false         | 0
 }
 
 type Label { kind: Kind, marker: Point, name: Text, note: Text }
@@ -26,9 +28,15 @@ const height = 22.0
 const padding = 7.0
 const max_name_width = 190.0
 
-pub fn draw(survey: Survey, layout: Layout, arrows: [Arrow], edit placer: Placer) -> Drawing {
+pub fn draw(
+  survey: Survey,
+  suggestions: [Suggestion],
+  layout: Layout,
+  arrows: [Arrow],
+  edit placer: Placer,
+) -> Drawing {
   var leaders = List<Html>(), tags = List<Html>(), bounds = Rect.around(vec2(0.0, 0.0), 0, 0)
-  for label in labels(survey, layout) + arrows.map(detour_label) {
+  for label in labels(survey, suggestions, layout) + arrows.map(detour_label) {
     style = Style { size: 14, color: label.kind.color, is_bold: label.kind.is_bold }
     note_style = Style { ..style, size: 12, is_bold: false }
     name = style.shortened(label.name, max_name_width)
@@ -49,7 +57,7 @@ pub fn draw(survey: Survey, layout: Layout, arrows: [Arrow], edit placer: Placer
 }
 
 // Pages come first, from the center outward, since there's least room there.
-fn labels(survey: Survey, layout: Layout) -> List<Label> {
+fn labels(survey: Survey, suggestions: [Suggestion], layout: Layout) -> List<Label> {
   var all = List<Label>()
   for (page, route) in survey.reachable_pages() {
     if page == home { continue }
@@ -69,6 +77,16 @@ fn labels(survey: Survey, layout: Layout) -> List<Label> {
       marker: layout.favorite(index).point(),
       name: "“{isolated(favorite.text)}”",
       note: effort.show(found.route.effort),
+    })
+  }
+
+  for index, suggestion in suggestions {
+    route = suggestion.route() else continue
+    all.push(Label {
+      kind: :suggestion,
+      marker: layout.suggestion(index).point(),
+      name: "“{isolated(suggestion.favorite.text)}”",
+      note: "{effort.show(route.effort)} if added",
     })
   }
 

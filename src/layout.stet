@@ -8,6 +8,7 @@ import ./lettering { Style }
 import ./routes { Route }
 import ./scale { Pixels, Scale }
 import ./space { Point, Rect, Space }
+import ./suggestions { Suggestion }
 import ./survey { Survey }
 import ./svg
 import ./wedges { Spoke, Wedge, Wedges }
@@ -16,11 +17,17 @@ pub data Spot { radius: Pixels, angle: F64, wedge: Size }
 
 pub fn Spot.point(self) -> Point { space.polar(scale.to_float(@radius), @angle) }
 
-// The room that a page's or a favorite's marker needs.
+// The room that a marker needs.
 pub fn Spot.marker(self) -> Rect { Rect.around(@point(), 20, 20) }
 
-// The two lists of spots line up with the survey's pages and favorites.
-pub data Layout { scale: Scale, wedges: List<Wedge>, pages: List<Spot?>, favorites: List<Spot?> }
+// The lists of spots line up with the pages, favorites and suggestions.
+pub data Layout {
+  scale: Scale,
+  wedges: List<Wedge>,
+  pages: List<Spot?>,
+  favorites: List<Spot?>,
+  suggestions: List<Spot?>,
+}
 
 pub const home_radius = 46.0
 
@@ -37,10 +44,14 @@ spec fn is_in_order(routes: [Route?], pages: [Spot?]) -> Bool {
   }
 }
 
-// Pages and favorites are all on the scale that the rings are drawn to.
-spec fn Layout.is_to_scale(self, survey: Survey) -> Bool {
+// Pages, favorites and suggestions are all on the scale that the rings are drawn to.
+spec fn Layout.is_to_scale(self, survey: Survey, suggestions: [Suggestion]) -> Bool {
   @pages.size == survey.routes.size
     and @favorites.size == survey.favorites.size
+    and @suggestions.size == suggestions.size
+    and (every index in 0..@suggestions.size {
+      is_to_scale(suggestions[index].route(), @suggestions[index], @scale)
+    })
     and (every page in 1..@pages.size { is_to_scale(survey.routes[page], @pages[page], @scale) })
     and every index in 0..@favorites.size {
       is_to_scale(survey.favorites[index].route(), @favorites[index], @scale)
@@ -49,36 +60,48 @@ spec fn Layout.is_to_scale(self, survey: Survey) -> Bool {
 
 // Starts with a small hub, and widens it until no marker touches another or a ring's number. That
 // always ends, since every marker has an angle of its own, and none is straight up.
-pub fn lay_out(survey: Survey) -> Layout {
+pub fn lay_out(survey: Survey, suggestions: [Suggestion] = []) -> Layout {
   claim is_in_order(survey.routes, result.pages)
-  claim result.is_to_scale(survey)
+  claim result.is_to_scale(survey, suggestions)
 
-  shared = wedges.share_out(survey)
+  shared = wedges.share_out(survey, suggestions)
   var hub: Pixels = 64
   loop {
-    layout = lay_out_around(survey, shared, hub)
+    layout = lay_out_around(survey, suggestions, shared, hub)
     if not layout.is_crowded() { return layout }
     hub += hub.div(4, :down)
   }
 }
 
-fn lay_out_around(survey: Survey, shared: Wedges, hub: Pixels) -> Layout {
+fn lay_out_around(
+  survey: Survey,
+  suggestions: [Suggestion],
+  shared: Wedges,
+  hub: Pixels,
+) -> Layout {
   claim is_in_order(survey.routes, result.pages)
-  claim result.is_to_scale(survey)
+  claim result.is_to_scale(survey, suggestions)
 
   favorite_routes = survey.favorites.map(favorite => favorite.route())
-  efforts = (survey.routes + favorite_routes).filter_map(route => route?.effort)
+  new_routes = suggestions.map(suggestion => suggestion.route())
+  efforts = (survey.routes + favorite_routes + new_routes).filter_map(route => route?.effort)
   costliest = efforts.max() else panic("home has a route")
 
-  // The area grows in step with the number of things in it.
-  span = Pixels.units(100 * max(260, 72 * efforts.size.isqrt()))
+  // The area grows in step with the number of slots that its markers take.
+  extra = (wedges.slots_per_suggestion - 1) * new_routes.count(route => route is not none)
+  span = Pixels.units(100 * max(260, 72 * (efforts.size + extra).isqrt()))
   rings = Scale.covering(costliest, hub, span)
 
   var pages = spots(survey.routes, shared.pages, rings)
   pages[home] = Spot { radius: 0, angle: 0, wedge: 0 }
   proof spots_are_in_order(survey, pages, rings)
-  favorites = spots(favorite_routes, shared.favorites, rings)
-  Layout { scale: rings, wedges: shared.wedges, pages, favorites }
+  Layout {
+    scale: rings,
+    wedges: shared.wedges,
+    pages,
+    favorites: spots(favorite_routes, shared.favorites, rings),
+    suggestions: spots(new_routes, shared.suggestions, rings),
+  }
 }
 
 fn spots(routes: [Route?], spokes: [Spoke?], rings: Scale) -> List<Spot?> {
@@ -94,7 +117,7 @@ fn spot(route: Route?, given: Spoke?, rings: Scale) -> Spot? {
 }
 
 pub fn Layout.markers(self) -> List<Rect> {
-  (@pages + @favorites).filter_map(found => found.map(each => each.marker()))
+  (@pages + @favorites + @suggestions).filter_map(found => found.map(each => each.marker()))
 }
 
 pub data Ring { radius: F64, number: Text }
@@ -130,4 +153,8 @@ pub fn Layout.page(self, page: Size) -> Spot { @pages[page] else panic("the page
 
 pub fn Layout.favorite(self, index: Size) -> Spot {
   @favorites[index] else panic("the favorite was found")
+}
+
+pub fn Layout.suggestion(self, index: Size) -> Spot {
+  @suggestions[index] else panic("the suggestion has a cell")
 }

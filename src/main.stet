@@ -44,7 +44,7 @@ fn run(options: Options) {
   output = if options.report {
     report.write(survey, suggestions)
   } else {
-    picture.draw(survey, options.detours)
+    picture.draw(survey, options.detours, suggestions)
   }
 
   write_output(options, output) catch io.Error(e) {

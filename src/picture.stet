@@ -6,6 +6,7 @@ import ./labels
 import ./layout
 import ./panel
 import ./placement { Placer }
+import ./suggestions { Suggestion }
 import ./survey { Survey }
 import ./svg { Drawing }
 
@@ -14,13 +15,18 @@ const margin = 32.0
 // A board with a row of links on every page has hundreds of detours, which would hide the rest.
 pub const default_max_detours = 6
 
-pub fn draw(survey: Survey, max_detours: Size = default_max_detours) -> Text {
-  spots = layout.lay_out(survey)
+pub fn draw(
+  survey: Survey,
+  max_detours: Size = default_max_detours,
+  suggestions: List<Suggestion>? = none,
+) -> Text {
+  suggested = suggestions else []
+  spots = layout.lay_out(survey, suggested)
   var placer = Placer()
-  round_part = dial.draw(survey, spots, edit placer)
+  round_part = dial.draw(survey, suggested, spots, edit placer)
   drawn_detours = survey.detours.first_items(max_detours)
   detours = arrows.for_detours(drawn_detours, spots, edit placer)
-  names = labels.draw(survey, spots, detours, edit placer)
+  names = labels.draw(survey, suggested, spots, detours, edit placer)
 
   map = round_part.under(arrows.draw(detours)).under(names)
   whole = map.under(panel.draw(survey, drawn_detours, map.bounds.right + margin, map.bounds.top))

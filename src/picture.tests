@@ -1,6 +1,7 @@
 import ./sample_boards {
   LongWay, Phrase, Sample, Walk, crowded_board, full_sample, shown, survey_of,
 }
+import ./sample_plans { Plan, suggestions_for, tight_plan }
 import ./seen_map { Color, Look, Marker, Point, SeenMap, center, is_about }
 
 // Returns how far from the center the SVG puts a page's marker.
@@ -180,9 +181,45 @@ test "nothing is hidden on any crowded board" (seed: u32) {
   expect_legible(SeenMap(draw(survey_of(crowded_board(seed)))))
 }
 
+fn seen_with_suggestions(text: Str) -> SeenMap {
+  survey = survey_of(text)
+  SeenMap(draw(survey, suggestions: suggestions_for(survey)))
+}
+
+test "a grid and uses change nothing unless she asks for suggestions" (plan: Plan) {
+  expect draw(survey_of(plan.file())) == draw(survey_of(plan.sample.file()))
+}
+
+test "the suggestions are those that trying every cell finds" (plan: Plan) { expect_moves(plan) }
+
+test "the suggestions are those that trying every cell finds on tight boards" {
+  expect_moves(tight_plan(each(0..60)))
+}
+
+test "nothing is hidden on crowded boards with suggestions" (seed: u32, missing: u8) {
+  var text = "grid: 30 by 6\n{crowded_board(seed)}"
+  for number in 0..missing % 12 { text += "favorite: Missing {number}\n" }
+  expect_legible(seen_with_suggestions(text))
+}
+
 fn expect_true(sample: Sample) {
   seen = SeenMap(draw(survey_of(sample.file())))
-  things = things_on(sample)
+  expect_map(seen, sample, things_on(sample))
+  expect seen.panel() == panel_of(sample)
+}
+
+fn expect_moves(plan: Plan) {
+  seen = seen_with_suggestions(plan.file())
+  suggested = plan.moves().filter_map(move => {
+    walk = try move.new
+    name = "{move.phrase.name}, if added"
+    Thing { name, look: :boxed_plus, walk, effort: plan.sample.thousandths(walk) }
+  })
+
+  expect_map(seen, plan.sample, things_on(plan.sample) + suggested)
+}
+
+fn expect_map(seen: SeenMap, sample: Sample, things: [Thing]) {
   expect_markers(seen, things)
   expect_rings(seen, things)
   expect_limit(seen, sample)
@@ -191,10 +228,9 @@ fn expect_true(sample: Sample) {
   expect_arrows(seen, sample)
   expect_labels(seen, sample, things)
   expect_legible(seen)
-  expect seen.panel() == panel_of(sample)
 }
 
-// A page or a favorite that should have a marker. Its effort is in thousandths.
+// A page, a favorite or a suggestion that should have a marker. Its effort is in thousandths.
 type Thing { name: Text, look: Look, walk: Walk, effort: Int }
 
 fn things_on(sample: Sample) -> List<Thing> {
@@ -275,9 +311,10 @@ fn page_at(seen: SeenMap, page: Int) -> Point {
 }
 
 fn expect_lines(seen: SeenMap, things: [Thing]) {
-  lines = seen.lines()
-  expect lines.size == things.size
+  (solid, dashed) = (seen.lines(), seen.dashed_lines())
+  expect solid.size + dashed.size == things.size
   for thing in things {
+    lines = if thing.look == :boxed_plus { dashed } else { solid }
     (from, to) = (page_at(seen, thing.walk.last.page), marker_of(seen, thing.name).at)
     expect lines.any(line => line.from.is_at(from) and line.to.is_at(to))
   }
@@ -323,13 +360,20 @@ table label_color(look: Look) -> Color {
   else         => :white
 }
 
+fn Thing.words(self) -> List<Text> {
+  effort = shown(@effort)
+  match @look {
+    :dot => [@name, "{effort}"]
+    :no_entry => [@name, "{effort}, no way back"]
+    :boxed_plus => ["“{@name.trim_suffix(", if added")}”", "{effort} if added"]
+    else => ["“{@name}”", "{effort}"]
+  }
+}
+
 fn expect_labels(seen: SeenMap, sample: Sample, things: [Thing]) {
   all = seen.labels()
   for thing in things {
-    name = if thing.look is :dot | :no_entry { thing.name } else { "“{thing.name}”" }
-    warning = if thing.look == :no_entry { ", no way back" } else { "" }
-    label = all.first_where(each => each.words[0] == name) else panic("it has no label")
-    expect label.words == [name, "{shown(thing.effort)}{warning}"]
+    label = all.first_where(each => each.words == thing.words()) else panic("it has no label")
     expect label.color == label_color(thing.look)
     expect label.points_to.distance(marker_of(seen, thing.name).at) < 10.1
   }

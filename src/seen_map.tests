@@ -84,12 +84,22 @@ fn Shape.position(self) -> Point {
   at
 }
 
-pub type Look = dot | no_entry | gold_star | star_on_red | broken_circle | dotted_line | arrow
+pub type Look =
+  | dot
+  | no_entry
+  | gold_star
+  | star_on_red
+  | boxed_plus
+  | broken_circle
+  | dotted_line
+  | arrow
 
-type Figure = disc | bar | star | other
+type Figure = disc | box | bar | plus | star | other
 
 fn Shape.figure(self) -> Figure {
   if @tag.name == "circle" { return :disc }
+  if @tag.name == "rect" { return :box }
+  if @get("d").contains("H") and @get("d").contains("V") { return :plus }
   if @get("d").count("L") == 9 { :star } else if @get("d").contains("H") { :bar } else { :other }
 }
 
@@ -103,6 +113,7 @@ fn Shape.look(self) -> Look {
     [(:disc, :black, _), (:bar, _, :white)] => :no_entry
     [(:star, :gold, _)] => :gold_star
     [(:disc, :red, _), (:star, :white, _)] => :star_on_red
+    [(:box, :white, :black), (:plus, _, :black)] => :boxed_plus
     [(:disc, :other, :red)] => :broken_circle
     [(:bar, _, :red)] => :dotted_line
     else => panic("this marker isn't in the key")
@@ -232,11 +243,19 @@ pub data Line { from: Point, to: Point }
 pub fn SeenMap.lines(self) -> List<Line> {
   group = @shapes.first_where(shape => shape.tag.name == "g" and shape.get("fill") == "none")
     else panic("there's no group of lines")
-  group.parts.flat_map(same_width => same_width.parts.map(path => {
-    steps = path.steps()
-    if steps[1].command == 'A' { _ = turn_around_center(steps[0].end(), steps[1]) }
-    Line { from: steps[0].end(), to: steps[steps.size - 1].end() }
-  }))
+  group.parts.flat_map(same_width => same_width.parts.map(path => path.elbow()))
+}
+
+pub fn SeenMap.dashed_lines(self) -> List<Line> {
+  @shapes
+    .filter(shape => shape.tag.name == "g" and shape.is_dashed() and shape.get("fill") == "none")
+    .flat_map(group => group.parts.map(path => path.elbow()))
+}
+
+fn Shape.elbow(self) -> Line {
+  steps = @steps()
+  if steps[1].command == 'A' { _ = turn_around_center(steps[0].end(), steps[1]) }
+  Line { from: steps[0].end(), to: steps[steps.size - 1].end() }
 }
 
 // The dashed orange arrows, each from its tail to its point.

@@ -77,6 +77,13 @@ pub fn lost_marker() -> Html {
   "<circle r='8' fill='none' stroke='{crimson}' stroke-width='2' stroke-dasharray='3.5 2.8'/>"
 }
 
+pub fn suggestion_marker() -> Html {
+  """
+    <rect x="-8" y="-8" width="16" height="16" fill="{paper}" stroke="{ink}" stroke-width="2"/>
+    <path d="M-5 0H5M0 -5V5" stroke="{ink}" stroke-width="2.5"/>
+    """
+}
+
 const star =
   "M0 -11L3.2 -4.4L10.5 -3.4L5.2 1.7L6.5 8.9L0 5.5L-6.5 8.9L-5.2 1.7L-10.5 -3.4L-3.2 -4.4Z"
 

@@ -1,24 +1,30 @@
 // Shares out the angles around home. Each page that home opens gets a wedge for its whole branch,
-// and every page and favorite gets a spoke of its own there, so the tree's lines never cross.
+// and every marker gets a spoke of its own there, so the tree's lines never cross.
 import ./board { home }
+import ./suggestions { Suggestion }
 import ./survey { Survey }
 
 // Angles are in degrees, clockwise from the top.
 pub data Wedge { from: F64, to: F64, page: Size }
 pub data Spoke { angle: F64, wedge: Size }
 
-// The two lists of spokes line up with the survey's pages and favorites. Home has no spoke, and nor
-// does anything that can't be reached. The favorites on home share a wedge whose page is home.
-pub data Wedges { wedges: List<Wedge>, pages: List<Spoke?>, favorites: List<Spoke?> }
+// The lists of spokes line up with the pages, favorites and suggestions. Home has no spoke, and nor
+// does anything that has no route. The phrases on home share a wedge whose page is home.
+pub data Wedges {
+  wedges: List<Wedge>,
+  pages: List<Spoke?>,
+  favorites: List<Spoke?>,
+  suggestions: List<Spoke?>,
+}
 
 // The circle is cut into equal slots. A wedge has half a slot to spare on each side.
-pub fn share_out(survey: Survey) -> Wedges {
-  favorites_on = favorites_by_page(survey)
-  widths = branch_widths(survey, favorites_on)
+pub fn share_out(survey: Survey, suggestions: [Suggestion] = []) -> Wedges {
+  phrases_on = phrases_by_page(survey, suggestions)
+  widths = branch_widths(survey, phrases_on)
   var wedge_pages = copy survey.tree.children[home]
-  if not favorites_on[home].is_empty() { wedge_pages.push(home) }
-  width_of =
-    wedge_pages.map(page => if page == home { favorites_on[home].size } else { widths[page] })
+  if not phrases_on[home].is_empty() { wedge_pages.push(home) }
+  home_width = phrases_on[home].sum(member => member.width(widths))
+  width_of = wedge_pages.map(page => if page == home { home_width } else { widths[page] })
 
   // The rings' numbers go in a gap at the top.
   used = width_of.sum() + wedge_pages.size
@@ -29,6 +35,7 @@ pub fn share_out(survey: Survey) -> Wedges {
     wedges: [],
     pages: List.filled(widths.size, none),
     favorites: List.filled(survey.favorites.size, none),
+    suggestions: List.filled(suggestions.size, none),
   }
 
   var branches = List<Branch>(), from = slot * gap / 2
@@ -41,15 +48,17 @@ pub fn share_out(survey: Survey) -> Wedges {
 
   while branches.pop() is some(branch) {
     var next = branch.from
-    for member in members(survey, favorites_on[branch.page], widths, branch.page) {
-      spoke = Spoke { angle: next + slot / 2, wedge: branch.wedge }
+    for member in members(survey, phrases_on[branch.page], widths, branch.page) {
+      room = slot * F64(member.width(widths))
+      spoke = Spoke { angle: next + room / 2, wedge: branch.wedge }
       match member {
         :itself => shared.pages[branch.page] = spoke
         :favorite(index) => shared.favorites[index] = spoke
+        :suggestion(index) => shared.suggestions[index] = spoke
         :child(page) => branches.push(Branch { page, wedge: branch.wedge, from: next })
       }
 
-      next += slot * F64(member.width(widths))
+      next += room
     }
   }
 
@@ -57,16 +66,23 @@ pub fn share_out(survey: Survey) -> Wedges {
 }
 
 type Branch { page: Size, wedge: Size, from: F64 }
-type Member = itself | favorite(Size) | child(Size)
+type Member = itself | favorite(Size) | suggestion(Size) | child(Size)
+
+// Suggestions have long labels, and gather near the center, where a slot is narrow.
+pub const slots_per_suggestion = 2
 
 fn Member.width(self, widths: [Size]) -> Size {
-  if self is :child(page) { widths[page] } else { 1 }
+  match self {
+    :itself | :favorite(_) => 1
+    :suggestion(_) => slots_per_suggestion
+    :child(page) => widths[page]
+  }
 }
 
 // Returns what shares a page's slots, in clockwise order, with the page as near the middle as it
 // can be.
-fn members(survey: Survey, favorites: [Size], widths: [Size], page: Size) -> List<Member> {
-  var all = favorites.map(index => Member.favorite(index))
+fn members(survey: Survey, phrases: [Member], widths: [Size], page: Size) -> List<Member> {
+  var all = copy phrases
   if page == home { return all }
   all.append(survey.tree.children[page].map(child => Member.child(child)))
 
@@ -80,21 +96,25 @@ fn members(survey: Survey, favorites: [Size], widths: [Size], page: Size) -> Lis
   all
 }
 
-fn favorites_by_page(survey: Survey) -> List<List<Size>> {
-  var favorites_on = List<List<Size>>.filled(survey.board.pages.size, [])
+fn phrases_by_page(survey: Survey, suggestions: [Suggestion]) -> List<List<Member>> {
+  var phrases_on = List<List<Member>>.filled(survey.board.pages.size, [])
   for index, favorite in survey.favorites {
-    if favorite.standing is :found(found) { favorites_on[found.button.page].push(index) }
+    if favorite.standing is :found(found) { phrases_on[found.button.page].push(:favorite(index)) }
   }
 
-  favorites_on
+  for index, suggestion in suggestions {
+    if suggestion.offer is some(offer) { phrases_on[offer.cell.page].push(:suggestion(index)) }
+  }
+
+  phrases_on
 }
 
 // Returns how many slots each page's branch needs.
-fn branch_widths(survey: Survey, favorites_on: [List<Size>]) -> List<Size> {
+fn branch_widths(survey: Survey, phrases_on: [List<Member>]) -> List<Size> {
   var widths = List<Size>.filled(survey.board.pages.size, 0)
   for page in reverse survey.tree.order {
     below = survey.tree.children[page].sum(child => widths[child])
-    widths[page] = 1 + favorites_on[page].size + below
+    widths[page] = 1 + phrases_on[page].sum(member => member.width(widths)) + below
   }
 
   widths
