@@ -197,6 +197,15 @@ test "--suggest exits with 2 if the board has no grid" with scenarios {
   })
 }
 
+test "--suggest marks the picture, and adds a section to its panel" with scenarios {
+  with_board("grid: 1 by 3\nfavorite: Help\n{small_board}", () => {
+    seen = SeenMap(run_command("board --suggest").stdout)
+    expect seen.markers().count(marker => marker.look == :boxed_plus) == 1
+    expect seen.panel()
+      .contains("Help buried, 4 Add at Home · row 1, button 3 · 2 waits, 2 presses")
+  })
+}
+
 test "--suggest adds a table after the favorites, and changes nothing else" with scenarios {
   text = """
     title: Maya

@@ -6,8 +6,10 @@ import ./direction { isolated }
 import ./effort { Effort }
 import ./hazards { Detour }
 import ./lettering { Style }
+import ./offers { Offer }
 import ./phrases { Favorite, Found }
 import ./space { Rect }
+import ./suggestions { Suggestion, conclusion }
 import ./survey { Survey }
 import ./svg { Drawing }
 
@@ -23,7 +25,13 @@ const warning_style = Style { size: 16, color: svg.crimson, is_bold: true }
 // Text flows down from the top left corner.
 type Column { left: F64, y: F64, shapes: List<Html> = [] }
 
-pub fn draw(survey: Survey, drawn_detours: [Detour], left: F64, top: F64) -> Drawing {
+pub fn draw(
+  survey: Survey,
+  suggestions: List<Suggestion>?,
+  drawn_detours: [Detour],
+  left: F64,
+  top: F64,
+) -> Drawing {
   var column = Column { left, y: top }
   column.paragraph(isolated(survey.preferences.title), title_style, inset: 0)
   column.y += 4
@@ -35,7 +43,12 @@ pub fn draw(survey: Survey, drawn_detours: [Detour], left: F64, top: F64) -> Dra
     column.entry(svg.limit_line("M-12 0H14"), sentence.trim_suffix("."))
   }
 
+  if suggestions is some(asked_for) and asked_for.any(each => each.offer is not none) {
+    column.entry(svg.suggestion_marker(), "A suggested button, not on the board yet")
+  }
+
   column.favorites(survey)
+  if suggestions is some(asked_for) { column.suggestions(survey, asked_for) }
   column.detours(survey, drawn_detours)
   column.traps(survey)
   column.unreachable_pages(survey)
@@ -64,26 +77,41 @@ fn Column.favorites(edit self, survey: Survey) {
           @entry(marker, isolated(favorite.text), amount)
         }
 
-        @route(survey.trail(found.route, isolated), found.route.count.summary())
+        @detail(survey.trail(found.route, isolated), [found.route.count.summary()])
       }
     }
   }
 }
 
-// The counts move to the next line together, so that no number is parted from its word.
-fn Column.route(edit self, trail: Str, counts: Str) {
-  whole = "{trail} · {counts}"
-  is_torn =
-    detail_style.wrapped(whole, width - indent).last() is some(line) and not line.ends_with(counts)
-  if not is_torn { return @detail(whole) }
-
-  @paragraph("{trail} ·", detail_style, inset: indent)
-  @detail(counts)
-}
-
 fn Column.lost_favorite(edit self, favorite: Favorite, verdict: Str, reason: Str) {
   @entry(svg.lost_marker(), isolated(favorite.text), verdict, warning_style)
   @detail(reason)
+}
+
+fn Column.suggestions(edit self, survey: Survey, suggestions: [Suggestion]) {
+  @heading("Suggestions")
+  for suggestion in suggestions { @suggestion(survey, suggestion) }
+  @paragraph(conclusion(suggestions), body_style, inset: 0)
+}
+
+fn Column.suggestion(edit self, survey: Survey, suggestion: Suggestion) {
+  (phrase, verdict) = (isolated(suggestion.favorite.text), suggestion.verdict(survey))
+  uses = "{suggestion.uses.with_noun("use", "uses")} a day"
+  Offer { cell, route } = suggestion.offer else {
+    @entry(svg.lost_marker(), phrase, verdict.label, warning_style)
+    return @detail(uses)
+  }
+
+  note = "{verdict.label}, {effort.show(route.effort)}"
+  note_style = if verdict == :ok { body_style } else { warning_style }
+  @entry(svg.suggestion_marker(), phrase, note, note_style)
+
+  var counts: List<Text> = [cell.position(), route.count.summary(), uses]
+  if suggestion.saving() is some(saving) {
+    counts.push("saves {effort.show_thousandths(saving)} a day")
+  }
+
+  @detail("Add at {survey.trail(route, isolated)}", counts)
 }
 
 fn Column.detours(edit self, survey: Survey, drawn: [Detour]) {
@@ -139,8 +167,20 @@ fn Column.entry(
   @paragraph(text, body_style, inset: indent, reserved: note_style.width(note) + 8)
 }
 
-fn Column.detail(edit self, text: Str) {
-  @paragraph(text, detail_style, inset: indent)
+// Each of the counts moves to the next line whole, so that no number is parted from its word.
+fn Column.detail(edit self, text: Str, counts: List<Text> = []) {
+  var pending: Text = text
+  for count in counts {
+    longer = "{pending} · {count}"
+    if detail_style.wrapped(longer, width - indent).last() is some(line) and line.ends_with(count) {
+      pending = longer
+    } else {
+      @paragraph("{pending} ·", detail_style, inset: indent)
+      pending = count
+    }
+  }
+
+  @paragraph(pending, detail_style, inset: indent)
   @y += 5
 }
 

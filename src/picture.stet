@@ -29,7 +29,8 @@ pub fn draw(
   names = labels.draw(survey, suggested, spots, detours, edit placer)
 
   map = round_part.under(arrows.draw(detours)).under(names)
-  whole = map.under(panel.draw(survey, drawn_detours, map.bounds.right + margin, map.bounds.top))
+  column = panel.draw(survey, suggestions, drawn_detours, map.bounds.right + margin, map.bounds.top)
+  whole = map.under(column)
   title = isolated(survey.preferences.title)
   svg.document(title, Drawing { ..whole, bounds: whole.bounds.grown(margin) })
 }

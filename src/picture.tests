@@ -1,7 +1,7 @@
 import ./sample_boards {
   LongWay, Phrase, Sample, Walk, crowded_board, full_sample, shown, survey_of,
 }
-import ./sample_plans { Plan, suggestions_for, tight_plan }
+import ./sample_plans { Move, Plan, suggestions_for, tight_plan }
 import ./seen_map { Color, Look, Marker, Point, SeenMap, center, is_about }
 
 // Returns how far from the center the SVG puts a page's marker.
@@ -94,14 +94,14 @@ test "home's name is in a tooltip when it's cut short" {
 }
 
 test "whatever is cut short is whole in a tooltip" (sample: Sample, length: u8) {
-  var text = sample.file(), names = List<Text>()
+  var text = "grid: 3 by 4\n{sample.file()}", names = List<Text>()
   for name in ["P0", "P1", "P2", "P3", "P4", "P5", "yes", "no", "more", "stop"] {
     longer = name + "x".repeat(Int(length))
     text = text.replace(name, longer)
     names.push(longer)
   }
 
-  seen = SeenMap(draw(survey_of(text)))
+  seen = seen_either_way(text)
   for words in seen.words_in("text") {
     start = words.trim_prefix("“").strip_suffix("…") else continue
     name = names.first_where(each => each.starts_with(start)) else panic("only names are cut short")
@@ -110,12 +110,13 @@ test "whatever is cut short is whole in a tooltip" (sample: Sample, length: u8) 
 }
 
 test "her Hebrew is isolated from the program's words on every line" (seed: u32, length: u8) {
-  var text = "title: כותרת\n{full_sample(seed).file()}"
+  pages = each("grid: 3 by 4\n{full_sample(seed).file()}", tight_plan(seed).file())
+  var text = "title: כותרת\n{pages}"
   for index, name in ["P0", "P1", "P2", "P3", "P4", "P5", "yes", "no", "more", "stop"] {
     text = text.replace(name, "א".repeat(index + 1) + " אב".repeat(Int(length) % 40))
   }
 
-  seen = SeenMap(draw(survey_of(text)))
+  seen = seen_either_way(text)
   for line in seen.words_in("text") + seen.words_in("title") {
     var is_isolated = false
     for c in line.chars {
@@ -186,6 +187,10 @@ fn seen_with_suggestions(text: Str) -> SeenMap {
   SeenMap(draw(survey, suggestions: suggestions_for(survey)))
 }
 
+fn seen_either_way(text: Str) -> SeenMap {
+  if each(false, true) { seen_with_suggestions(text) } else { SeenMap(draw(survey_of(text))) }
+}
+
 test "a grid and uses change nothing unless she asks for suggestions" (plan: Plan) {
   expect draw(survey_of(plan.file())) == draw(survey_of(plan.sample.file()))
 }
@@ -200,6 +205,16 @@ test "nothing is hidden on crowded boards with suggestions" (seed: u32, missing:
   var text = "grid: 30 by 6\n{crowded_board(seed)}"
   for number in 0..missing % 12 { text += "favorite: Missing {number}\n" }
   expect_legible(seen_with_suggestions(text))
+}
+
+test "a suggestion never leaves a number on one line and its word on the next" {
+  name = each("א", "a", "i").repeat(each(1..120))
+  seen = seen_with_suggestions(
+    "grid: 1 by 3\nburied above: 0\nfavorite: Hi | 7 a day\npage: {name}\n| | | Hi"
+  )
+  for words in ["row 1, button 1", "0 waits, 2 presses", "7 uses a day", "saves 14 a day"] {
+    expect seen.words_in("text").any(line => line.contains(words) and not line.contains("In all"))
+  }
 }
 
 fn expect_true(sample: Sample) {
@@ -217,6 +232,7 @@ fn expect_moves(plan: Plan) {
   })
 
   expect_map(seen, plan.sample, things_on(plan.sample) + suggested)
+  expect seen.panel() == panel_of(plan.sample, plan)
 }
 
 fn expect_map(seen: SeenMap, sample: Sample, things: [Thing]) {
@@ -403,7 +419,7 @@ fn expect_legible(seen: SeenMap) {
   }
 }
 
-fn panel_of(sample: Sample) -> Text {
+fn panel_of(sample: Sample, asked_for: Plan? = none) -> Text {
   var parts: List<Text> = [
     "Effort map The further from the center, the more effort.",
     "A wait counts {shown(500 * sample.wait)}, and a press counts {shown(500 * sample.press)}.",
@@ -414,9 +430,19 @@ fn panel_of(sample: Sample) -> Text {
       source = if sample.buried_above is none { ", the effort of the middle phrase" } else { "" }
       parts.push("[dotted_line] A favorite is buried above {shown(limit)}{source}")
     }
+  }
 
-    parts.push("Favorites")
-    for favorite in sample.worst_off_first() { parts.push(favorite_entry(sample, favorite)) }
+  if asked_for is some(plan) and plan.moves().any(move => move.new is not none) {
+    parts.push("[boxed_plus] A suggested button, not on the board yet")
+  }
+
+  if not sample.favorites.is_empty() { parts.push("Favorites") }
+  for favorite in sample.worst_off_first() { parts.push(favorite_entry(sample, favorite)) }
+
+  if asked_for is some(plan) {
+    parts.push("Suggestions")
+    for move in plan.moves() { parts.push(suggestion_entry(plan, move)) }
+    parts.push(plan.last_line())
   }
 
   ways = sample.long_ways()
@@ -451,6 +477,14 @@ fn favorite_entry(sample: Sample, favorite: Phrase) -> Text {
   } else {
     "[gold_star] {name} {effort} {route}"
   }
+}
+
+fn suggestion_entry(plan: Plan, move: Move) -> Text {
+  (name, uses) = (move.phrase.name, "{plan.uses(move.phrase).with_noun("use", "uses")} a day")
+  walk = move.new else return "[broken_circle] {name} no room {uses}"
+  saves = if plan.saving(move) is some(amount) { " · saves {shown(amount)} a day" } else { "" }
+  "[boxed_plus] {name} {plan.verdict(move)}, {shown(plan.sample.thousandths(walk))} Add at "
+    + "{plan.sample.trail_text(walk)} · {walk.last.position()} · {counts(walk)} · {uses}{saves}"
 }
 
 fn detour_entry(sample: Sample, way: LongWay) -> Text {
