@@ -14,9 +14,9 @@ def skip(reason):
     sys.exit(0)
 
 
-def draw(board):
+def draw(board, *options):
     Path("board.txt").write_text(board, encoding="utf-8")
-    return subprocess.check_output([os.environ["PROGRAM"], "board.txt"], encoding="utf-8")
+    return subprocess.check_output([os.environ["PROGRAM"], "board.txt", *options], encoding="utf-8")
 
 
 def measure(pictures, script):

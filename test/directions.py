@@ -56,6 +56,15 @@ def mixed_board(seed):
     return board + f"page: {lost}\n| {lost}\npage: {also_lost}\n| {also_lost}\n"
 
 
+def board_with_room(seed):
+    """Has a cell for a missing favorite and for some buried ones, and no room for the rest."""
+    *pages, missing = random.Random(seed).sample(NAMES, 6)
+    board = f"grid: 1 by 3\nburied above: 0\nfavorite: {missing} | 12 a day\n"
+    for page, following in zip(pages, pages[1:] + pages[:1]):
+        board += f"favorite: {page} | 3 a day\npage: {page}\n| | {page} | -> {following}\n"
+    return board
+
+
 def is_right_to_left(text):
     return any(unicodedata.bidirectional(character) in ("R", "AL") for character in text)
 
@@ -100,7 +109,9 @@ def from_the_left(line):
 
 
 boards = [HEBREW_BOARD] + [mixed_board(seed) for seed in range(60)]
-hebrew, *mixed = measure([draw(board) for board in boards], MEASURE)
+pictures = [draw(board) for board in boards]
+pictures += [draw(board_with_room(seed), "--suggest") for seed in range(30)]
+hebrew, *mixed = measure(pictures, MEASURE)
 wrong = [line for picture in mixed for line in jumbled(picture)]
 assert not wrong, f"{len(wrong)} lines are out of order, such as {sorted(set(wrong), key=len)[:9]}"
 

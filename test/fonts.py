@@ -68,7 +68,7 @@ pictures = [draw_names(names[at:at + 20]) for at in range(0, len(names), 20)]
 # Only a title may have this arrow.
 pictures.append(draw(f"title: {'→' * 60}\npage: Home"))
 example = (Path(__file__).parent / "../examples/maya.txt").read_text("utf-8")
-found = measure(pictures + [draw(example)], MEASURE)
+found = measure(pictures + [draw(example), draw(example, "--suggest")], MEASURE)
 if not found["has_arial_widths"]:
     skip("there's no font with Arial's widths")
 

@@ -19,3 +19,27 @@ awk 'BEGIN {
   for (i = 0; i < 50000; i++) print "page: P" i
 }' > wide.txt
 [ "$("$PROGRAM" wide.txt | grep -c 'class=.page.')" = 50000 ]
+
+# A hundred favorites at the far end save more thousandths than 64 bits can hold.
+awk 'BEGIN {
+  print "wait: 1000000\npress: 999999.999\nburied above: 0\ngrid: 100 by 100"
+  for (i = 0; i < 100; i++) print "favorite: F" i " | 1000 a day"
+  for (i = 0; i < 50000; i++) print "page: P" i "\n| -> P0 | -> P" i + 1
+  print "page: P50000"
+  for (i = 0; i < 100; i++) printf "| F%d ", i
+  print "\n| -> P0"
+}' > buried.txt
+"$PROGRAM" buried.txt --report --suggest > report.txt
+grep -qx 'In all, this saves 15004234990000124 a day.' report.txt
+
+# 50,000 missing favorites choose among 500 million cells.
+awk 'BEGIN {
+  print "grid: 100 by 100"
+  for (i = 0; i < 50000; i++) {
+    print "favorite: F" i "\npage: P" i
+    print "| -> P0 | -> P" (2 * i + 1) % 50000 " | -> P" (2 * i + 2) % 50000
+  }
+}' > missing.txt
+"$PROGRAM" missing.txt --report --suggest > report.txt
+[ "$(grep ' ok ' report.txt | sed 's/.*  //' | sort -u | wc -l)" -eq 50000 ]
+[ "$("$PROGRAM" missing.txt --suggest | grep -c 'class=.suggestion.')" = 50000 ]

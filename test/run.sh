@@ -7,6 +7,9 @@ cp "$(dirname "$0")/../examples/maya.txt" board.txt
 "$PROGRAM" board.txt --report > report.txt
 grep -q '32  *8  *8  My hip hurts  *buried  *Home > Body > Pain > Lower body' report.txt
 
+"$PROGRAM" board.txt --report --suggest > report.txt
+grep -q '10  *4  *2  My hip hurts  *ok  *6  *132  *Home, row 1, button 5' report.txt
+
 # Another program's XML parser reads the picture, and finds the pages in order of effort.
 "$PROGRAM" board.txt --out map.svg
 python3 - <<'PYTHON'
