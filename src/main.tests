@@ -201,8 +201,7 @@ test "--suggest marks the picture, and adds a section to its panel" with scenari
   with_board("grid: 1 by 3\nfavorite: Help\n{small_board}", () => {
     seen = SeenMap(run_command("board --suggest").stdout)
     expect seen.markers().count(marker => marker.look == :boxed_plus) == 1
-    expect seen.panel()
-      .contains("Help buried, 4 Add at Home · row 1, button 3 · 2 waits, 2 presses")
+    expect seen.panel().contains("Help buried, 4 Add at Home · row 1, button 3 2 waits, 2 presses")
   })
 }
 

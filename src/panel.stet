@@ -105,13 +105,14 @@ fn Column.suggestion(edit self, survey: Survey, suggestion: Suggestion) {
   note = "{verdict.label}, {effort.show(route.effort)}"
   note_style = if verdict == :ok { body_style } else { warning_style }
   @entry(svg.suggestion_marker(), phrase, note, note_style)
+  @detail_lines("Add at {survey.trail(route, isolated)}", [cell.position()])
 
-  var counts: List<Text> = [cell.position(), route.count.summary(), uses]
+  var counts: List<Text> = [uses]
   if suggestion.saving() is some(saving) {
     counts.push("saves {effort.show_thousandths(saving)} a day")
   }
 
-  @detail("Add at {survey.trail(route, isolated)}", counts)
+  @detail(route.count.summary(), counts)
 }
 
 fn Column.detours(edit self, survey: Survey, drawn: [Detour]) {
@@ -167,8 +168,13 @@ fn Column.entry(
   @paragraph(text, body_style, inset: indent, reserved: note_style.width(note) + 8)
 }
 
-// Each of the counts moves to the next line whole, so that no number is parted from its word.
 fn Column.detail(edit self, text: Str, counts: List<Text> = []) {
+  @detail_lines(text, counts)
+  @y += 5
+}
+
+// Each of the counts moves to the next line whole, so that no number is parted from its word.
+fn Column.detail_lines(edit self, text: Str, counts: [Text]) {
   var pending: Text = text
   for count in counts {
     longer = "{pending} · {count}"
@@ -181,7 +187,6 @@ fn Column.detail(edit self, text: Str, counts: List<Text> = []) {
   }
 
   @paragraph(pending, detail_style, inset: indent)
-  @y += 5
 }
 
 fn Column.paragraph(edit self, text: Str, style: Style, inset: F64, reserved: F64 = 0) {

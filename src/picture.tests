@@ -484,7 +484,7 @@ fn suggestion_entry(plan: Plan, move: Move) -> Text {
   walk = move.new else return "[broken_circle] {name} no room {uses}"
   saves = if plan.saving(move) is some(amount) { " · saves {shown(amount)} a day" } else { "" }
   "[boxed_plus] {name} {plan.verdict(move)}, {shown(plan.sample.thousandths(walk))} Add at "
-    + "{plan.sample.trail_text(walk)} · {walk.last.position()} · {counts(walk)} · {uses}{saves}"
+    + "{plan.sample.trail_text(walk)} · {walk.last.position()} {counts(walk)} · {uses}{saves}"
 }
 
 fn detour_entry(sample: Sample, way: LongWay) -> Text {
