@@ -1,4 +1,6 @@
 // Keeps track of the cells in which a new button could go.
+part proofs/free_cells
+
 import ./board { Board, Grid }
 
 pub data Cell { page: Size, row: Size, column: Size }
@@ -12,8 +14,12 @@ pub type FreeCells {
   // no other free cell on that page is cheaper, or wins a tie with it.
   pub readonly nearest: List<Cell?>,
 }
+  claim every page in 0..@nearest.size { is_nearest(@grid, @taken, page, @nearest[page]) }
 
 pub fn FreeCells.new(board: Board, grid: Grid) -> FreeCells {
+  claim result.grid == grid and result.nearest.size == board.pages.size
+  claim every cell: Cell { result.taken.has(cell) == has_button(board, cell) }
+
   var taken = Set<Cell>()
   for number, page in board.pages {
     for button in page.buttons {
@@ -26,6 +32,11 @@ pub fn FreeCells.new(board: Board, grid: Grid) -> FreeCells {
 }
 
 pub fn FreeCells.fill(edit self, cell: Cell) {
+  claim @grid == old @grid and @nearest.size == old @nearest.size
+  claim every other: Cell {
+    @taken.has(other) == (other == cell or (old @taken).has(other))
+  }
+
   before = @nearest[cell.page] else panic("only a free cell is filled")
   @taken.add(cell)
   @nearest[cell.page] = nearest_free(@grid, @taken, cell.page, before.row + before.column)
@@ -33,8 +44,15 @@ pub fn FreeCells.fill(edit self, cell: Cell) {
 
 // The cells that take the same number of waits lie on a diagonal, so this tries one at a time.
 fn nearest_free(grid: Grid, taken: Set<Cell>, page: Size, min_waits: Size) -> Cell? {
+  proved require is_full_before(grid, taken, page, min_waits, 0)
+  claim is_nearest(grid, taken, page, result)
+
   for waits in min_waits..grid.rows + grid.columns - 1 {
+    invariant is_full_before(grid, taken, page, waits, 0)
+
     for row in max(0, waits - grid.columns + 1)..min(grid.rows, waits + 1) {
+      invariant is_full_before(grid, taken, page, waits, row)
+
       cell = Cell { page, row, column: waits - row }
       if not taken.has(cell) { return cell }
     }

@@ -1,6 +1,8 @@
 // Finds the cheapest free cell on some pages.
-import ./board { Button }
-import ./free_cells { Cell, FreeCells }
+part proofs/offers
+
+import ./board { Button, Grid }
+import ./free_cells { Cell, FreeCells, is_free, is_in_grid }
 import ./routes { Choice, Route }
 import ./survey { Survey }
 
@@ -12,20 +14,40 @@ fn comes_first(a: Offer, b: Offer) -> Bool { a.route.is_better_than(b.route) }
 
 // One offer from each page that has room. An offer whose cell has been filled is only replaced when
 // it comes to the top, which is soon enough, since the page's next cell is no cheaper.
-pub type Offers { heap: Heap<Offer> }
+pub type Offers { pub readonly pages: List<Size>, heap: Heap<Offer> }
+  claim is_heap(@heap.items(), comes_first)
 
 // Leaves out the pages that she can't reach, and those with no way back.
 pub fn Offers.new(survey: Survey, free: FreeCells, pages: [Size]) -> Offers {
-  var offers = Offers { heap: Heap() }
-  for page in pages { offers.add_nearest(survey, free, page) }
+  claim result.pages == pages and result.are_for(survey, free, pages)
+
+  var offers = Offers { pages, heap: Heap() }
+  for index, page in pages {
+    invariant offers.are_for(survey, free, pages[..index])
+
+    offers.add_nearest(survey, free, page)
+  }
+
   offers
 }
 
 fn Offers.add_nearest(edit self, survey: Survey, free: FreeCells, page: Size) {
+  claim @pages == old @pages
+  claim every each in (old self).items() { @items().has(each) }
+  claim every each in @items() {
+    (old self).items().has(each) or (each.cell.page == page and is_sound(survey, free.grid, each))
+  }
+
+  claim every cell: Cell {
+    if cell.page == page and is_available(survey, free, cell) { @covers(survey, cell) }
+  }
+
   if nearest_offer(survey, free, page) is some(offer) { @heap.push(offer, comes_first) }
 }
 
 fn nearest_offer(survey: Survey, free: FreeCells, page: Size) -> Offer? {
+  claim is_cheapest(survey, free, [page], result)
+
   to_page = try survey.routes[page]
   if survey.is_trap[page] { return none }
   cell = try free.nearest[page]
@@ -35,7 +57,13 @@ fn nearest_offer(survey: Survey, free: FreeCells, page: Size) -> Offer? {
 }
 
 pub fn Offers.cheapest(edit self, survey: Survey, free: FreeCells) -> Offer? {
+  proved require @are_for(survey, free, @pages)
+  claim @pages == old @pages and @are_for(survey, free, @pages)
+  claim is_cheapest(survey, free, @pages, result)
+
   loop {
+    invariant @pages == old @pages and @are_for(survey, free, @pages)
+
     best = try @heap.peek()
     if not free.taken.has(best.cell) { return best }
     @heap.pop(comes_first)
