@@ -82,12 +82,18 @@ pub fn Favorite.route(self) -> Route? {
 // Returns each favorite once, with the worst off first.
 pub fn rate_favorites(wanted: [Text], phrases: Phrases, buried_above: Effort?) -> List<Favorite> {
   claim are_listed(wanted, result)
+  claim are_distinct(result)
   claim every favorite in result { is_rated(phrases, buried_above, favorite) }
 
   var favorites = List<Favorite>(), seen = Set<Text>()
   for index, text in wanted {
     invariant are_listed(wanted[..index], favorites)
     invariant every favorite in favorites { is_rated(phrases, buried_above, favorite) }
+    invariant are_distinct(favorites)
+    invariant every favorite in favorites {
+      key_of(favorite.text) is some(known) and seen.has(known)
+    }
+
     invariant every known in seen {
       any favorite in favorites { key_of(favorite.text) == known }
     }

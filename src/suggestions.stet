@@ -1,9 +1,11 @@
 // Suggests where to add a button for each favorite that's buried, missing or out of reach.
+part proofs/suggestions
+
 import ./board { Grid, Uses }
 import ./effort { Thousandths }
-import ./free_cells { FreeCells }
-import ./offers { Offer, Offers }
-import ./phrases { Favorite }
+import ./free_cells { Cell, FreeCells, has_button, is_in_grid }
+import ./offers { Offer, Offers, cost_at, is_sound, is_usable }
+import ./phrases { Favorite, key_of }
 import ./routes { Route }
 import ./survey { Survey }
 
@@ -11,17 +13,35 @@ import ./survey { Survey }
 pub data Suggestion { favorite: Favorite, uses: Uses, offer: Offer? }
 
 pub fn suggest(survey: Survey, grid: Grid) -> List<Suggestion> {
+  claim are_for_those_in_need(survey, result)
+  claim every turn in 0..result.size { is_fair(survey, grid, result, turn) }
+
   var free = FreeCells(survey.board, grid)
   var anywhere = Offers(survey, free, List<Size>.filled_by(survey.routes.size, page => page))
-  var suggestions = in_need(survey)
-  for edit suggestion in suggestions {
-    suggestion.offer = if suggestion.favorite.route() is some(route) {
+  var suggestions = List<Suggestion>()
+  waiting = in_need(survey)
+  for turn, next in waiting {
+    invariant suggestions.size == turn and free.grid == grid
+    invariant every done in 0..turn { suggestions[done].favorite == waiting[done].favorite }
+    invariant every done in 0..turn { is_fair(survey, grid, suggestions, done) }
+    invariant every page: Size {
+      if page < survey.routes.size { anywhere.pages.has(page) }
+    }
+
+    invariant anywhere.are_for(survey, free, anywhere.pages)
+    invariant every cell: Cell {
+      free.taken.has(cell) == (has_button(survey.board, cell) or is_given(suggestions, turn, cell))
+    }
+
+    offer = if next.favorite.route() is some(route) {
       cheapest_along(survey, free, route)
     } else {
       anywhere.cheapest(survey, free)
     }
 
-    if suggestion.offer is some(offer) { free.fill(offer.cell) }
+    suggestions.push(Suggestion { ..next, offer })
+    prove is_fair(survey, grid, suggestions, turn)
+    if offer is some(given) { free.fill(given.cell) }
   }
 
   suggestions
@@ -29,6 +49,8 @@ pub fn suggest(survey: Survey, grid: Grid) -> List<Suggestion> {
 
 // Returns the favorites that need a cell, in the order in which they get to choose.
 fn in_need(survey: Survey) -> List<Suggestion> {
+  claim are_for_those_in_need(survey, result)
+
   survey.favorites
     .filter(favorite => if favorite.standing is :found(found) { found.is_buried } else { true })
     .map(favorite => {
@@ -39,6 +61,18 @@ fn in_need(survey: Survey) -> List<Suggestion> {
 
 // A buried favorite stays on its route, where she already looks, and has to cost less there.
 fn cheapest_along(survey: Survey, free: FreeCells, route: Route) -> Offer? {
+  claim if result is some(offer) {
+    is_sound(survey, free.grid, offer)
+      and not free.taken.has(offer.cell)
+      and improves(survey, route, offer.cell)
+  }
+
+  claim every cell: Cell {
+    if offers.is_available(survey, free, cell) and improves(survey, route, cell) {
+      result is some(offer) and offer.route.effort.units <= cost_at(survey, cell)
+    }
+  }
+
   var along = Offers(survey, free, route.choices(survey.routes).map(choice => choice.page))
   best = try along.cheapest(survey, free)
   if best.route.effort < route.effort { best } else { none }

@@ -29,6 +29,7 @@ pub type Survey {
   }
   claim phrases.are_cheapest(@board, @preferences.weights, @routes, @phrases)
   claim phrases.are_listed(@preferences.favorites, @favorites)
+  claim phrases.are_distinct(@favorites)
   claim every favorite in @favorites { phrases.is_rated(@phrases, @buried_above, favorite) }
   claim @preferences.buried_above is none or @buried_above == @preferences.buried_above
 

@@ -90,3 +90,12 @@ pub spec fn are_listed(wanted: [Text], favorites: [Favorite]) -> Bool {
     any favorite in favorites { key_of(favorite.text) == key_of(text) }
   }
 }
+
+// No favorite is listed twice, even in different spellings.
+pub spec fn are_distinct(favorites: [Favorite]) -> Bool {
+  every later in 0..favorites.size {
+    every earlier in 0..later {
+      key_of(favorites[earlier].text) != key_of(favorites[later].text)
+    }
+  }
+}
