@@ -1,0 +1,168 @@
+// Rule 9 of NOTES.md: what happens to a board when suggested buttons are added. Nothing here runs.
+import ./board { Board, Button, Grid }
+import ./effort { Effort }
+import ./offers { is_sound }
+import ./phrases { key_of }
+import ./routes { Choice, Route, costs_at_most, thousandths }
+import ./suggestions { Suggestion, is_fair, suggest }
+import ./survey { Survey }
+
+// The button that a suggestion would add to this page, if any.
+spec fn new_button(suggestion: Suggestion, page: Int) -> Button? {
+  cell = suggestion.offer?.cell else return none
+  if cell.page != page { return none }
+  Button { row: cell.row, column: cell.column, says: suggestion.favorite.text }
+}
+
+// The weights are the same, and each page has its old buttons and the added ones, in any order.
+spec fn is_extended(before: Survey, added: [Suggestion], after: Survey) -> Bool {
+  after.preferences.weights == before.preferences.weights
+    and after.board.pages.size == before.board.pages.size
+    and every page in 0..before.board.pages.size {
+      every button: Button {
+        after.board.pages[page].buttons.has(button)
+          == (before.board.pages[page].buttons.has(button)
+            or any each in added { new_button(each, page) == button })
+      }
+    }
+}
+
+spec fn effort_to_say(survey: Survey, key: Text) -> Effort? {
+  survey.phrases.get(key)?.route?.effort
+}
+
+pub proof fn every_page_costs_what_it_did(
+  before: Survey,
+  added: [Suggestion],
+  after: Survey,
+  page: Size,
+) {
+  require is_extended(before, added, after), page < before.routes.size
+  claim after.routes[page]?.effort == before.routes[page]?.effort
+
+  if before.routes[page] is some(route) { the_same_links_are_as_cheap(before, after, page, route) }
+  if after.routes[page] is some(route) { the_same_links_are_as_cheap(after, before, page, route) }
+}
+
+pub proof fn every_other_phrase_costs_what_it_did(
+  before: Survey,
+  added: [Suggestion],
+  after: Survey,
+  key: Text,
+) {
+  require is_extended(before, added, after)
+  require every each in added { key_of(each.favorite.text) != key }
+  claim effort_to_say(after, key) == effort_to_say(before, key)
+
+  if before.phrases.get(key)?.button is some(choice) {
+    every_page_costs_what_it_did(before, added, after, choice.page)
+    button = before.board.pages[choice.page].buttons[choice.button]
+    a_button_is_counted(after, choice.page, button, key)
+  }
+
+  if after.phrases.get(key)?.button is some(choice) {
+    every_page_costs_what_it_did(before, added, after, choice.page)
+    button = after.board.pages[choice.page].buttons[choice.button]
+    a_button_is_counted(before, choice.page, button, key)
+  }
+}
+
+pub proof fn an_added_favorite_costs_what_was_promised(
+  before: Survey,
+  grid: Grid,
+  added: [Suggestion],
+  after: Survey,
+  one: Suggestion,
+  key: Text,
+) {
+  require is_extended(before, added, after)
+  require added.has(one), one.offer is not none, key_of(one.favorite.text) == key
+  claim if suggest(before, grid) returns all {
+    if every each in added { all.has(each) } { effort_to_say(after, key) == one.route()?.effort }
+  }
+
+  if suggest(before, grid) returns all {
+    if (every each in added { all.has(each) }) and all.find(one) is some(turn) {
+      prove is_fair(before, grid, all, turn)
+      prove phrases.is_rated(before.phrases, before.buried_above, one.favorite)
+      a_cheaper_button_sets_the_cost(before, grid, added, after, one, key)
+    }
+  }
+}
+
+proof fn a_cheaper_button_sets_the_cost(
+  before: Survey,
+  grid: Grid,
+  added: [Suggestion],
+  after: Survey,
+  one: Suggestion,
+  key: Text,
+) {
+  require is_extended(before, added, after), added.has(one)
+  require every each in added { (key_of(each.favorite.text) == key) == (each == one) }
+  require one.offer is some(offer) and is_sound(before, grid, offer)
+  require if effort_to_say(before, key) is some(today) and one.offer is some(offer) {
+    offer.route.effort < today
+  }
+
+  claim effort_to_say(after, key) == one.route()?.effort
+
+  // The new button is as cheap as promised.
+  if one.offer?.cell is some(cell) and new_button(one, cell.page) is some(button) {
+    every_page_costs_what_it_did(before, added, after, cell.page)
+    a_button_is_counted(after, cell.page, button, key)
+  }
+
+  // The cheapest button is that one, or an old one, which costs more.
+  if after.phrases.get(key)?.button is some(choice) {
+    every_page_costs_what_it_did(before, added, after, choice.page)
+    button = after.board.pages[choice.page].buttons[choice.button]
+    a_button_is_counted(before, choice.page, button, key)
+  }
+}
+
+spec fn has_links_of(larger: Board, smaller: Board) -> Bool {
+  larger.pages.size == smaller.pages.size and every page in 0..smaller.pages.size {
+    every button in smaller.pages[page].buttons {
+      button.opens is none or larger.pages[page].buttons.has(button)
+    }
+  }
+}
+
+proof fn the_same_links_are_as_cheap(first: Survey, second: Survey, page: Size, route: Route) {
+  require has_links_of(second.board, first.board)
+  require first.preferences.weights == second.preferences.weights
+  require page < first.routes.size, first.routes[page] == route
+  decreases route.count.presses
+  claim costs_at_most(second.routes, page, route.effort.units)
+
+  if route.last is some(choice) and first.routes[choice.page] is some(earlier) {
+    the_same_links_are_as_cheap(first, second, choice.page, earlier)
+    link = first.board.pages[choice.page].buttons[choice.button]
+    if second.board.pages[choice.page].buttons.find(link) is some(button) {
+      prove routes.target_of(second.board, Choice { page: choice.page, button }) == page
+    }
+  }
+}
+
+// A phrase costs no more than it does by any one of its buttons.
+proof fn a_button_is_counted(survey: Survey, page: Size, button: Button, key: Text) {
+  require page < survey.routes.size
+  claim if survey.board.pages[page].buttons.has(button)
+      and button.says is some(text)
+      and key_of(text) == key
+      and survey.routes[page] is some(to_page) {
+    effort_to_say(survey, key) is some(least)
+      and least.units
+        <= to_page.effort.units
+          + thousandths(survey.preferences.weights, button.row + button.column, 2)
+  }
+
+  if survey.board.pages[page].buttons.find(button) is some(index) {
+    weights = survey.preferences.weights
+    prove phrases.is_counted(survey.board, weights, survey.routes, survey.phrases, Choice {
+      page,
+      button: index,
+    })
+  }
+}
