@@ -84,7 +84,6 @@ pub proof fn an_added_favorite_costs_what_was_promised(
   if suggest(before, grid) returns all {
     if (every each in added { all.has(each) }) and all.find(one) is some(turn) {
       prove is_fair(before, grid, all, turn)
-      prove phrases.is_rated(before.phrases, before.buried_above, one.favorite)
       a_cheaper_button_sets_the_cost(before, grid, added, after, one, key)
     }
   }

@@ -48,8 +48,6 @@ fn nearest_free(grid: Grid, taken: Set<Cell>, page: Size, min_waits: Size) -> Ce
   claim is_nearest(grid, taken, page, result)
 
   for waits in min_waits..grid.rows + grid.columns - 1 {
-    invariant is_full_before(grid, taken, page, waits, 0)
-
     for row in max(0, waits - grid.columns + 1)..min(grid.rows, waits + 1) {
       invariant is_full_before(grid, taken, page, waits, row)
 

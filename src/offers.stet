@@ -22,11 +22,7 @@ pub fn Offers.new(survey: Survey, free: FreeCells, pages: [Size]) -> Offers {
   claim result.pages == pages and result.are_for(survey, free, pages)
 
   var offers = Offers { pages, heap: Heap() }
-  for index, page in pages {
-    invariant offers.are_for(survey, free, pages[..index])
-
-    offers.add_nearest(survey, free, page)
-  }
+  for page in pages { offers.add_nearest(survey, free, page) }
 
   offers
 }

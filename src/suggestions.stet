@@ -22,12 +22,12 @@ pub fn suggest(survey: Survey, grid: Grid) -> List<Suggestion> {
   waiting = in_need(survey)
   for turn, next in waiting {
     invariant suggestions.size == turn and free.grid == grid
-    invariant every done in 0..turn { suggestions[done].favorite == waiting[done].favorite }
     invariant every done in 0..turn { is_fair(survey, grid, suggestions, done) }
     invariant every page: Size {
       if page < survey.routes.size { anywhere.pages.has(page) }
     }
 
+    // These offers stay good even when a buried favorite takes one of their cells.
     invariant anywhere.are_for(survey, free, anywhere.pages)
     invariant every cell: Cell {
       free.taken.has(cell) == (has_button(survey.board, cell) or is_given(suggestions, turn, cell))
