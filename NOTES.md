@@ -1,7 +1,9 @@
 # Notes
 
 ## Open questions about the spec
-None.
+- **Does her device stop on empty cells?** Suggestions assume that it does, as the counts always
+  have. If it skips them and they're left out of the file, a suggested "button 3" is the third that
+  the highlight visits, and it costs less than promised while a cell before it stays empty.
 
 ## Rules that must always hold
 1. The effort shown is exactly my waits and presses on a route that I can really take, weighted as I

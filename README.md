@@ -8,10 +8,11 @@ buttons are costly detours, and which pages have no way back.
     stet build -o tmp/effort-map
     tmp/effort-map examples/maya.txt --out tmp/map.svg   # the picture, for a browser or a printer
     tmp/effort-map examples/maya.txt --report            # every count, as text
+    tmp/effort-map examples/maya.txt --report --suggest  # and where to add buttons
 
 Without `--out`, it prints what it makes. `--detours N` draws up to N detours in place of 6. It exits
-with 1 for a mistake in the board, 2 for a wrong option or a board that can't be read, and 3 if the
-output can't be written.
+with 1 for a mistake in the board, 2 for a wrong option, a board that can't be read or `--suggest`
+without a `grid:`, and 3 if the output can't be written.
 
 ## Writing a board
 
@@ -22,7 +23,8 @@ A board is a UTF-8 text file. The first page is home, and everything but a page 
     wait: 1
     press: 2.5
     buried above: 10
-    favorite: Pizza, please
+    grid: 2 by 3
+    favorite: Pizza, please | 6 a day
 
     page: Home
     | Yes     | No | -> Food
@@ -42,9 +44,39 @@ A board is a UTF-8 text file. The first page is home, and everything but a page 
   and can be from 0 to 1000000, with up to three decimal places.
 - A favorite is buried if it costs more than `buried above`, or without that line, more than the
   board's middle phrase.
+- `grid: 2 by 3` says that every page has room for 2 rows of 3 buttons. Give it once, anywhere, with
+  whole numbers from 1 to 100. A button outside it is a mistake, and an empty cell there is ignored.
+- `| 6 a day` after a favorite gives its uses, a whole number from 0 to 1000. They're 1 if none of
+  its lines gives them, and two different numbers for one favorite are a mistake.
+- A grid and uses are always checked, but they change nothing else without `--suggest`.
 
 The button in row 1, column 3 takes 2 waits and 2 presses, and "Pizza, please" takes 1 more wait and
 2 more presses. So it costs 3 × 1 + 4 × 2.5 = 13, and is buried.
+
+## Suggestions
+
+With `--suggest`, the report and the picture say where to add a button for each favorite that's
+buried, missing or out of reach. No old button is moved or removed, since she has learned where they
+are. The favorites choose in turn, most uses first, with ties in the Favorites table's order. Each
+gets the cheapest free cell that it may have, or "no room" if there's none.
+
+- A cell is free if it's in the grid, has no button, and wasn't given to an earlier favorite. It
+  needn't be written in the file.
+- Its page must be one that she can reach, and not one with no way back.
+- A buried favorite must go on a page of the route shown for it, where she already looks, and cost
+  less than it does now.
+- Ties go to fewer presses, then fewer waits, then the earlier page in the file, then the earlier
+  row.
+
+The verdict, "ok" or "buried", goes by the unchanged board's limit, and is "ok" if there's none.
+Saves is the fall in effort times the uses, or "-" for a favorite that she can't say today, and the
+last line adds it up. Above, "Pizza, please" would go on Home, in row 2, button 2, for 7 in place of
+13, which saves 36 a day.
+
+**A new button fills its cell without shifting any other.** It only says its phrase, and opens no
+page. Write it in the empty cell, or past the end of a row or a page after as many empty cells and
+rows as it takes. Each of those costs a wait, as usual. You can add any of the buttons or all of
+them. Without `buried above`, doing so may change the middle phrase, and so which ones are buried.
 
 ## Reading the picture
 
@@ -56,10 +88,12 @@ route. The numbers are efforts.
 | A dot | A page |
 | A gold star | A favorite |
 | A star on red, beyond the dotted ring | A buried favorite |
+| A plus in a square, on a dashed line | A suggested button, at its effort "if added" |
 | A black no-entry sign | A page with no way back to home |
 | A dashed orange arrow | A button that opens a page for more than its cheapest route |
 
 The panel gives the route to each favorite, and lists the favorites and pages that can't be reached.
+With `--suggest`, it also gives each suggestion's page, row and button, and what it saves.
 It reads from left to right in any language, and so does a route, with home first. Each name, phrase
 or title reads in its own direction, which is that of its first letter.
 
@@ -76,12 +110,18 @@ Proved, for every board and all weights, in any run that finishes:
 - None of her favorites is left out. One is missing only if no button says it, and out of reach only
   if it's on the board and she can't get to any button that says it. If she gives a limit, one that
   she can say is buried exactly when it costs more.
+- Every buried, missing or out-of-reach favorite gets one suggestion, and no other does. Its cell is
+  free, and is one that it may have, and no such cell is cheaper. It has "no room" only if there's
+  no such cell.
+- If any or all of the suggested buttons are added, each of those favorites then costs the effort
+  that was promised, and every page and every other phrase costs what it did.
 - The layout never gives a costlier page a smaller distance from the center than a cheaper one, and
-  it puts favorites on the same scale as pages.
+  it puts favorites and suggestions on the same scale as pages.
 
 These proofs start from the board as it was read, and stop at the findings and the distances, before
 anything is drawn or written. They take the program's word for which spellings are the same phrase.
-They're stated in src/promises.stet, src/walks.stet, src/survey.stet and src/layout.stet.
+They're stated in src/promises.stet, src/walks.stet, src/survey.stet, src/suggestions.stet,
+src/additions.stet and src/layout.stet.
 
 Only tested, against a slow model that tries every walk through generated boards of six pages:
 - The picture. The tests read the finished SVG by its shapes, colors and positions, with the key
@@ -90,6 +130,7 @@ Only tested, against a slow model that tries every walk through generated boards
 - The report's tables.
 - How ties are broken, the middle phrase's effort, which buttons lead back the way she came, and the
   order of pages, favorites and detours.
+- The order in which favorites choose their cells, and each suggestion's uses, verdict and saving.
 
 Reading the board file, pointing out its mistakes and matching spellings are only tested too. So is
 that labels, markers, arrowheads and the rings' numbers stay in sight, on boards of up to 40 pages.
@@ -105,4 +146,5 @@ text when it's set as a line.
 That `--out` isn't the board file is checked on every run. It's proved that no file is saved without
 that check, or after a mistake was found in the board.
 
-A board of 100,000 pages and a million phrases takes about 3 seconds and 1 GB.
+A board of 100,000 pages and a million phrases takes about 3 seconds and 1 GB, with or without
+`--suggest`.
