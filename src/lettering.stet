@@ -94,7 +94,15 @@ test "shortened text fits, and short text is left alone" (text: Text) {
   style = Style { size: 10, color: "black" }
   short = style.shortened(text, 30)
   expect style.width(short) <= 30
-  expect if style.width(text) <= 30 { short == text } else { short.ends_with("…") }
+
+  marks = short.trim_suffix("\u{2069}").chars.filter(c => c is '\u{2066}'..='\u{2069}')
+  ending = if marks.last() is some('\u{2066}'..='\u{2068}') { "…\u{2069}" } else { "…" }
+  expect if style.width(text) <= 30 { short == text } else { short.ends_with(ending) }
+}
+
+test "an isolated name that's cut short is closed after its ellipsis" {
+  style = Style { size: 10, color: "black" }
+  expect style.shortened("İ\u{2068}aшC", 30) == "İ\u{2068}a…\u{2069}"
 }
 
 test "wraps at spaces where it can, and loses nothing" {
