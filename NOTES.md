@@ -1,9 +1,10 @@
 # Notes
 
 ## Open questions about the spec
-- **Does her device stop on empty cells?** Suggestions assume that it does, as the counts always
-  have. If it skips them and they're left out of the file, a suggested "button 3" is the third that
-  the highlight visits, and it costs less than promised while a cell before it stays empty.
+- **May a spare button go if it also opens a page, as `Goodbye -> Home` does?** The new button opens
+  none, so the link would go too. For now it may, unless she needs the link: for the route shown to
+  a page (rules 1 and 9), even if another route ties with that, or for a way back (rule 13). If the
+  new button kept the old one's link, those cells could be offered as well.
 
 ## Rules that must always hold
 1. The effort shown is exactly my waits and presses on a route that I can really take, weighted as I
@@ -20,15 +21,22 @@
 8. In the picture, each number stays beside the word that says what it counts, whatever language my
    board is in.
 9. If I add any or all of the suggested buttons, each of those favorites then costs exactly what was
-   promised, and every page and every other phrase costs what it did.
-10. No cell is suggested twice or already has a button, and no favorite is refused a cheaper free
-    cell that it may have.
+   promised, and every page and every other phrase costs what it did. Only a spare phrase whose
+   button was replaced may cost more, or be gone.
+10. No cell is suggested twice or has a button that isn't spare, and no favorite is refused a cheaper
+    cell, empty or spare, that it may have.
 11. Every buried, missing or out-of-reach favorite gets one suggestion, or "no room" when there
     really is none.
+12. A button is only ever replaced if I named its phrase as spare, and both the report and the panel
+    tell me which phrase goes.
+13. Adding suggested buttons never takes away a page's last way back.
+14. Spare phrases change nothing in the report or the picture of a board with no `spare:` line, or
+    without `--suggest`.
 
 ## Other rules
 - The highlight starts on the first row of a page, and on the first button of a row, with no pause
   before it. Every choice takes two presses, even in a row with one button.
+- Her device stops on empty cells, so each one before a suggested button costs a wait.
 - Every route starts from home. A page stays open after a phrase is spoken, unless the button names
   another page. A button that goes back to "wherever I was" has to be written as a link to one page.
 - Unless she gives a limit, a favorite is buried when it costs more than the board's middle phrase.
@@ -63,5 +71,7 @@
   and "a day", match whatever their case, as a setting's name does.
 - The rings reach as far as the costliest suggestion, and the wedges make room for each one, so the
   same page may be in a different place with `--suggest`.
+- Where she needs just one of several spare buttons' links, the one in the costliest cell stays. That
+  is settled before any favorite chooses, so that any or all of the others can go.
 - An invisible character inside one of the four refused arrows doesn't hide it.
 - A soft line break (U+2028 or U+2029) is a mistake, since it may or may not be meant to end a row.
