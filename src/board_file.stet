@@ -21,6 +21,8 @@ pub type Problem =
   | bad_uses
   | uses_without_phrase
   | different_uses(Uses)
+  | bad_spare
+  | spare_and_favorite(Text)
   | bad_page_name
   | page_twice(Text)
   | row_before_page
@@ -28,6 +30,7 @@ pub type Problem =
   | false_arrow_in_row(Text)
   | false_arrow_in_page_name(Text)
   | false_arrow_in_favorite(Text)
+  | false_arrow_in_spare(Text)
   | unknown_page(Text)
   | no_pages
 
@@ -36,7 +39,7 @@ pub fn Problem.message(self) -> Text {
     :control_character => "this line has a control character in it"
     :soft_line_break => "this line has a soft line break in it. Replace that with an ordinary one"
     :unknown_line => "expected a row that starts with |, or one of title:, wait:, press:, "
-      + "buried above:, grid:, favorite: and page:"
+      + "buried above:, grid:, favorite:, spare: and page:"
     :no_value(name) => "there's nothing after \"{name}:\""
     :set_twice(name) => "\"{name}:\" was already given"
     :bad_weight => "a weight is a number from 0 to 1000000, with at most 3 decimal places"
@@ -48,6 +51,8 @@ pub fn Problem.message(self) -> Text {
     :bad_uses => "a favorite's uses are a whole number from 0 to 1000, as in \"Yes | 6 a day\""
     :uses_without_phrase => "expected a phrase before |"
     :different_uses(earlier) => "this favorite was already given as {earlier} a day"
+    :bad_spare => "a spare phrase is just what one button says, so it can't have | or -> in it"
+    :spare_and_favorite(phrase) => "\"{phrase}\" can't be both spare and a favorite"
     :bad_page_name => "a page's name can't have | or -> in it"
     :page_twice(name) => "there's already a page called \"{name}\""
     :row_before_page => "a row needs a \"page:\" line above it"
@@ -55,6 +60,7 @@ pub fn Problem.message(self) -> Text {
     :false_arrow_in_row(mark) => "a row can't have {mark} in it. A link is written ->"
     :false_arrow_in_page_name(mark) => "a page's name can't have {mark} in it"
     :false_arrow_in_favorite(mark) => "a favorite can't have {mark} in it"
+    :false_arrow_in_spare(mark) => "a spare phrase can't have {mark} in it"
     :unknown_page(name) => "there's no page called \"{name}\""
     :no_pages => "the board has no pages. Start one with a line such as \"page: Home\""
   }
@@ -73,6 +79,7 @@ type Reader {
   row_ends: List<RowEnd> = [],
   next_row: Size = 0,
   preferences: Preferences = Preferences {},
+  favorite_keys: Set<Text> = Set(),
   settings_given: Set<Text> = Set(),
 }
 
@@ -151,6 +158,7 @@ table Setting  | label: Str     | may_repeat: Bool {
   buried_above | "buried above" | false
   grid         | "grid"         | false
   favorite     | "favorite"     | true
+  spare        | "spare"        | true
   page         | "page"         | true
 }
 
@@ -167,6 +175,7 @@ fn Reader.set(edit self, setting: Setting, value: Str) {
     :buried_above => @preferences.buried_above = parse_limit(value) else fail Problem.bad_limit
     :grid => @preferences.grid = parse_grid(value) else fail Problem.bad_grid
     :favorite => @add_favorite(value)
+    :spare => @add_spare(value)
     :page => @add_page(value)
   }
 }
@@ -205,7 +214,20 @@ fn Reader.add_favorite(edit self, value: Str) {
   phrase = before_bar.trim()
   if has_row_marks(phrase) { fail Problem.bad_favorite }
   if after_bar is some(text) { @set_uses(phrase, parse_uses(text.trim())) }
+  key = board.key(phrase)
+  if @preferences.spare.has(key) { fail Problem.spare_and_favorite(phrase) }
+
+  @favorite_keys.add(key)
   @preferences.favorites.push(phrase)
+}
+
+fn Reader.add_spare(edit self, phrase: Str) {
+  if false_arrow_in(phrase) is some(mark) { fail Problem.false_arrow_in_spare(mark) }
+  if has_row_marks(phrase) { fail Problem.bad_spare }
+  key = board.key(phrase)
+  if @favorite_keys.has(key) { fail Problem.spare_and_favorite(phrase) }
+
+  @preferences.spare.add(key)
 }
 
 fn parse_uses(text: Str) -> Uses {

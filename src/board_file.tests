@@ -148,6 +148,21 @@ test "refuses uses with a wrong form or number" {
   expect mistake_in("favorite: a | 1 a day\nfavorite: A | 0 a day") == (2, :different_uses(1))
 }
 
+test "reads spare phrases wherever they're given, and ignores a repeat" {
+  file = parse("spare: I'm  hot\npage: A\n| a\nSpare: I’M HOT\n| b\nspare: Wait: no")
+  expect file.preferences.spare == Set.of([board.key("i'm hot"), board.key("wait: no")])
+  expect file.board == parse("page: A\n| a\n| b").board
+}
+
+test "a spare phrase is written like a favorite without uses" {
+  expect mistake_in(each("spare:", "spare: \u{200b}")) == (1, :no_value("spare"))
+  for phrase in ["a | b", "a | 6 a day", "a |", "a -> A"] {
+    expect mistake_in("spare: {phrase}") == (1, :bad_spare)
+  }
+
+  expect mistake_in("spare: a --> A") == (1, :false_arrow_in_spare("-->"))
+}
+
 // Every run of up to four signs that an arrow might be made of, as it's typed and as it's seen.
 fn runs_of_signs() -> List<(Text, Text)> {
   var runs: List<(Text, Text)> = [("", "")]
@@ -175,6 +190,7 @@ test "signs are refused just when one of the four arrows is seen among them" {
       "| {typed} -> A",
       "page: b{typed}",
       "favorite: {typed}A",
+      "spare: {typed}A",
     ] {
       mistake = mistake_in("page: A\n{line}")
       if is_refused {

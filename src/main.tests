@@ -451,3 +451,23 @@ test "the report says so when no favorite needs a new button" with scenarios {
     expect run_command("board --report --suggest") == CommandResult { stdout }
   })
 }
+
+test "a phrase is refused on the first line that makes it spare and a favorite" with scenarios {
+  (text, line, phrase) = each(
+    (
+      "grid: 1 by 2\nspare: Goodbye\npage: Home\n| Yes | Goodbye\nfavorite: GOODBYE | 2 a day\n"
+        + "spare: Goodbye\n",
+      5,
+      "GOODBYE",
+    ),
+    ("favorite: Yes\nspare: yes\npage: Home\n| Yes | Goodbye\n", 2, "yes"),
+  )
+  expect_refused(text, "line {line}: \"{phrase}\" can't be both spare and a favorite")
+}
+
+test "two spare phrases on one line are refused" with scenarios {
+  expect_refused(
+    "page: Home\n| Hello | Goodbye\nspare: Hello | Goodbye\n",
+    "line 3: a spare phrase is just what one button says, so it can't have | or -> in it",
+  )
+}
