@@ -9,30 +9,43 @@ pub fn Cell.position(self) -> Text { board.position(@row, @column) }
 
 pub type FreeCells {
   pub readonly grid: Grid,
+  // What's said by each button that may be replaced. Its cell is free until it's taken.
+  pub readonly spare: Map<Cell, Text>,
   pub readonly taken: Set<Cell>,
   // Each page's free cell with the fewest waits, and then the earliest row. Whatever the weights,
-  // no other free cell on that page is cheaper, or wins a tie with it.
+  // no other free cell on that page is cheaper.
   pub readonly nearest: List<Cell?>,
+  // The same among its empty cells. No other can win a tie with the nearest.
+  pub readonly nearest_empty: List<Cell?>,
 }
   claim every page in 0..@nearest.size { is_nearest(@grid, @taken, page, @nearest[page]) }
 
-pub fn FreeCells.new(board: Board, grid: Grid) -> FreeCells {
+pub fn FreeCells.new(board: Board, grid: Grid, spare: Map<Cell, Text> = Map()) -> FreeCells {
   claim result.grid == grid and result.nearest.size == board.pages.size
-  claim every cell: Cell { result.taken.has(cell) == has_button(board, cell) }
+  claim identical(result.spare, spare)
+  claim every cell: Cell {
+    result.taken.has(cell) == (has_button(board, cell) and not spare.has(cell))
+  }
 
   var taken = Set<Cell>()
   for number, page in board.pages {
     for button in page.buttons {
-      taken.add(Cell { page: number, row: button.row, column: button.column })
+      cell = Cell { page: number, row: button.row, column: button.column }
+      if not spare.has(cell) { taken.add(cell) }
     }
   }
 
   nearest = List.filled_by(board.pages.size, page => nearest_free(grid, taken, page, min_waits: 0))
-  FreeCells { grid, taken, nearest }
+  nearest_empty = List.filled_by(board.pages.size, page => {
+    nearest_free(grid, taken, page, min_waits: 0, passed_over: spare)
+  })
+
+  FreeCells { grid, spare, taken, nearest, nearest_empty }
 }
 
 pub fn FreeCells.fill(edit self, cell: Cell) {
   claim @grid == old @grid and @nearest.size == old @nearest.size
+  claim identical(@spare, old @spare)
   claim every other: Cell {
     @taken.has(other) == (other == cell or (old @taken).has(other))
   }
@@ -40,10 +53,20 @@ pub fn FreeCells.fill(edit self, cell: Cell) {
   before = @nearest[cell.page] else panic("only a free cell is filled")
   @taken.add(cell)
   @nearest[cell.page] = nearest_free(@grid, @taken, cell.page, before.row + before.column)
+  if @nearest_empty[cell.page] == cell {
+    @nearest_empty[cell.page] =
+      nearest_free(@grid, @taken, cell.page, cell.row + cell.column, passed_over: @spare)
+  }
 }
 
 // The cells that take the same number of waits lie on a diagonal, so this tries one at a time.
-fn nearest_free(grid: Grid, taken: Set<Cell>, page: Size, min_waits: Size) -> Cell? {
+fn nearest_free(
+  grid: Grid,
+  taken: Set<Cell>,
+  page: Size,
+  min_waits: Size,
+  passed_over: Map<Cell, Text> = Map(),
+) -> Cell? {
   proved require is_full_before(grid, taken, page, min_waits, 0)
   claim is_nearest(grid, taken, page, result)
 
@@ -52,7 +75,7 @@ fn nearest_free(grid: Grid, taken: Set<Cell>, page: Size, min_waits: Size) -> Ce
       invariant is_full_before(grid, taken, page, waits, row)
 
       cell = Cell { page, row, column: waits - row }
-      if not taken.has(cell) { return cell }
+      if not taken.has(cell) and not passed_over.has(cell) { return cell }
     }
   }
 

@@ -27,3 +27,16 @@ test "each cell of an empty page comes once, whatever the grid's shape" {
 
   expect fill_page(edit free, 0) == all.sorted_by(((row, column)) => row + column)
 }
+
+test "a spare button's cell is free, but is never the nearest empty one" {
+  file = board_file.parse("page: A\n| a | | b | c")
+  cells = List.filled_by(5, column => Cell { page: 0, row: 0, column })
+  spare = Map<Cell, Text>.of_pairs([(cells[0], "a"), (cells[3], "c")])
+  var free = FreeCells(file.board, Grid { rows: 1, columns: 5 }, spare)
+  expect free.nearest[0] == cells[0] and free.nearest_empty[0] == cells[1]
+
+  free.fill(cells[1])
+  expect free.nearest[0] == cells[0] and free.nearest_empty[0] == cells[4]
+  expect fill_page(edit free, 0) == [(0, 0), (0, 3), (0, 4)]
+  expect free.nearest_empty[0] is none
+}
