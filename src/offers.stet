@@ -7,10 +7,18 @@ import ./routes { Choice, Route }
 import ./survey { Survey }
 
 // A free cell, and the route to a new button there. That button isn't on the board, so the route's
-// last choice is just past the end of the page's buttons.
-pub data Offer { cell: Cell, route: Route }
+// last choice is just past the end of the page's buttons. If the cell has a spare button,
+// `replaces` is what that says.
+pub data Offer { cell: Cell, route: Route, replaces: Text? }
 
-fn comes_first(a: Offer, b: Offer) -> Bool { a.route.is_better_than(b.route) }
+// Of two cells with the same effort, an empty one comes first.
+fn comes_first(a: Offer, b: Offer) -> Bool {
+  if a.route.effort == b.route.effort and (a.replaces is none) != (b.replaces is none) {
+    a.replaces is none
+  } else {
+    a.route.is_better_than(b.route)
+  }
+}
 
 // One offer from each page that has room. An offer whose cell has been filled is only replaced when
 // it comes to the top, which is soon enough, since the page's next cell is no cheaper.
@@ -46,10 +54,16 @@ fn nearest_offer(survey: Survey, free: FreeCells, page: Size) -> Offer? {
 
   to_page = try survey.routes[page]
   if survey.is_trap[page] { return none }
-  cell = try free.nearest[page]
+  nearest = offer_at(survey, free, to_page, try free.nearest[page])
+  empty = offer_at(survey, free, to_page, free.nearest_empty[page] else return nearest)
+  if comes_first(empty, nearest) { empty } else { nearest }
+}
+
+fn offer_at(survey: Survey, free: FreeCells, to_page: Route, cell: Cell) -> Offer {
   count = to_page.count.plus(Button { row: cell.row, column: cell.column }.count())
-  last = Choice { page, button: survey.board.pages[page].buttons.size }
-  Offer { cell, route: Route { count, effort: survey.preferences.weights.effort(count), last } }
+  last = Choice { page: cell.page, button: survey.board.pages[cell.page].buttons.size }
+  route = Route { count, effort: survey.preferences.weights.effort(count), last }
+  Offer { cell, route, replaces: free.spare.get(cell) }
 }
 
 pub fn Offers.cheapest(edit self, survey: Survey, free: FreeCells) -> Offer? {
@@ -62,7 +76,8 @@ pub fn Offers.cheapest(edit self, survey: Survey, free: FreeCells) -> Offer? {
 
     best = try @heap.peek()
     if not free.taken.has(best.cell) { return best }
+    page = best.cell.page
     @heap.pop(comes_first)
-    @add_nearest(survey, free, best.cell.page)
+    @add_nearest(survey, free, page)
   }
 }

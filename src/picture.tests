@@ -1,7 +1,7 @@
 import ./sample_boards {
   LongWay, Phrase, Sample, Walk, crowded_board, full_sample, shown, survey_of,
 }
-import ./sample_plans { Move, Plan, suggestions_for, tight_plan }
+import ./sample_plans { Move, Plan, spare_plan, suggestions_for, tight_plan, tight_plans }
 import ./seen_map { Color, Look, Marker, Point, SeenMap, center, is_about }
 
 // Returns how far from the center the SVG puts a page's marker.
@@ -110,7 +110,11 @@ test "whatever is cut short is whole in a tooltip" (sample: Sample, length: u8) 
 }
 
 test "her Hebrew is isolated from the program's words on every line" (seed: u32, length: u8) {
-  pages = each("grid: 3 by 4\n{full_sample(seed).file()}", tight_plan(seed).file())
+  pages = each(
+    "grid: 3 by 4\n{full_sample(seed).file()}",
+    tight_plan(seed).file(),
+    spare_plan(seed).file(),
+  )
   var text = "title: כותרת\n{pages}"
   for index, name in ["P0", "P1", "P2", "P3", "P4", "P5", "yes", "no", "more", "stop"] {
     text = text.replace(name, "א".repeat(index + 1) + " אב".repeat(Int(length) % 40))
@@ -198,7 +202,7 @@ test "a grid and uses change nothing unless she asks for suggestions" (plan: Pla
 test "the suggestions are those that trying every cell finds" (plan: Plan) { expect_moves(plan) }
 
 test "the suggestions are those that trying every cell finds on tight boards" {
-  expect_moves(tight_plan(each(0..60)))
+  for plan in tight_plans(each(0..60)) { expect_moves(plan) }
 }
 
 test "nothing is hidden on crowded boards with suggestions" (seed: u32, missing: u8) {
@@ -215,6 +219,12 @@ test "a suggestion never leaves a number on one line and its word on the next" {
   for words in ["row 1, button 1", "0 waits, 2 presses", "7 uses a day", "saves 14 a day"] {
     expect seen.words_in("text").any(line => line.contains(words) and not line.contains("In all"))
   }
+}
+
+test "the panel has all of a replaced phrase, however long it is" {
+  spare = "<b> & so on, ".repeat(each(1, 30)) + "bye"
+  seen = seen_with_suggestions("grid: 1 by 1\nfavorite: Hi\nspare: {spare}\npage: A\n| {spare}")
+  expect seen.panel().contains("row 1, button 1 in place of {spare} 0 waits")
 }
 
 fn expect_true(sample: Sample) {
@@ -483,8 +493,9 @@ fn suggestion_entry(plan: Plan, move: Move) -> Text {
   (name, uses) = (move.phrase.name, "{plan.uses(move.phrase).with_noun("use", "uses")} a day")
   walk = move.new else return "[broken_circle] {name} no room {uses}"
   saves = if plan.saving(move) is some(amount) { " · saves {shown(amount)} a day" } else { "" }
+  goes = if move.replaces is some(spare) { " in place of {spare.name}" } else { "" }
   "[boxed_plus] {name} {plan.verdict(move)}, {shown(plan.sample.thousandths(walk))} Add at "
-    + "{plan.sample.trail_text(walk)} · {walk.last.position()} {counts(walk)} · {uses}{saves}"
+    + "{plan.sample.trail_text(walk)} · {walk.last.position()}{goes} {counts(walk)} · {uses}{saves}"
 }
 
 fn detour_entry(sample: Sample, way: LongWay) -> Text {

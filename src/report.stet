@@ -49,7 +49,8 @@ fn suggestion_table(survey: Survey, suggestions: [Suggestion]) -> Text {
     ]
     offer = suggestion.offer else return no_costs + about + ["-"]
     trail = survey.trail(offer.route, name => name)
-    costs(offer.route) + about + ["{trail}, {offer.cell.position()}"]
+    ending = if offer.replaces is some(spare) { ", in place of {spare}" } else { "" }
+    costs(offer.route) + about + ["{trail}, {offer.cell.position()}{ending}"]
   })
 
   columns = cost_columns + ["Phrase", "Verdict", "Uses", "Saves", "Add at"]

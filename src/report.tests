@@ -1,5 +1,5 @@
 import ./sample_boards { Phrase, Place, Sample, Walk, full_sample, shown, survey_of }
-import ./sample_plans { Plan, suggestions_for, tight_plan }
+import ./sample_plans { Plan, suggestions_for, tight_plans }
 
 fn report_of(text: Str) -> Text { write(survey_of(text)) }
 
@@ -136,7 +136,7 @@ fn favorite_row(sample: Sample, favorite: Phrase) -> Text {
 test "the suggestions are those that trying every cell finds" (plan: Plan) { expect_moves(plan) }
 
 test "the suggestions are those that trying every cell finds on tight boards" {
-  expect_moves(tight_plan(each(0..100)))
+  for plan in tight_plans(each(0..100)) { expect_moves(plan) }
 }
 
 fn expect_moves(plan: Plan) {
@@ -146,6 +146,7 @@ fn expect_moves(plan: Plan) {
     about = "{move.phrase.name}|{plan.verdict(move)}|{plan.uses(move.phrase)}|{saves}"
     walk = move.new else return "-|-|-|{about}|-"
     "{counted(plan.sample, walk)}|{about}|{plan.sample.trail_text(walk)}, {walk.last.position()}"
+      + (if move.replaces is some(spare) { ", in place of {spare.name}" } else { "" })
   })
 
   report = write(survey, suggestions_for(survey))
@@ -155,7 +156,7 @@ fn expect_moves(plan: Plan) {
     expect rows_under(report, "Suggestions") == rows + [plan.last_line()]
   }
 
-  // The rest is as it would be with no grid and no uses.
+  // The rest is as it would be with no grid, uses or spare phrases.
   plain = report_of(plan.sample.file())
   expect write(survey) == plain
   expect report.split_text("\n\n").filter(part => not part.starts_with("Suggestions")).join("\n\n")

@@ -1,5 +1,5 @@
-// Generated boards with a grid and uses, and a slow model of choosing cells for their favorites. It
-// shares no code with the program.
+// Generated boards with a grid, uses and spare phrases, and a slow model of choosing cells for
+// their favorites. It shares no code with the program.
 import random
 import ./sample_boards { Cell, PageNumber, Phrase, Place, Sample, Walk, full_sample }
 import ./suggestions { Suggestion }
@@ -11,8 +11,15 @@ pub fn suggestions_for(survey: Survey) -> List<Suggestion> {
 
 pub type Few = Int where 0 <= it <= 2
 
-// The grid has the spare rows and columns beyond those that are written.
-pub data Plan { sample: Sample, spare_rows: Few, spare_columns: Few, given_uses: [Few?; 4] }
+// The grid has the extra rows and columns beyond those that are written. An unwanted phrase is
+// spare unless it's a favorite.
+pub data Plan {
+  sample: Sample,
+  extra_rows: Few,
+  extra_columns: Few,
+  given_uses: [Few?; 4],
+  unwanted: List<Phrase> = [],
+}
 
 // A board on which favorites compete for cells, and often find no room.
 pub fn tight_plan(seed: Int) -> Plan {
@@ -29,9 +36,40 @@ pub fn tight_plan(seed: Int) -> Plan {
     }
   }
 
-  var plan = Plan { sample, spare_rows: 0, spare_columns: 0, given_uses: [none; 4] }
+  var plan = Plan { sample, extra_rows: 0, extra_columns: 0, given_uses: [none; 4] }
   for edit uses in plan.given_uses { uses = Few.of(rng.below(4)) }
   plan
+}
+
+// A tight board on which one phrase is spare, and is on many buttons, with and without links.
+pub fn spare_plan(seed: Int) -> Plan {
+  var rng = random.new(u64(seed) + 2), plan = tight_plan(seed)
+  plan.sample.favorites = [:yes, :no, :more]
+  plan.unwanted = [:stop]
+  rarity = 1 + rng.below(6)
+  for page, edit rows in plan.sample.pages {
+    for edit cells in rows {
+      for edit cell in cells {
+        if cell.says is none and cell.opens is some(target) and rng.below(rarity) == 0 {
+          cell.says = :stop
+          if target == page { cell.opens = none }
+        }
+      }
+    }
+  }
+
+  plan
+}
+
+// A tight board of each kind.
+pub fn tight_plans(seed: Int) -> List<Plan> { [tight_plan(seed), spare_plan(seed)] }
+
+fn Plan.is_spare(self, phrase: Phrase) -> Bool {
+  @unwanted.has(phrase) and not @sample.favorites.has(phrase)
+}
+
+fn Plan.cell(self, place: Place) -> Cell {
+  @sample.pages[place.page].get(place.row)?.get(place.column) else Cell { says: none, opens: none }
 }
 
 fn is_empty(cell: Cell) -> Bool { cell.says is none and cell.opens is none }
@@ -43,7 +81,7 @@ fn Plan.grid(self) -> (Int, Int) {
     for cells in page { columns = max(columns, cells.size) }
   }
 
-  (rows + @spare_rows, columns + @spare_columns)
+  (rows + @extra_rows, columns + @extra_columns)
 }
 
 pub fn Plan.uses(self, phrase: Phrase) -> Int {
@@ -57,23 +95,30 @@ pub fn Plan.file(self) -> Text {
     if @sample.favorites.has(phrase) and @given_uses[index] is some(uses) {
       text += "favorite: {phrase.name} | {uses} a day\n"
     }
+
+    if @is_spare(phrase) { text += "spare: {phrase.name.upper_ascii()}\n" }
   }
 
   text
 }
 
-// The best walk to each cell in the grid that has no button, on the pages that may have a new one.
+// The best walk to each empty or spare cell in the grid, on the pages that may have a new one.
 fn Plan.walks_to_free_cells(self) -> List<Walk> {
   (rows, columns) = @grid()
   var found = List<Walk>()
-  for page, written in @sample.pages {
+  for page in 0..@sample.pages.size {
     walk = @sample.best_walk_to(page) else continue
     if @sample.has_no_way_back(page) { continue }
     for row in 0..rows {
       for column in 0..columns {
-        if written.get(row)?.get(column) is some(cell) and not is_empty(cell) { continue }
+        last = Place { page, row, column }
+        cell = @cell(last)
+        if cell.opens is not none or (cell.says is some(phrase) and not @is_spare(phrase)) {
+          continue
+        }
+
         (waits, presses) = (walk.waits + row + column, walk.presses + 2)
-        found.push(Walk { ..walk, waits, presses, last: Place { page, row, column } })
+        found.push(Walk { ..walk, waits, presses, last })
       }
     }
   }
@@ -82,7 +127,7 @@ fn Plan.walks_to_free_cells(self) -> List<Walk> {
 }
 
 // How she says a favorite today, and how she would with its new button.
-pub data Move { phrase: Phrase, today: Walk?, new: Walk? }
+pub data Move { phrase: Phrase, today: Walk?, new: Walk?, replaces: Phrase? }
 
 pub fn Plan.verdict(self, move: Move) -> Str {
   walk = move.new else return "no room"
@@ -114,9 +159,14 @@ pub fn Plan.moves(self) -> List<Move> {
       })
     }
 
-    new = sample.best(allowed)
+    new: Walk? = allowed.min_by(walk => {
+      has_button = not is_empty(@cell(walk.last))
+      (sample.thousandths(walk), has_button, walk.presses, walk.waits, walk.last)
+    })
+
     free.retain(walk => walk != new)
-    moves.push(Move { phrase, today, new })
+    replaces = if new is some(walk) { @cell(walk.last).says } else { none }
+    moves.push(Move { phrase, today, new, replaces })
   }
 
   moves

@@ -7,6 +7,7 @@ import ./free_cells { Cell, FreeCells, has_button, is_in_grid }
 import ./offers { Offer, Offers, cost_at, is_sound, is_usable }
 import ./phrases { Favorite, key_of }
 import ./routes { Route }
+import ./spares { replaceable }
 import ./survey { Survey }
 
 // The offer is none if there's no room.
@@ -16,7 +17,7 @@ pub fn suggest(survey: Survey, grid: Grid) -> List<Suggestion> {
   claim are_for_those_in_need(survey, result)
   claim every turn in 0..result.size { is_fair(survey, grid, result, turn) }
 
-  var free = FreeCells(survey.board, grid)
+  var free = FreeCells(survey.board, grid, replaceable(survey))
   var anywhere = Offers(survey, free, List<Size>.filled_by(survey.routes.size, page => page))
   var suggestions = List<Suggestion>()
   waiting = in_need(survey)

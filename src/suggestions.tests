@@ -1,6 +1,5 @@
-import ./free_cells { Cell }
 import ./sample_boards { Place, survey_of }
-import ./sample_plans { Plan, suggestions_for, tight_plan }
+import ./sample_plans { Plan, suggestions_for, tight_plans }
 
 // Says where each favorite goes, in turn.
 fn places_in(text: Str) -> List<Text> {
@@ -39,10 +38,19 @@ test "a page that can't be reached, or has no way back, gets no button" {
     == ["b: no room"]
 }
 
+test "an empty cell wins a tie with a spare one, even with more waits or presses" {
+  start = "grid: 1 by 3\nspare: a\nfavorite: b\npage: A\n"
+  expect places_in("{start}| a | c") == ["b: A 1 1"]
+  expect places_in("{start}| a | c\nwait: 0") == ["b: A 1 3"]
+  expect places_in("{start}| -> B | c | a\npage: B\n| | -> A") == ["b: B 1 1"]
+}
+
 test "agrees with trying every cell" (plan: Plan) { expect_model(plan) }
 
 test "agrees with trying every cell on tight boards" {
-  for seed in 0..500 { expect_model(tight_plan(seed)) }
+  for seed in 0..500 {
+    for plan in tight_plans(seed) { expect_model(plan) }
+  }
 }
 
 fn expect_model(plan: Plan) {
@@ -52,7 +60,8 @@ fn expect_model(plan: Plan) {
     Suggestion { favorite, uses, offer } = suggestions[index]
     expect favorite.text == move.phrase.name and uses == plan.uses(move.phrase)
     expect (offer is none) == (move.new is none)
-    if offer is some(Offer { cell, route }) and move.new is some(walk) {
+    if offer is some(Offer { cell, route, replaces }) and move.new is some(walk) {
+      expect replaces == move.replaces.map(phrase => Text(phrase.name))
       expect Place { page: cell.page, row: cell.row, column: cell.column } == walk.last
       expect route.count.waits == walk.waits and route.count.presses == walk.presses
       expect route.effort.units == plan.sample.thousandths(walk)
@@ -60,8 +69,9 @@ fn expect_model(plan: Plan) {
   }
 }
 
-// Writes a phrase into an empty cell of a board's file, as her therapist would.
-fn with_button(text: Str, cell: Cell, phrase: Str) -> Text {
+// Writes a phrase into the offered cell of a board's file, as her therapist would.
+fn with_button(text: Str, offer: Offer, phrase: Str) -> Text {
+  cell = offer.cell
   var lines: List<Text> = text.lines().map(line => Text(line))
   var at = lines.find("page: P{cell.page}") else panic("there's no such page")
   for _ in 0..=cell.row {
@@ -71,7 +81,7 @@ fn with_button(text: Str, cell: Cell, phrase: Str) -> Text {
 
   var cells: List<Text> = lines[at][1..].split('|').map(each => Text(each))
   while cells.size <= cell.column { cells.push("") }
-  expect cells[cell.column].is_empty()
+  expect cells[cell.column] == (offer.replaces else "")
   cells[cell.column] = phrase
   lines[at] = "|{cells.join("|")}"
   lines.join("\n")
@@ -83,23 +93,33 @@ test "adding any of the buttons does what's promised, and no more" (plan: Plan, 
 
 test "adding any of the buttons does what's promised on tight boards" {
   for seed in 0..100 {
-    for chosen in 0..16 { expect_promises_kept(tight_plan(seed).file(), chosen) }
+    for plan in tight_plans(seed) {
+      for chosen in 0..16 { expect_promises_kept(plan.file(), chosen) }
+    }
   }
 }
 
 // Each bit of `chosen` says whether to follow one suggestion.
 fn expect_promises_kept(text: Str, chosen: Int) {
   before = survey_of(text)
-  var changed: Text = text, expected = phrase_costs(before)
+  var changed: Text = text, expected = phrase_costs(before), replaced = Set<Text>()
   for index, suggestion in suggestions_for(before) {
     if (chosen >> index) & 1 == 1 and suggestion.offer is some(offer) {
-      changed = with_button(changed, offer.cell, suggestion.favorite.text)
+      changed = with_button(changed, offer, suggestion.favorite.text)
       expected[suggestion.favorite.text] = cost(offer.route)
+      if offer.replaces is some(spare) { replaced.add(spare) }
     }
   }
 
   after = survey_of(changed)
-  expect phrase_costs(after) == expected
+  var costs = phrase_costs(after)
+  for spare in replaced {
+    expect text.contains("spare: {spare.upper_ascii()}\n")
+    costs.swap_remove(spare)
+    expected.swap_remove(spare)
+  }
+
+  expect costs == expected
   expect after.routes.map(cost) == before.routes.map(cost)
 }
 

@@ -15,7 +15,7 @@ pub spec fn cost_at(survey: Survey, cell: Cell) -> Int {
 
 // The offer is for a cell in the grid of a usable page, and its counts and effort are exact.
 pub spec fn is_sound(survey: Survey, grid: Grid, offer: Offer) -> Bool {
-  Offer { cell, route } = offer
+  Offer { cell, route, replaces: _ } = offer
   is_in_grid(grid, cell)
     and is_usable(survey, cell.page)
     and survey.routes[cell.page] is some(to_page)
