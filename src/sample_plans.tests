@@ -68,8 +68,10 @@ fn Plan.is_spare(self, phrase: Phrase) -> Bool {
   @unwanted.has(phrase) and not @sample.favorites.has(phrase)
 }
 
+const no_button = Cell { says: none, opens: none }
+
 fn Plan.cell(self, place: Place) -> Cell {
-  @sample.pages[place.page].get(place.row)?.get(place.column) else Cell { says: none, opens: none }
+  @sample.pages[place.page].get(place.row)?.get(place.column) else no_button
 }
 
 fn is_empty(cell: Cell) -> Bool { cell.says is none and cell.opens is none }
@@ -102,9 +104,41 @@ pub fn Plan.file(self) -> Text {
   text
 }
 
+// Takes out the spare buttons, cheapest first, and puts back each one that she would miss.
+pub fn Plan.replaceable_places(self) -> List<Place> {
+  walks = [0, 1, 2, 3, 4, 5].filter_map(page => @sample.best_walk_to(page))
+  usable = walks.filter(walk => not @sample.has_no_way_back(walk.page()))
+  to_spares = usable
+    .flat_map(walk => @sample.selections(walk))
+    .filter(((cell, _)) => cell.says is some(phrase) and @is_spare(phrase))
+    .sorted_by(((_, walk)) => (@sample.thousandths(walk), walk.presses, walk.waits, walk.last))
+
+  var left = copy @sample, places = List<Place>()
+  for (cell, to_spare) in to_spares {
+    Place { page, row, column } = to_spare.last
+    left.pages[page][row][column] = no_button
+    keeps_routes = walks[1..].all(walk => has_last_step(left, walk))
+    if keeps_routes and not usable.any(walk => left.has_no_way_back(walk.page())) {
+      places.push(to_spare.last)
+    } else {
+      left.pages[page][row][column] = cell
+    }
+  }
+
+  places
+}
+
+// Whether she can get between the walk's last two pages with as many waits.
+fn has_last_step(sample: Sample, walk: Walk) -> Bool {
+  sample.selections(Walk { pages: [walk.last.page] }).any(((cell, step)) => {
+    cell.opens is some(to) and to == walk.page() and step.waits == walk.last.row + walk.last.column
+  })
+}
+
 // The best walk to each empty or spare cell in the grid, on the pages that may have a new one.
 fn Plan.walks_to_free_cells(self) -> List<Walk> {
   (rows, columns) = @grid()
+  replaceable = @replaceable_places()
   var found = List<Walk>()
   for page in 0..@sample.pages.size {
     walk = @sample.best_walk_to(page) else continue
@@ -112,11 +146,7 @@ fn Plan.walks_to_free_cells(self) -> List<Walk> {
     for row in 0..rows {
       for column in 0..columns {
         last = Place { page, row, column }
-        cell = @cell(last)
-        if cell.opens is not none or (cell.says is some(phrase) and not @is_spare(phrase)) {
-          continue
-        }
-
+        if not is_empty(@cell(last)) and not replaceable.has(last) { continue }
         (waits, presses) = (walk.waits + row + column, walk.presses + 2)
         found.push(Walk { ..walk, waits, presses, last })
       }

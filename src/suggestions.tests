@@ -81,7 +81,13 @@ fn with_button(text: Str, offer: Offer, phrase: Str) -> Text {
 
   var cells: List<Text> = lines[at][1..].split('|').map(each => Text(each))
   while cells.size <= cell.column { cells.push("") }
-  expect cells[cell.column] == (offer.replaces else "")
+  was = cells[cell.column]
+  expect if offer.replaces is some(spare) {
+    was.cut_text(" -> ").0 == spare
+  } else {
+    was.is_empty()
+  }
+
   cells[cell.column] = phrase
   lines[at] = "|{cells.join("|")}"
   lines.join("\n")
@@ -121,6 +127,7 @@ fn expect_promises_kept(text: Str, chosen: Int) {
 
   expect costs == expected
   expect after.routes.map(cost) == before.routes.map(cost)
+  expect after.is_trap == before.is_trap
 }
 
 fn cost(route: Route?) -> Text { route?.summary() else "out of reach" }
