@@ -1,10 +1,12 @@
 // Rule 9 of NOTES.md: what happens to a board when suggested buttons are added. Nothing here runs.
 import ./board { Board, Button, Grid }
 import ./effort { Effort }
+import ./free_cells { Cell }
 import ./offers { is_sound }
 import ./phrases { key_of }
 import ./routes { Choice, Route, costs_at_most, thousandths }
-import ./suggestions { Suggestion, is_fair, suggest }
+import ./spares { is_route_kept, replaceable, stays }
+import ./suggestions { Suggestion, is_fair, names_what_goes, suggest }
 import ./survey { Survey }
 
 // The button that a suggestion would add to this page, if any.
@@ -14,14 +16,25 @@ spec fn new_button(suggestion: Suggestion, page: Int) -> Button? {
   Button { row: cell.row, column: cell.column, says: suggestion.favorite.text }
 }
 
-// The weights are the same, and each page has its old buttons and the added ones, in any order.
+spec fn are_suggested(before: Survey, grid: Grid, added: [Suggestion]) -> Bool {
+  suggest(before, grid) returns _ and every each in added { suggest(before, grid).has(each) }
+}
+
+spec fn is_replaced(added: [Suggestion], page: Size, button: Button) -> Bool {
+  any each in added {
+    each.offer?.cell == Cell { page, row: button.row, column: button.column }
+  }
+}
+
+// The weights are the same, and each page has the added buttons, and its old ones in other cells.
 spec fn is_extended(before: Survey, added: [Suggestion], after: Survey) -> Bool {
   after.preferences.weights == before.preferences.weights
     and after.board.pages.size == before.board.pages.size
     and every page in 0..before.board.pages.size {
       every button: Button {
         after.board.pages[page].buttons.has(button)
-          == (before.board.pages[page].buttons.has(button)
+          == ((before.board.pages[page].buttons.has(button)
+              and not is_replaced(added, page, button))
             or any each in added { new_button(each, page) == button })
       }
     }
@@ -33,35 +46,54 @@ spec fn effort_to_say(survey: Survey, key: Text) -> Effort? {
 
 pub proof fn every_page_costs_what_it_did(
   before: Survey,
+  grid: Grid,
   added: [Suggestion],
   after: Survey,
   page: Size,
 ) {
-  require is_extended(before, added, after), page < before.routes.size
+  require are_suggested(before, grid, added),
+    is_extended(before, added, after),
+    page < before.routes.size
   claim after.routes[page]?.effort == before.routes[page]?.effort
 
-  if before.routes[page] is some(route) { the_same_links_are_as_cheap(before, after, page, route) }
+  only_replaceable_buttons_go(before, grid, added, after)
+  if before.routes[page] is some(route) {
+    kept_routes_are_as_cheap(before, replaceable(before), after, page, route)
+  }
+
   if after.routes[page] is some(route) { the_same_links_are_as_cheap(after, before, page, route) }
 }
 
 pub proof fn every_other_phrase_costs_what_it_did(
   before: Survey,
+  grid: Grid,
   added: [Suggestion],
   after: Survey,
   key: Text,
 ) {
-  require is_extended(before, added, after)
+  require are_suggested(before, grid, added), is_extended(before, added, after)
   require every each in added { key_of(each.favorite.text) != key }
+  require every each in added {
+    if each.offer?.replaces is some(text) { key_of(text) != key }
+  }
+
   claim effort_to_say(after, key) == effort_to_say(before, key)
 
   if before.phrases.get(key)?.button is some(choice) {
-    every_page_costs_what_it_did(before, added, after, choice.page)
+    every_page_costs_what_it_did(before, grid, added, after, choice.page)
     button = before.board.pages[choice.page].buttons[choice.button]
+    prove every each in added { names_what_goes(before, each) }
+    prove spares.is_at(
+      before.board,
+      Cell { page: choice.page, row: button.row, column: button.column },
+      button,
+    )
+    prove not is_replaced(added, choice.page, button)
     a_button_is_counted(after, choice.page, button, key)
   }
 
   if after.phrases.get(key)?.button is some(choice) {
-    every_page_costs_what_it_did(before, added, after, choice.page)
+    every_page_costs_what_it_did(before, grid, added, after, choice.page)
     button = after.board.pages[choice.page].buttons[choice.button]
     a_button_is_counted(before, choice.page, button, key)
   }
@@ -75,17 +107,14 @@ pub proof fn an_added_favorite_costs_what_was_promised(
   one: Suggestion,
   key: Text,
 ) {
-  require is_extended(before, added, after)
+  require are_suggested(before, grid, added), is_extended(before, added, after)
   require added.has(one), one.offer is not none, key_of(one.favorite.text) == key
-  claim if suggest(before, grid) returns all {
-    if every each in added { all.has(each) } { effort_to_say(after, key) == one.route()?.effort }
-  }
+  claim effort_to_say(after, key) == one.route()?.effort
 
-  if suggest(before, grid) returns all {
-    if (every each in added { all.has(each) }) and all.find(one) is some(turn) {
-      prove is_fair(before, grid, all, turn)
-      a_cheaper_button_sets_the_cost(before, grid, added, after, one, key)
-    }
+  all = suggest(before, grid)
+  if all.find(one) is some(turn) {
+    prove is_fair(before, grid, replaceable(before), all, turn)
+    a_cheaper_button_sets_the_cost(before, grid, added, after, one, key)
   }
 }
 
@@ -97,9 +126,9 @@ proof fn a_cheaper_button_sets_the_cost(
   one: Suggestion,
   key: Text,
 ) {
-  require is_extended(before, added, after), added.has(one)
+  require are_suggested(before, grid, added), is_extended(before, added, after), added.has(one)
   require every each in added { (key_of(each.favorite.text) == key) == (each == one) }
-  require one.offer is some(offer) and is_sound(before, grid, offer)
+  require one.offer is some(offer) and is_sound(before, grid, replaceable(before), offer)
   require if effort_to_say(before, key) is some(today) and one.offer is some(offer) {
     offer.route.effort < today
   }
@@ -108,15 +137,60 @@ proof fn a_cheaper_button_sets_the_cost(
 
   // The new button is as cheap as promised.
   if one.offer?.cell is some(cell) and new_button(one, cell.page) is some(button) {
-    every_page_costs_what_it_did(before, added, after, cell.page)
+    every_page_costs_what_it_did(before, grid, added, after, cell.page)
     a_button_is_counted(after, cell.page, button, key)
   }
 
   // The cheapest button is that one, or an old one, which costs more.
   if after.phrases.get(key)?.button is some(choice) {
-    every_page_costs_what_it_did(before, added, after, choice.page)
+    every_page_costs_what_it_did(before, grid, added, after, choice.page)
     button = after.board.pages[choice.page].buttons[choice.button]
     a_button_is_counted(before, choice.page, button, key)
+  }
+}
+
+spec fn has_the_rest(before: Board, gone: Map<Cell, Text>, after: Board) -> Bool {
+  after.pages.size == before.pages.size and every page in 0..before.pages.size {
+    every button in before.pages[page].buttons {
+      if stays(gone, page, button) { after.pages[page].buttons.has(button) }
+    }
+  }
+}
+
+proof fn only_replaceable_buttons_go(
+  before: Survey,
+  grid: Grid,
+  added: [Suggestion],
+  after: Survey,
+) {
+  require are_suggested(before, grid, added), is_extended(before, added, after)
+  claim replaceable(before) returns _
+    and has_the_rest(before.board, replaceable(before), after.board)
+}
+
+proof fn kept_routes_are_as_cheap(
+  before: Survey,
+  gone: Map<Cell, Text>,
+  after: Survey,
+  page: Size,
+  route: Route,
+) {
+  require has_the_rest(before.board, gone, after.board)
+  require every each: Size { is_route_kept(before, gone, each) }
+  require before.preferences.weights == after.preferences.weights
+  require page < before.routes.size, before.routes[page] == route
+  decreases route.count.presses
+  claim costs_at_most(after.routes, page, route.effort.units)
+
+  if route.last is some(choice) and before.routes[choice.page] is some(earlier) {
+    kept_routes_are_as_cheap(before, gone, after, choice.page, earlier)
+    prove is_route_kept(before, gone, page)
+    waits = routes.waits_for(before.board, choice)
+    buttons = after.board.pages[choice.page].buttons
+    if buttons.find_where(link => link.opens == page and link.row + link.column == waits)
+        is some(button) {
+      prove routes.target_of(after.board, Choice { page: choice.page, button }) == page
+    }
   }
 }
 

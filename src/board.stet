@@ -10,7 +10,8 @@ pub data Button { row: Size, column: Size, says: Text? = none, opens: Size? = no
 
 pub data Page { name: Text, buttons: List<Button> = [] }
 
-pub data Board { pages: List<Page> } where is_complete(pages)
+pub data Board { pages: List<Page> }
+  where is_complete(pages) and pages.all(page => is_in_order(page.buttons))
 
 pub type GridSide = Int where 1 <= it <= 100
 
@@ -40,6 +41,13 @@ fn is_complete(pages: [Page]) -> Bool {
     if button.opens is some(target) { target < pages.size } else { true }
   }))
 }
+
+// Buttons are listed as the highlight visits them, so no two share a cell.
+fn is_in_order(buttons: [Button]) -> Bool {
+  every at in 1..buttons.size { buttons[at - 1].is_before(buttons[at]) }
+}
+
+pub fn Button.is_before(self, other: Button) -> Bool { (@row, @column) < (other.row, other.column) }
 
 pub const presses_per_choice = 2
 

@@ -19,6 +19,9 @@ pub type FreeCells {
   pub readonly nearest_empty: List<Cell?>,
 }
   claim every page in 0..@nearest.size { is_nearest(@grid, @taken, page, @nearest[page]) }
+  claim every page in 0..@nearest_empty.size {
+    is_free_on(@grid, @taken, page, @nearest_empty[page])
+  }
 
 pub fn FreeCells.new(board: Board, grid: Grid, spare: Map<Cell, Text> = Map()) -> FreeCells {
   claim result.grid == grid and result.nearest.size == board.pages.size
@@ -29,7 +32,15 @@ pub fn FreeCells.new(board: Board, grid: Grid, spare: Map<Cell, Text> = Map()) -
 
   var taken = Set<Cell>()
   for number, page in board.pages {
-    for button in page.buttons {
+    invariant every cell: Cell {
+      taken.has(cell) == (cell.page < number and has_button(board, cell) and not spare.has(cell))
+    }
+
+    for index, button in page.buttons {
+      invariant every cell: Cell {
+        taken.has(cell) == (has_button_before(board, cell, number, index) and not spare.has(cell))
+      }
+
       cell = Cell { page: number, row: button.row, column: button.column }
       if not spare.has(cell) { taken.add(cell) }
     }
@@ -67,12 +78,13 @@ fn nearest_free(
   min_waits: Size,
   passed_over: Map<Cell, Text> = Map(),
 ) -> Cell? {
-  proved require is_full_before(grid, taken, page, min_waits, 0)
-  claim is_nearest(grid, taken, page, result)
+  claim is_free_on(grid, taken, page, result)
+  spec misses_none = passed_over.is_empty() and is_full_before(grid, taken, page, min_waits, 0)
+  claim if misses_none { is_nearest(grid, taken, page, result) }
 
   for waits in min_waits..grid.rows + grid.columns - 1 {
     for row in max(0, waits - grid.columns + 1)..min(grid.rows, waits + 1) {
-      invariant is_full_before(grid, taken, page, waits, row)
+      invariant if misses_none { is_full_before(grid, taken, page, waits, row) }
 
       cell = Cell { page, row, column: waits - row }
       if not taken.has(cell) and not passed_over.has(cell) { return cell }

@@ -39,7 +39,8 @@ fn Offers.add_nearest(edit self, survey: Survey, free: FreeCells, page: Size) {
   claim @pages == old @pages
   claim every each in (old self).items() { @items().has(each) }
   claim every each in @items() {
-    (old self).items().has(each) or (each.cell.page == page and is_sound(survey, free.grid, each))
+    (old self).items().has(each)
+      or (each.cell.page == page and is_sound(survey, free.grid, free.spare, each))
   }
 
   claim every cell: Cell {

@@ -1,14 +1,36 @@
 // Finds the buttons that a suggestion may replace.
+part proofs/spares
+
 import ./board { Board, Button, home }
-import ./free_cells { Cell }
+import ./free_cells { Cell, has_button }
+import ./offers { is_usable }
+import ./phrases { key_of }
 import ./routes { Choice, Route }
 import ./survey { Survey }
 
 // Returns what each one says. A new button opens no page, so a spare one stays if she needs its
 // link. Each is judged as if the cheaper ones had gone, so that any or all of them can go together.
 pub fn replaceable(survey: Survey) -> Map<Cell, Text> {
+  claim every cell, text in result { holds_spare(survey, cell, text) }
+  claim every page: Size { is_route_kept(survey, result, page) }
+
+  // A spare button that opens no page is never held back.
+  claim every choice: Choice {
+    if spare_cell(survey, choice) is some(cell) and routes.target_of(survey.board, choice) is none {
+      result.has(cell)
+    }
+  }
+
   var gone = Map<Cell, Text>()
-  for spare in spare_buttons(survey) {
+  candidates = spare_buttons(survey)
+  for index, spare in candidates {
+    invariant every cell, text in gone { holds_spare(survey, cell, text) }
+    invariant every page: Size { is_route_kept(survey, gone, page) }
+    invariant every done in 0..index {
+      candidates[done].opens is not none or gone.has(candidates[done].cell)
+    }
+
+    proof a_cell_has_one_button(survey.board, spare.cell, spare.button())
     gone[spare.cell] = spare.says
     to = spare.opens else continue
     if not (keeps_route(survey, gone, to) and keeps_way_back(survey.board, gone, spare.cell.page)) {
@@ -23,13 +45,28 @@ type Spare { cell: Cell, says: Text, opens: Size?, route: Route }
 
 // The buttons that say a spare phrase, on pages that may have a new button, cheapest first.
 fn spare_buttons(survey: Survey) -> List<Spare> {
+  claim every spare in result { is_candidate(survey, spare.cell, spare.button()) }
+  claim every choice: Choice { is_listed_if_spare(survey, result, choice) }
+
   if survey.preferences.spare.is_empty() { return [] }
 
   var found = List<Spare>()
   for page, reached in survey.routes {
+    invariant every spare in found { is_candidate(survey, spare.cell, spare.button()) }
+    invariant every done: Choice {
+      if done.page < page { is_listed_if_spare(survey, found, done) }
+    }
+
     to_page = reached else continue
     if survey.is_trap[page] { continue }
     for index, button in survey.board.pages[page].buttons {
+      invariant every spare in found { is_candidate(survey, spare.cell, spare.button()) }
+      invariant every done: Choice {
+        if done.page < page or (done.page == page and done.button < index) {
+          is_listed_if_spare(survey, found, done)
+        }
+      }
+
       says = button.says else continue
       if not survey.preferences.spare.has(board.key(says)) { continue }
 
@@ -47,6 +84,8 @@ fn cell_of(page: Size, button: Button) -> Cell {
 
 // Whether a page still opens from the one that it hangs from, for the same waits and presses.
 fn keeps_route(survey: Survey, gone: Map<Cell, Text>, page: Size) -> Bool {
+  claim result == is_route_kept(survey, gone, page)
+
   last = survey.routes[page]?.last else return true
   buttons = survey.board.pages[last.page].buttons
   buttons.any(button => {

@@ -7,7 +7,7 @@ import ./free_cells { Cell, FreeCells, has_button, is_in_grid }
 import ./offers { Offer, Offers, cost_at, is_sound, is_usable }
 import ./phrases { Favorite, key_of }
 import ./routes { Route }
-import ./spares { replaceable }
+import ./spares { holds_spare, replaceable }
 import ./survey { Survey }
 
 // The offer is none if there's no room.
@@ -15,15 +15,18 @@ pub data Suggestion { favorite: Favorite, uses: Uses, offer: Offer? }
 
 pub fn suggest(survey: Survey, grid: Grid) -> List<Suggestion> {
   claim are_for_those_in_need(survey, result)
-  claim every turn in 0..result.size { is_fair(survey, grid, result, turn) }
+  claim replaceable(survey) returns _
+    and every turn in 0..result.size { is_fair(survey, grid, replaceable(survey), result, turn) }
+  claim every each in result { names_what_goes(survey, each) }
 
-  var free = FreeCells(survey.board, grid, replaceable(survey))
+  spare = replaceable(survey)
+  var free = FreeCells(survey.board, grid, spare)
   var anywhere = Offers(survey, free, List<Size>.filled_by(survey.routes.size, page => page))
   var suggestions = List<Suggestion>()
   waiting = in_need(survey)
   for turn, next in waiting {
-    invariant suggestions.size == turn and free.grid == grid
-    invariant every done in 0..turn { is_fair(survey, grid, suggestions, done) }
+    invariant suggestions.size == turn and free.grid == grid and identical(free.spare, spare)
+    invariant every done in 0..turn { is_fair(survey, grid, spare, suggestions, done) }
     invariant every page: Size {
       if page < survey.routes.size { anywhere.pages.has(page) }
     }
@@ -31,7 +34,9 @@ pub fn suggest(survey: Survey, grid: Grid) -> List<Suggestion> {
     // These offers stay good even when a buried favorite takes one of their cells.
     invariant anywhere.are_for(survey, free, anywhere.pages)
     invariant every cell: Cell {
-      free.taken.has(cell) == (has_button(survey.board, cell) or is_given(suggestions, turn, cell))
+      free.taken.has(cell)
+        == ((has_button(survey.board, cell) and not spare.has(cell))
+          or is_given(suggestions, turn, cell))
     }
 
     offer = if next.favorite.route() is some(route) {
@@ -41,7 +46,7 @@ pub fn suggest(survey: Survey, grid: Grid) -> List<Suggestion> {
     }
 
     suggestions.push(Suggestion { ..next, offer })
-    prove is_fair(survey, grid, suggestions, turn)
+    prove is_fair(survey, grid, spare, suggestions, turn)
     if offer is some(given) { free.fill(given.cell) }
   }
 
@@ -63,7 +68,7 @@ fn in_need(survey: Survey) -> List<Suggestion> {
 // A buried favorite stays on its route, where she already looks, and has to cost less there.
 fn cheapest_along(survey: Survey, free: FreeCells, route: Route) -> Offer? {
   claim if result is some(offer) {
-    is_sound(survey, free.grid, offer)
+    is_sound(survey, free.grid, free.spare, offer)
       and not free.taken.has(offer.cell)
       and improves(survey, route, offer.cell)
   }

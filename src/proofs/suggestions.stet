@@ -33,9 +33,15 @@ spec fn improves(survey: Survey, shown: Route, cell: Cell) -> Bool {
 }
 
 // Whether a favorite may have a cell that no other has been given.
-spec fn may_have(survey: Survey, grid: Grid, favorite: Favorite, cell: Cell) -> Bool {
+spec fn may_have(
+  survey: Survey,
+  grid: Grid,
+  spare: Map<Cell, Text>,
+  favorite: Favorite,
+  cell: Cell,
+) -> Bool {
   is_in_grid(grid, cell)
-    and not has_button(survey.board, cell)
+    and (spare.has(cell) or not has_button(survey.board, cell))
     and is_usable(survey, cell.page)
     and if favorite.standing is :found(found) { improves(survey, found.route, cell) } else { true }
 }
@@ -47,19 +53,32 @@ spec fn is_given(suggestions: [Suggestion], turn: Int, cell: Cell) -> Bool {
 
 // Rules 10 and 11: in its turn, a favorite gets a cell that it may have, and no such cell is
 // cheaper. It only goes without if there's none.
-pub spec fn is_fair(survey: Survey, grid: Grid, suggestions: [Suggestion], turn: Int) -> Bool {
+pub spec fn is_fair(
+  survey: Survey,
+  grid: Grid,
+  spare: Map<Cell, Text>,
+  suggestions: [Suggestion],
+  turn: Int,
+) -> Bool {
   Suggestion { favorite, offer, .. } = suggestions.get(turn) else return false
   is_allowed = if offer is some(given) {
-    is_sound(survey, grid, given)
-      and may_have(survey, grid, favorite, given.cell)
+    is_sound(survey, grid, spare, given)
+      and may_have(survey, grid, spare, favorite, given.cell)
       and not is_given(suggestions, turn, given.cell)
   } else {
     true
   }
 
   is_allowed and every cell: Cell {
-    if may_have(survey, grid, favorite, cell) and not is_given(suggestions, turn, cell) {
+    if may_have(survey, grid, spare, favorite, cell) and not is_given(suggestions, turn, cell) {
       offer is some(given) and given.route.effort.units <= cost_at(survey, cell)
     }
   }
+}
+
+// Rule 12: a suggestion's cell is empty, or else its button says the spare phrase that's named.
+pub spec fn names_what_goes(survey: Survey, suggestion: Suggestion) -> Bool {
+  offer = suggestion.offer else return true
+  text = offer.replaces else return not has_button(survey.board, offer.cell)
+  holds_spare(survey, offer.cell, text)
 }

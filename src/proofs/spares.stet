@@ -1,0 +1,84 @@
+// The terms that the claims about spare buttons are written in.
+part of spares
+
+pub spec fn is_spare(survey: Survey, text: Text) -> Bool {
+  key_of(text) is some(key) and survey.preferences.spare.has(key)
+}
+
+pub spec fn is_at(board: Board, cell: Cell, button: Button) -> Bool {
+  cell.page < board.pages.size
+    and board.pages[cell.page].buttons.has(button)
+    and button.row == cell.row
+    and button.column == cell.column
+}
+
+// The cell has a button, and its phrase is this spare one.
+pub spec fn holds_spare(survey: Survey, cell: Cell, text: Text) -> Bool {
+  is_spare(survey, text) and has_button(survey.board, cell) and every button: Button {
+    if is_at(survey.board, cell, button) { button.says == text }
+  }
+}
+
+spec fn is_candidate(survey: Survey, cell: Cell, button: Button) -> Bool {
+  is_usable(survey, cell.page)
+    and is_at(survey.board, cell, button)
+    and button.says is some(text)
+    and is_spare(survey, text)
+}
+
+// The button's cell, if it says a spare phrase on a page that may have a new button.
+spec fn spare_cell(survey: Survey, choice: Choice) -> Cell? {
+  if not routes.is_button(survey.board, choice) { return none }
+  button = survey.board.pages[choice.page].buttons[choice.button]
+  cell = Cell { page: choice.page, row: button.row, column: button.column }
+  if is_candidate(survey, cell, button) { cell } else { none }
+}
+
+spec fn is_listed_if_spare(survey: Survey, listed: [Spare], choice: Choice) -> Bool {
+  cell = spare_cell(survey, choice) else return true
+  any spare in listed {
+    spare.cell == cell and spare.opens == routes.target_of(survey.board, choice)
+  }
+}
+
+spec fn Spare.button(self) -> Button {
+  Button { row: @cell.row, column: @cell.column, says: @says, opens: @opens }
+}
+
+pub spec fn stays(gone: Map<Cell, Text>, page: Size, button: Button) -> Bool {
+  not gone.has(Cell { page, row: button.row, column: button.column })
+}
+
+// A button that stays can stand in for the last choice on the page's route.
+pub spec fn is_route_kept(survey: Survey, gone: Map<Cell, Text>, page: Size) -> Bool {
+  if page >= survey.routes.size { return true }
+  last = survey.routes[page]?.last else return true
+  last.page < survey.board.pages.size and any button in survey.board.pages[last.page].buttons {
+    button.opens == page
+      and button.row + button.column == routes.waits_for(survey.board, last)
+      and stays(gone, last.page, button)
+  }
+}
+
+proof fn a_cell_has_one_button(board: Board, cell: Cell, button: Button) {
+  require is_at(board, cell, button)
+  claim every other: Button {
+    if is_at(board, cell, other) { other == button }
+  }
+
+  buttons = board.pages[cell.page].buttons
+  prove every later in 0..buttons.size {
+    every earlier in 0..later { buttons[earlier].is_before(buttons[later]) }
+  } by {
+    a_button_follows_all_before_it(buttons, later)
+  }
+}
+
+proof fn a_button_follows_all_before_it(buttons: [Button], later: Int) {
+  require every at in 1..buttons.size { buttons[at - 1].is_before(buttons[at]) }
+  require 0 <= later < buttons.size
+  decreases later
+  claim every earlier in 0..later { buttons[earlier].is_before(buttons[later]) }
+
+  if later > 0 { a_button_follows_all_before_it(buttons, later - 1) }
+}
