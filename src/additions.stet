@@ -1,11 +1,12 @@
-// Rule 9 of NOTES.md: what happens to a board when suggested buttons are added. Nothing here runs.
-import ./board { Board, Button, Grid }
+// Rules 9 and 13 of NOTES.md: what adding suggested buttons does to a board. Nothing here runs.
+import ./board { Board, Button, Grid, home }
 import ./effort { Effort }
 import ./free_cells { Cell }
+import ./hazards { Way, can_get_home, leads_home }
 import ./offers { is_sound }
 import ./phrases { key_of }
 import ./routes { Choice, Route, costs_at_most, thousandths }
-import ./spares { is_route_kept, replaceable, stays }
+import ./spares { is_route_kept, links_carry_home, replaceable, stays }
 import ./suggestions { Suggestion, is_fair, names_what_goes, suggest }
 import ./survey { Survey }
 
@@ -115,6 +116,49 @@ pub proof fn an_added_favorite_costs_what_was_promised(
   if all.find(one) is some(turn) {
     prove is_fair(before, grid, replaceable(before), all, turn)
     a_cheaper_button_sets_the_cost(before, grid, added, after, one, key)
+  }
+}
+
+pub proof fn no_page_loses_its_way_back(
+  before: Survey,
+  grid: Grid,
+  added: [Suggestion],
+  after: Survey,
+  page: Size,
+  way: [Choice],
+) {
+  require are_suggested(before, grid, added), is_extended(before, added, after)
+  require leads_home(before.board, page, way)
+  claim can_get_home(after.board, page)
+
+  only_replaceable_buttons_go(before, grid, added, after)
+  remaining_links_carry_home(before.board, replaceable(before), after.board)
+  every_way_home_is_made_up_for(before.board, after.board, page, way)
+}
+
+proof fn remaining_links_carry_home(before: Board, gone: Map<Cell, Text>, after: Board) {
+  require has_the_rest(before, gone, after)
+  claim links_carry_home(before, gone, after)
+
+  prove leads_home(after, home, Way { choices: [] }.choices)
+  prove every page in 0..after.pages.size {
+    every button in after.pages[page].buttons {
+      if button.opens is some(to) and can_get_home(after, to) { can_get_home(after, page) }
+    }
+  } by {
+    if button.opens is some(to) and can_get_home(after, to) {
+      hazards.a_link_extends_a_way_home(after, page, to)
+    }
+  }
+}
+
+proof fn every_way_home_is_made_up_for(before: Board, after: Board, page: Size, way: [Choice]) {
+  require links_carry_home(before, Map(), after), leads_home(before, page, way)
+  decreases way.size
+  claim can_get_home(after, page)
+
+  if way.first() is some(first) and routes.target_of(before, first) is some(to) {
+    every_way_home_is_made_up_for(before, after, to, way[1..])
   }
 }
 

@@ -3,6 +3,7 @@ part proofs/spares
 
 import ./board { Board, Button, home }
 import ./free_cells { Cell, has_button }
+import ./hazards { can_get_home }
 import ./offers { is_usable }
 import ./phrases { key_of }
 import ./routes { Choice, Route }
@@ -13,6 +14,7 @@ import ./survey { Survey }
 pub fn replaceable(survey: Survey) -> Map<Cell, Text> {
   claim every cell, text in result { holds_spare(survey, cell, text) }
   claim every page: Size { is_route_kept(survey, result, page) }
+  claim are_ways_back_kept(survey.board, result)
 
   // A spare button that opens no page is never held back.
   claim every choice: Choice {
@@ -26,6 +28,7 @@ pub fn replaceable(survey: Survey) -> Map<Cell, Text> {
   for index, spare in candidates {
     invariant every cell, text in gone { holds_spare(survey, cell, text) }
     invariant every page: Size { is_route_kept(survey, gone, page) }
+    invariant are_ways_back_kept(survey.board, gone)
     invariant every done in 0..index {
       candidates[done].opens is not none or gone.has(candidates[done].cell)
     }
@@ -97,12 +100,20 @@ fn keeps_route(survey: Survey, gone: Map<Cell, Text>, page: Size) -> Bool {
 
 // Whether some buttons still lead from a page to home. The nearest pages are tried first.
 fn keeps_way_back(board: Board, gone: Map<Cell, Text>, start: Size) -> Bool {
+  claim every after: Board {
+    if result and links_carry_home(board, gone, after) { can_get_home(after, start) }
+  }
+
   if start == home { return true }
 
   var found: List<Size> = [start], seen = Set<Size>.of([start]), next = 0
   while next < found.size {
+    invariant every each in found { leads_on_to(board, gone, start, each) }
+
     page = found[next]
     for button in board.pages[page].buttons {
+      invariant every each in found { leads_on_to(board, gone, start, each) }
+
       to = button.opens else continue
       if gone.has(cell_of(page, button)) { continue }
       if to == home { return true }

@@ -71,7 +71,7 @@ spec fn is_closed(board: Board, is_marked: [Bool]) -> Bool {
   }
 }
 
-proof fn a_link_extends_a_way_home(board: Board, from: Size, to: Size) {
+pub proof fn a_link_extends_a_way_home(board: Board, from: Size, to: Size) {
   require has_link(board, from, to), can_get_home(board, to)
   claim can_get_home(board, from)
 

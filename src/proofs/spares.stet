@@ -60,6 +60,34 @@ pub spec fn is_route_kept(survey: Survey, gone: Map<Cell, Text>, page: Size) -> 
   }
 }
 
+// On the later board, home has a way home, and so has any page whose remaining link opens one that
+// has.
+pub spec fn links_carry_home(board: Board, gone: Map<Cell, Text>, after: Board) -> Bool {
+  can_get_home(after, home) and every page in 0..board.pages.size {
+    every button in board.pages[page].buttons {
+      if button.opens is some(to) and stays(gone, page, button) and can_get_home(after, to) {
+        can_get_home(after, page)
+      }
+    }
+  }
+}
+
+// The remaining links give a way home to every page that all of them would.
+pub spec fn are_ways_back_kept(board: Board, gone: Map<Cell, Text>) -> Bool {
+  every after: Board {
+    if links_carry_home(board, gone, after) { links_carry_home(board, Map(), after) }
+  }
+}
+
+// With the remaining links, a way home from `to` gives one from `from`.
+spec fn leads_on_to(board: Board, gone: Map<Cell, Text>, from: Size, to: Size) -> Bool {
+  every after: Board {
+    if links_carry_home(board, gone, after) and can_get_home(after, to) {
+      can_get_home(after, from)
+    }
+  }
+}
+
 proof fn a_cell_has_one_button(board: Board, cell: Cell, button: Button) {
   require is_at(board, cell, button)
   claim every other: Button {
