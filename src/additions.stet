@@ -179,6 +179,9 @@ proof fn a_cheaper_button_sets_the_cost(
 
   claim effort_to_say(after, key) == one.route()?.effort
 
+  // Looking up the key needs this, and it's slow to find among the facts below.
+  prove key.size <= 1 << 48
+
   // The new button is as cheap as promised.
   if one.offer?.cell is some(cell) and new_button(one, cell.page) is some(button) {
     every_page_costs_what_it_did(before, grid, added, after, cell.page)

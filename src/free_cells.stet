@@ -32,10 +32,6 @@ pub fn FreeCells.new(board: Board, grid: Grid, spare: Map<Cell, Text> = Map()) -
 
   var taken = Set<Cell>()
   for number, page in board.pages {
-    invariant every cell: Cell {
-      taken.has(cell) == (cell.page < number and has_button(board, cell) and not spare.has(cell))
-    }
-
     for index, button in page.buttons {
       invariant every cell: Cell {
         taken.has(cell) == (has_button_before(board, cell, number, index) and not spare.has(cell))

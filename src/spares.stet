@@ -112,8 +112,6 @@ fn keeps_way_back(board: Board, gone: Map<Cell, Text>, start: Size) -> Bool {
 
     page = found[next]
     for button in board.pages[page].buttons {
-      invariant every each in found { leads_on_to(board, gone, start, each) }
-
       to = button.opens else continue
       if gone.has(cell_of(page, button)) { continue }
       if to == home { return true }

@@ -60,8 +60,8 @@ pub spec fn is_route_kept(survey: Survey, gone: Map<Cell, Text>, page: Size) -> 
   }
 }
 
-// On the later board, home has a way home, and so has any page whose remaining link opens one that
-// has.
+// On the board `after`, she can get home from home itself, and from any page whose remaining links
+// open a page that she can get home from.
 pub spec fn links_carry_home(board: Board, gone: Map<Cell, Text>, after: Board) -> Bool {
   can_get_home(after, home) and every page in 0..board.pages.size {
     every button in board.pages[page].buttons {
@@ -93,20 +93,4 @@ proof fn a_cell_has_one_button(board: Board, cell: Cell, button: Button) {
   claim every other: Button {
     if is_at(board, cell, other) { other == button }
   }
-
-  buttons = board.pages[cell.page].buttons
-  prove every later in 0..buttons.size {
-    every earlier in 0..later { buttons[earlier].is_before(buttons[later]) }
-  } by {
-    a_button_follows_all_before_it(buttons, later)
-  }
-}
-
-proof fn a_button_follows_all_before_it(buttons: [Button], later: Int) {
-  require every at in 1..buttons.size { buttons[at - 1].is_before(buttons[at]) }
-  require 0 <= later < buttons.size
-  decreases later
-  claim every earlier in 0..later { buttons[earlier].is_before(buttons[later]) }
-
-  if later > 0 { a_button_follows_all_before_it(buttons, later - 1) }
 }
