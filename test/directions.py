@@ -65,6 +65,15 @@ def board_with_room(seed):
     return board
 
 
+def board_with_spares(seed):
+    """Is full, so each favorite takes the place of a spare phrase."""
+    page, *names = random.Random(seed).sample(NAMES, 7)
+    board = f"grid: 3 by 1\npage: {page}\n"
+    for favorite, spare in zip(names[:3], names[3:]):
+        board += f"favorite: {favorite}\nspare: {spare}\n| {spare}\n"
+    return board
+
+
 def is_right_to_left(text):
     return any(unicodedata.bidirectional(character) in ("R", "AL") for character in text)
 
@@ -111,6 +120,8 @@ def from_the_left(line):
 boards = [HEBREW_BOARD] + [mixed_board(seed) for seed in range(60)]
 pictures = [draw(board) for board in boards]
 pictures += [draw(board_with_room(seed), "--suggest") for seed in range(30)]
+pictures += [draw(board_with_spares(seed), "--suggest") for seed in range(20)]
+assert pictures[-1].count("in place of") == 3
 hebrew, *mixed = measure(pictures, MEASURE)
 wrong = [line for picture in mixed for line in jumbled(picture)]
 assert not wrong, f"{len(wrong)} lines are out of order, such as {sorted(set(wrong), key=len)[:9]}"

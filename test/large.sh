@@ -43,3 +43,16 @@ awk 'BEGIN {
 "$PROGRAM" missing.txt --report --suggest > report.txt
 [ "$(grep ' ok ' report.txt | sed 's/.*  //' | sort -u | wc -l)" -eq 50000 ]
 [ "$("$PROGRAM" missing.txt --suggest | grep -c 'class=.suggestion.')" = 50000 ]
+
+# Every page has a spare button that opens home. The 16,384 that open no other page must keep theirs.
+awk 'BEGIN {
+  print "grid: 1 by 3\nspare: Bye"
+  for (i = 0; i < 32767; i++) {
+    print "favorite: F" i "\npage: P" i
+    print "| Bye -> P0 | " (i < 16383 ? "-> P" (2 * i + 1) " | -> P" (2 * i + 2) : "Yes | No")
+  }
+}' > spare.txt
+"$PROGRAM" spare.txt --report --suggest > report.txt
+[ "$(grep -c ', in place of Bye$' report.txt)" = 16383 ]
+[ "$(grep -c ' no room ' report.txt)" = 16384 ]
+[ "$("$PROGRAM" spare.txt --suggest | grep -c '>in place of Bye<')" = 16383 ]
