@@ -37,9 +37,10 @@ A board is a UTF-8 text file. The first page is home, and everything but a page 
   does both. An empty cell still costs a wait, so leave it out if her device skips it.
 - Write a row's buttons in the order in which the highlight visits them, even if it moves from right
   to left on her device.
-- Only `->` makes a link. Four marks that look like it are mistakes anywhere in a row, a page's name
-  or a favorite: `→`, `-->`, `–>` (with an en dash) and `—>` (with an em dash). A title or a comment
-  may have them. Any other arrow, such as `=>` or `➡`, is read as part of a phrase.
+- Only `->` makes a link. Four marks that look like it are mistakes anywhere in a row, a page's
+  name, a favorite or a spare phrase: `→`, `-->`, `–>` (with an en dash) and `—>` (with an em dash).
+  A title or a comment may have them. Any other arrow, such as `=>` or `➡`, is read as part of a
+  phrase.
 - `wait` and `press` say what one step of the highlight and one press cost her. Each is 1 by default,
   and can be from 0 to 1000000, with up to three decimal places.
 - A favorite is buried if it costs more than `buried above`, or without that line, more than the
@@ -48,7 +49,10 @@ A board is a UTF-8 text file. The first page is home, and everything but a page 
   whole numbers from 1 to 100. A button outside it is a mistake, and an empty cell there is ignored.
 - `| 6 a day` after a favorite gives its uses, a whole number from 0 to 1000. They're 1 if none of
   its lines gives them, and two different numbers for one favorite are a mistake.
-- A grid and uses are always checked, but they change nothing else without `--suggest`.
+- `spare: Goodbye` names a phrase that she would give up. Give any number of these lines, anywhere,
+  each with one phrase and no `|` or `->`. They match buttons as favorites do. A repeat is ignored,
+  and so is a phrase that no button says. A phrase that's both spare and a favorite is a mistake.
+- A grid, uses and spare phrases are always checked, but change nothing else without `--suggest`.
 
 The button in row 1, column 3 takes 2 waits and 2 presses, and "Pizza, please" takes 1 more wait and
 2 more presses. So it costs 3 × 1 + 4 × 2.5 = 13, and is buried.
@@ -56,17 +60,18 @@ The button in row 1, column 3 takes 2 waits and 2 presses, and "Pizza, please" t
 ## Suggestions
 
 With `--suggest`, the report and the picture say where to add a button for each favorite that's
-buried, missing or out of reach. No old button is moved or removed, since she has learned where they
-are. The favorites choose in turn, most uses first, with ties in the Favorites table's order. Each
-gets the cheapest free cell that it may have, or "no room" if there's none.
+buried, missing or out of reach. No old button is moved, since she has learned where they are, and
+only a spare one is replaced. The favorites choose in turn, most uses first, with ties in the
+Favorites table's order. Each gets the cheapest free cell that it may have, or "no room" if there's
+none.
 
-- A cell is free if it's in the grid, has no button, and wasn't given to an earlier favorite. It
-  needn't be written in the file.
+- A cell is free if it's in the grid, is empty or has a spare button that may go, and wasn't given
+  to an earlier favorite. It needn't be written in the file.
 - Its page must be one that she can reach, and not one with no way back.
 - A buried favorite must go on a page of the route shown for it, where she already looks, and cost
   less than it does now.
-- Ties go to fewer presses, then fewer waits, then the earlier page in the file, then the earlier
-  row.
+- Ties go to an empty cell before a spare one, then to fewer presses, then fewer waits, then the
+  earlier page in the file, then the earlier row.
 
 The verdict, "ok" or "buried", goes by the unchanged board's limit, and is "ok" if there's none.
 Saves is the fall in effort times the uses, or "-" for a favorite that she can't say today, and the
@@ -77,6 +82,22 @@ last line adds it up. Above, "Pizza, please" would go on Home, in row 2, button 
 page. Write it in the empty cell, or past the end of a row or a page after as many empty cells and
 rows as it takes. Each of those costs a wait, as usual. You can add any of the buttons or all of
 them. Without `buried above`, doing so may change the middle phrase, and so which ones are buried.
+
+### Spare phrases
+
+A suggestion may take the cell of a button that says a spare phrase, and the new button then replaces
+the old one. With `spare: No` above, "Add at" would be "Home, row 1, button 2, in place of No",
+spelled as that button has it. If the phrase is on several buttons, any or all of them may go, so it
+may then cost more, or be gone.
+
+**A spare button that also opens a page takes its link with it,** so one such as `Goodbye -> Home`
+stays if she needs that link:
+- It's on the route shown to a page, and no other button on its own page opens that one with as many
+  waits.
+- Without it, a page would have no way back.
+
+Where she needs just one of several such buttons, the costliest stays. Any other link may go, even if
+her way back is then longer.
 
 ## Reading the picture
 
@@ -93,9 +114,9 @@ route. The numbers are efforts.
 | A dashed orange arrow | A button that opens a page for more than its cheapest route |
 
 The panel gives the route to each favorite, and lists the favorites and pages that can't be reached.
-With `--suggest`, it also gives each suggestion's page, row and button, and what it saves.
-It reads from left to right in any language, and so does a route, with home first. Each name, phrase
-or title reads in its own direction, which is that of its first letter.
+With `--suggest`, it also gives each suggestion's page, row and button, any phrase that it replaces,
+and what it saves. It reads from left to right in any language, and so does a route, with home first.
+Each name, phrase or title reads in its own direction, which is that of its first letter.
 
 ## What's proved and what's tested
 
@@ -112,22 +133,24 @@ Proved, for every board and all weights, in any run that finishes:
   she can say is buried exactly when it costs more.
 - Every buried, missing or out-of-reach favorite gets one suggestion, and no other does. Its cell is
   free, and is one that it may have, and no such cell is cheaper. It has "no room" only if there's
-  no such cell.
+  no such cell. That a spare button with a link is held back only if she needs it is only tested.
+- A suggestion's cell is empty, or else its button says a spare phrase, which the suggestion names.
 - If any or all of the suggested buttons are added, each of those favorites then costs the effort
-  that was promised, and every page and every other phrase costs what it did.
+  that was promised, and every page and every other phrase costs what it did, apart from the spare
+  phrases that were replaced. Every page that had a way back still has one.
 - The layout never gives a costlier page a smaller distance from the center than a cheaper one, and
   it puts favorites and suggestions on the same scale as pages.
 
 These proofs start from the board as it was read, and stop at the findings and the distances, before
 anything is drawn or written. They take the program's word for which spellings are the same phrase.
 They're stated in src/promises.stet, src/walks.stet, src/survey.stet, src/suggestions.stet,
-src/additions.stet and src/layout.stet.
+src/spares.stet, src/additions.stet and src/layout.stet.
 
 Only tested, against a slow model that tries every walk through generated boards of six pages:
 - The picture. The tests read the finished SVG by its shapes, colors and positions, with the key
   above. They check that every marker is there, its look, its place against the numbered and dotted
   rings, the wedges, where each line and arrow starts and ends, the labels and the panel.
-- The report's tables.
+- The report's tables, and that both they and the panel say which phrase is replaced.
 - How ties are broken, the middle phrase's effort, which buttons lead back the way she came, and the
   order of pages, favorites and detours.
 - The order in which favorites choose their cells, and each suggestion's uses, verdict and saving.
@@ -147,4 +170,5 @@ That `--out` isn't the board file is checked on every run. It's proved that no f
 that check, or after a mistake was found in the board.
 
 A board of 100,000 pages and a million phrases takes about 3 seconds and 1 GB, with or without
-`--suggest`.
+`--suggest`, or 5 seconds if nearly all of them are spare. Spare links are slow in a very long chain:
+20,000 pages in a row, each with a spare button as its only way back, take about 7 seconds.
