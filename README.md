@@ -124,35 +124,36 @@ Proved, for every board and all weights, in any run that finishes:
 - The route to each page, phrase and favorite, and through each detour, is one that she can take, and
   its waits, presses and effort are exact. So is a detour's extra effort.
 - If there's any way to a page, a phrase or a favorite, it has a route, and no way to it is cheaper.
-- A button that she can get to, and that opens a page for more than its cheapest route, is a detour
-  unless it was found to lead back the way she came. Finding that is only tested.
+- Every button that she can get to, and that opens a page for more than its cheapest route, is listed
+  as a detour, unless it leads back the way she came. Telling which ones lead back is only tested.
 - A page is found to have no way back exactly when she can get to it and no buttons lead from it to
   home.
 - None of her favorites is left out. One is missing only if no button says it, and out of reach only
   if it's on the board and she can't get to any button that says it. If she gives a limit, one that
   she can say is buried exactly when it costs more.
-- Every buried, missing or out-of-reach favorite gets one suggestion, and no other does. Its cell is
-  free, and is one that it may have, and no such cell is cheaper. It has "no room" only if there's
-  no such cell. That a spare button with a link is held back only if she needs it is only tested.
+- Every buried, missing or out-of-reach favorite gets one suggestion, and no other does. In its turn,
+  it gets the cheapest free cell that it may have, or "no room" if there's none.
+- A spare button that opens no page is never held back. For one that opens a page, the rules under
+  "Spare phrases" are only tested. They're cautious, so a favorite can get a costlier cell, or "no
+  room", even though such a button could safely have gone.
 - A suggestion's cell is empty, or else its button says a spare phrase, which the suggestion names.
 - If any or all of the suggested buttons are added, each of those favorites then costs the effort
   that was promised, and every page and every other phrase costs what it did, apart from the spare
-  phrases that were replaced. Every page that had a way back still has one.
+  phrases that were replaced. Every page that had a way back still has one, though it may cost more.
 - The layout never gives a costlier page a smaller distance from the center than a cheaper one, and
   it puts favorites and suggestions on the same scale as pages.
 
-These proofs start from the board as it was read, and stop at the findings and the distances, before
-anything is drawn or written. They take the program's word for which spellings are the same phrase.
-They're stated in src/promises.stet, src/walks.stet, src/survey.stet, src/suggestions.stet,
-src/spares.stet, src/additions.stet and src/layout.stet.
+These proofs cover the counting and the choosing. They don't cover reading the board file, deciding
+which spellings are the same phrase, or drawing and writing the results. They're stated in
+src/promises.stet, src/walks.stet, src/survey.stet, src/suggestions.stet, src/spares.stet,
+src/additions.stet and src/layout.stet.
 
 Only tested, against a slow model that tries every walk through generated boards of six pages:
 - The picture. The tests read the finished SVG by its shapes, colors and positions, with the key
   above. They check that every marker is there, its look, its place against the numbered and dotted
   rings, the wedges, where each line and arrow starts and ends, the labels and the panel.
 - The report's tables, and that both they and the panel say which phrase is replaced.
-- How ties are broken, the middle phrase's effort, which buttons lead back the way she came, and the
-  order of pages, favorites and detours.
+- How ties are broken, the middle phrase's effort, and the order of pages, favorites and detours.
 - The order in which favorites choose their cells, and each suggestion's uses, verdict and saving.
 
 Reading the board file, pointing out its mistakes and matching spellings are only tested too. So is
@@ -162,9 +163,10 @@ That words fit their labels rests on an estimate. Where Chromium and a font with
 installed, test/fonts.py checks it for Latin, Greek, Cyrillic, Hebrew, and common symbols and emoji.
 Other scripts and fonts aren't tested.
 
-That Hebrew or Arabic names don't move the words and numbers beside them is only tested. Where
-Chromium is installed, test/directions.py measures the order of every line, and of each tooltip's
-text when it's set as a line.
+In the picture, Hebrew or Arabic names don't move the words and numbers beside them. That's only
+tested: where Chromium is installed, test/directions.py measures the order of every line, and of each
+tooltip's text when it's set as a line. The report has no such protection, so some viewers show two
+neighboring names in each other's columns.
 
 That `--out` isn't the board file is checked on every run. It's proved that no file is saved without
 that check, or after a mistake was found in the board.
