@@ -75,3 +75,72 @@ I saw each of these. They look deliberate, or follow from a gap that README.md o
 5. **Without `buried above`, taking the suggestions can bury another favorite.** On one page with A,
    B and C down its third column, B is "ok" at 5. Once two missing favorites are added in row 1, as
    suggested, the middle phrase costs 4, and B is "buried".
+
+## 2027-01-07, at b73745c: a second look
+
+The same code, tried where the review above didn't look. One more small bug, in matching phrases. I
+found no wrong count, panic or lost file. The bug above is still open.
+
+### What I tried
+- 5,000 boards whose names mix scripts, joiners, direction marks, emoji and markup. Each was refused
+  as a mistake, or (2,599 of them) gave well-formed XML with every direction mark closed.
+- 1,500 pictures of up to 250 pages, beyond the 40 that the tests cover, with zero weights too. No
+  label covered another or a marker, and none of 8,544 arrowheads lay on a marker's center.
+- Weights such as `1,500`, `1e3` and `-0`, the largest `buried above`, CR and CRLF line ends,
+  Windows-1252, a Markdown table, and maya.txt cut short at every byte.
+- `--out` as a folder, a dangling link and a missing folder, and eight runs saving one file at once.
+- Printing from Chromium, which fits the picture on one sheet.
+- Drawing every detour of 3,000 pages with a row of links on each (3 s), and 30,000 favorites (1 s).
+
+### Bug: an invisible joiner after punctuation makes a favorite "missing"
+**Input.** This board, with `--report --suggest`. `<U+200C>` stands for a zero-width non-joiner,
+which pasted text can bring, and which a Persian keyboard has a key for.
+
+    grid: 1 by 3
+    spare: Bye
+    favorite: Wait…<U+200C>
+    page: Home
+    | Wait… | Yes | Bye
+
+**Right answer.** "Wait…" is "ok" at 2, and needs no new button. NOTES.md says that invisible
+characters are dropped "unless they're part of an emoji or of a letter beyond ASCII", and `…` is
+neither. With `!` in place of each `…`, that is the answer.
+
+**What it did.** It said "missing, not on any page", and suggested a second "Wait…" in place of Bye.
+A favorite is also missing with U+200C after `؟` or `”`, or U+200D after `’` or `…`. And the link
+`-> More…<U+200C>` is refused with `there's no page called "More…"`, though there is one.
+
+### For the owner to decide
+I saw each of these. None clearly breaks a rule. The numbers go on from the list above.
+
+6. **A favorite can be "ok" by a route that strands her.** Here Help is "ok" at 4, by Home > Art,
+   which has no way back. Art is listed as such, but Help's own line has no warning, and the safe
+   button on Body, at 5, isn't mentioned.
+
+       buried above: 6
+       favorite: Help
+       page: Home
+       | -> Art | -> Body
+       page: Art
+       | Help
+       page: Body
+       | Help | -> Home
+
+7. **Habits from other formats change the findings with no warning.**
+   - A Markdown table's `|---|---|` is a row of buttons that say "---", so every row below it costs
+     one wait more.
+   - Cells pasted from a spreadsheet after one `|`, with tabs between them, are a single button.
+   - A comment at the end of a line is part of it, so `favorite: Help # urgent` is "missing".
+8. **Ignoring case can give up a different word from the one that she named.** With
+   `| us | US | Yes` and `spare: US`, a missing favorite goes "in place of us". Likewise
+   `spare: Masse` takes the German "Maße", since ß matches ss, which NOTES.md doesn't say. The report
+   does name the word that goes.
+9. **A printed picture is hard to read,** though README.md says that it's "for a browser or a
+   printer". On US Letter, maya.txt with `--suggest` has its labels and routes in type of about 4
+   points. With 40 pages and 40 favorites, it's about 3.
+10. **The picture can leave it unclear which name is which.**
+    - In maya.txt with `--suggest`, "Snacks" is centered over Art's no-entry sign, and "Art 16, no
+      way back" lies under the dot of Snacks. Only short, thin lines say whose they are.
+    - "Can you please move me to the left" and "… to the right" are both cut short before they
+      differ, and paper has no tooltips. The panel has them whole.
+    - The panel lists two pages with no way back, "Food, drinks" and "Art", as "Food, drinks, Art".
