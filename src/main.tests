@@ -643,3 +643,53 @@ test "a spare phrase may go from each of its buttons, as each spells it" with sc
     expect run_command("board --report --suggest") == CommandResult { stdout }
   })
 }
+
+test "a suggestion says which link goes with the button that it replaces" with scenarios {
+  text = """
+    grid: 1 by 3
+    favorite: Help
+    spare: Bye
+    page: Home
+    | -> Chat | Yes | No
+    page: Chat
+    | Bye -> Home | Hi | -> Jokes
+    page: Jokes
+    | Ha | Ho | -> Home
+    """
+  stdout = """
+    Effort map
+    A wait counts 1, and a press counts 1.
+    A favorite is buried above 4, the effort of the middle phrase.
+
+    Favorites
+    Effort  Waits  Presses  Phrase  Verdict  Route
+         -      -        -  Help    missing  not on any page
+
+    Suggestions
+    Effort  Waits  Presses  Phrase  Verdict  Uses  Saves  Add at
+         4      0        4  Help    ok       1     -      Home > Chat, row 1, button 1, in place of Bye and its link to Home
+    In all, this saves 0 a day.
+
+    Pages
+    Effort  Waits  Presses  Page   Opened from
+         0      0        0  Home
+         2      0        2  Chat   Home, row 1, button 1
+         6      2        4  Jokes  Chat, row 1, button 3
+
+    Phrases
+    Effort  Waits  Presses  Phrase  Cheapest button
+         3      1        2  Yes     Home, row 1, button 2
+         4      2        2  No      Home, row 1, button 3
+         4      0        4  Bye     Chat, row 1, button 1
+         5      1        4  Hi      Chat, row 1, button 2
+         8      2        6  Ha      Jokes, row 1, button 1
+         9      3        6  Ho      Jokes, row 1, button 2
+
+    """
+  with_board(text, () => {
+    expect run_command("board --report --suggest") == CommandResult { stdout }
+    expect SeenMap(run_command("board --suggest").stdout)
+      .panel()
+      .contains("row 1, button 1 in place of Bye and its link to Home 0 waits")
+  })
+}
