@@ -493,7 +493,7 @@ fn suggestion_entry(plan: Plan, move: Move) -> Text {
   (name, uses) = (move.phrase.name, "{plan.uses(move.phrase).with_noun("use", "uses")} a day")
   walk = move.new else return "[broken_circle] {name} no room {uses}"
   saves = if plan.saving(move) is some(amount) { " · saves {shown(amount)} a day" } else { "" }
-  goes = if move.replaces is some(spare) { " in place of {spare.name}" } else { "" }
+  goes = if move.loss() is some(lost) { " in place of {lost}" } else { "" }
   "[boxed_plus] {name} {plan.verdict(move)}, {shown(plan.sample.thousandths(walk))} Add at "
     + "{plan.sample.trail_text(walk)} · {walk.last.position()}{goes} {counts(walk)} · {uses}{saves}"
 }

@@ -146,7 +146,7 @@ fn expect_moves(plan: Plan) {
     about = "{move.phrase.name}|{plan.verdict(move)}|{plan.uses(move.phrase)}|{saves}"
     walk = move.new else return "-|-|-|{about}|-"
     "{counted(plan.sample, walk)}|{about}|{plan.sample.trail_text(walk)}, {walk.last.position()}"
-      + (if move.replaces is some(spare) { ", in place of {spare.name}" } else { "" })
+      + (if move.loss() is some(lost) { ", in place of {lost}" } else { "" })
   })
 
   report = write(survey, suggestions_for(survey))

@@ -156,8 +156,16 @@ fn Plan.walks_to_free_cells(self) -> List<Walk> {
   found
 }
 
-// How she says a favorite today, and how she would with its new button.
-pub data Move { phrase: Phrase, today: Walk?, new: Walk?, replaces: Phrase? }
+// How she says a favorite today, how she would with its new button, and what was in that cell.
+pub data Move { phrase: Phrase, today: Walk?, new: Walk?, was: Cell }
+
+// Names all that she loses, unless the cell was empty.
+pub fn Move.loss(self) -> Text? {
+  var lost = List<Text>()
+  if @was.says is some(phrase) { lost.push(phrase.name) }
+  if @was.opens is some(page) { lost.push("its link to P{page}") }
+  if lost.is_empty() { none } else { lost.join(" and ") }
+}
 
 pub fn Plan.verdict(self, move: Move) -> Str {
   walk = move.new else return "no room"
@@ -195,8 +203,8 @@ pub fn Plan.moves(self) -> List<Move> {
     })
 
     free.retain(walk => walk != new)
-    replaces = if new is some(walk) { @cell(walk.last).says } else { none }
-    moves.push(Move { phrase, today, new, replaces })
+    was = if new is some(walk) { @cell(walk.last) } else { no_button }
+    moves.push(Move { phrase, today, new, was })
   }
 
   moves

@@ -61,7 +61,7 @@ fn expect_model(plan: Plan) {
     expect favorite.text == move.phrase.name and uses == plan.uses(move.phrase)
     expect (offer is none) == (move.new is none)
     if offer is some(Offer { cell, route, replaces }) and move.new is some(walk) {
-      expect replaces == move.replaces.map(phrase => Text(phrase.name))
+      expect replaces == move.was.says.map(phrase => Text(phrase.name))
       expect Place { page: cell.page, row: cell.row, column: cell.column } == walk.last
       expect route.count.waits == walk.waits and route.count.presses == walk.presses
       expect route.effort.units == plan.sample.thousandths(walk)
