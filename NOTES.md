@@ -1,10 +1,7 @@
 # Notes
 
 ## Open questions about the spec
-- **May a spare button go if it also opens a page, as `Goodbye -> Home` does?** The new button opens
-  none, so the link would go too. For now it may, unless she needs the link: for the route shown to
-  a page (rules 1 and 9), even if another route ties with that, or for a way back (rule 13). If the
-  new button kept the old one's link, those cells could be offered as well.
+There are none.
 
 ## Rules that must always hold
 1. The effort shown is exactly my waits and presses on a route that I can really take, weighted as I
@@ -25,10 +22,10 @@
    button was replaced may cost more, or be gone.
 10. No cell is suggested twice or has a button that isn't spare, and no favorite is refused a cheaper
     cell, empty or spare, that it may have.
-11. Every buried, missing or out-of-reach favorite gets one suggestion, or "no room" when there
-    really is none.
+11. Every buried, missing or out-of-reach favorite gets one suggestion, or "no room" when no cell
+    is free under README.md's rules, which are cautious about spare links.
 12. A button is only ever replaced if I named its phrase as spare, and both the report and the panel
-    tell me which phrase goes.
+    tell me which phrase goes. If it takes away a link, they both tell me which page that opened.
 13. Adding suggested buttons never takes away a page's last way back.
 14. Spare phrases change nothing in the report or the picture of a board with no `spare:` line, or
     without `--suggest`.

@@ -90,8 +90,9 @@ the old one. With `spare: No` above, "Add at" would be "Home, row 1, button 2, i
 spelled as that button has it. If the phrase is on several buttons, any or all of them may go, so it
 may then cost more, or be gone.
 
-**A spare button that also opens a page takes its link with it,** so one such as `Goodbye -> Home`
-stays if she needs that link:
+**A spare button that also opens a page takes its link with it,** since a new button never keeps the
+old one's link. For `Goodbye -> Home`, "Add at" ends "in place of Goodbye and its link to Home", with
+the page spelled as its `page:` line has it. Such a button stays if she needs that link:
 - It's on the route shown to a page, and no other button on its own page opens that one with as many
   waits.
 - Without it, a page would have no way back.
@@ -114,9 +115,9 @@ route. The numbers are efforts.
 | A dashed orange arrow | A button that opens a page for more than its cheapest route |
 
 The panel gives the route to each favorite, and lists the favorites and pages that can't be reached.
-With `--suggest`, it also gives each suggestion's page, row and button, any phrase that it replaces,
-and what it saves. It reads from left to right in any language, and so does a route, with home first.
-Each name, phrase or title reads in its own direction, which is that of its first letter.
+With `--suggest`, it also gives each suggestion's page, row and button, any phrase and link that it
+replaces, and what it saves. It reads from left to right in any language, and so does a route, with
+home first. Each name, phrase or title reads in its own direction, which is that of its first letter.
 
 ## What's proved and what's tested
 
@@ -136,7 +137,8 @@ Proved, for every board and all weights, in any run that finishes:
 - A spare button that opens no page is never held back. For one that opens a page, the rules under
   "Spare phrases" are only tested. They're cautious, so a favorite can get a costlier cell, or "no
   room", even though such a button could safely have gone.
-- A suggestion's cell is empty, or else its button says a spare phrase, which the suggestion names.
+- A suggestion's cell is empty, or else its button says a spare phrase, which the suggestion names,
+  along with the page that the button opens, if any. Writing those out is only tested.
 - If any or all of the suggested buttons are added, each of those favorites then costs the effort
   that was promised, and every page and every other phrase costs what it did, apart from the spare
   phrases that were replaced. Every page that had a way back still has one, though it may cost more.
@@ -152,7 +154,7 @@ Only tested, against a slow model that tries every walk through generated boards
 - The picture. The tests read the finished SVG by its shapes, colors and positions, with the key
   above. They check that every marker is there, its look, its place against the numbered and dotted
   rings, the wedges, where each line and arrow starts and ends, the labels and the panel.
-- The report's tables, and that both they and the panel say which phrase is replaced.
+- The report's tables, and that both they and the panel say which phrase and link are replaced.
 - How ties are broken, the middle phrase's effort, and the order of pages, favorites and detours.
 - The order in which favorites choose their cells, and each suggestion's uses, verdict and saving.
 

@@ -1,7 +1,7 @@
 // Rules 9 and 13 of NOTES.md: what adding suggested buttons does to a board. Nothing here runs.
 import ./board { Board, Button, Grid, home }
 import ./effort { Effort }
-import ./free_cells { Cell }
+import ./free_cells { Cell, Replaced }
 import ./hazards { Way, can_get_home, leads_home }
 import ./offers { is_sound }
 import ./phrases { key_of }
@@ -75,7 +75,7 @@ pub proof fn every_other_phrase_costs_what_it_did(
   require are_suggested(before, grid, added), is_extended(before, added, after)
   require every each in added { key_of(each.favorite.text) != key }
   require every each in added {
-    if each.offer?.replaces is some(text) { key_of(text) != key }
+    if each.offer?.replaces is some(spare) { key_of(spare.says) != key }
   }
 
   claim effort_to_say(after, key) == effort_to_say(before, key)
@@ -136,7 +136,7 @@ pub proof fn no_page_loses_its_way_back(
   every_way_home_is_made_up_for(before.board, after.board, page, way)
 }
 
-proof fn remaining_links_carry_home(before: Board, gone: Map<Cell, Text>, after: Board) {
+proof fn remaining_links_carry_home(before: Board, gone: Map<Cell, Replaced>, after: Board) {
   require has_the_rest(before, gone, after)
   claim links_carry_home(before, gone, after)
 
@@ -196,7 +196,7 @@ proof fn a_cheaper_button_sets_the_cost(
   }
 }
 
-spec fn has_the_rest(before: Board, gone: Map<Cell, Text>, after: Board) -> Bool {
+spec fn has_the_rest(before: Board, gone: Map<Cell, Replaced>, after: Board) -> Bool {
   after.pages.size == before.pages.size and every page in 0..before.pages.size {
     every button in before.pages[page].buttons {
       if stays(gone, page, button) { after.pages[page].buttons.has(button) }
@@ -217,7 +217,7 @@ proof fn only_replaceable_buttons_go(
 
 proof fn kept_routes_are_as_cheap(
   before: Survey,
-  gone: Map<Cell, Text>,
+  gone: Map<Cell, Replaced>,
   after: Survey,
   page: Size,
   route: Route,

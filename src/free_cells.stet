@@ -7,10 +7,13 @@ pub data Cell { page: Size, row: Size, column: Size }
 
 pub fn Cell.position(self) -> Text { board.position(@row, @column) }
 
+// What she loses if a new button takes a spare one's cell.
+pub data Replaced { says: Text, opens: Size? }
+
 pub type FreeCells {
   pub readonly grid: Grid,
-  // What's said by each button that may be replaced. Its cell is free until it's taken.
-  pub readonly spare: Map<Cell, Text>,
+  // The buttons that may be replaced. Each one's cell is free until it's taken.
+  pub readonly spare: Map<Cell, Replaced>,
   pub readonly taken: Set<Cell>,
   // Each page's free cell with the fewest waits, and then the earliest row. Whatever the weights,
   // no other free cell on that page is cheaper.
@@ -23,7 +26,7 @@ pub type FreeCells {
     is_free_on(@grid, @taken, page, @nearest_empty[page])
   }
 
-pub fn FreeCells.new(board: Board, grid: Grid, spare: Map<Cell, Text> = Map()) -> FreeCells {
+pub fn FreeCells.new(board: Board, grid: Grid, spare: Map<Cell, Replaced> = Map()) -> FreeCells {
   claim result.grid == grid and result.nearest.size == board.pages.size
   claim identical(result.spare, spare)
   claim every cell: Cell {
@@ -72,7 +75,7 @@ fn nearest_free(
   taken: Set<Cell>,
   page: Size,
   min_waits: Size,
-  passed_over: Map<Cell, Text> = Map(),
+  passed_over: Map<Cell, Replaced> = Map(),
 ) -> Cell? {
   claim is_free_on(grid, taken, page, result)
   spec misses_none = passed_over.is_empty() and is_full_before(grid, taken, page, min_waits, 0)

@@ -31,7 +31,10 @@ test "each cell of an empty page comes once, whatever the grid's shape" {
 test "a spare button's cell is free, but is never the nearest empty one" {
   file = board_file.parse("page: A\n| a | | b | c")
   cells = List.filled_by(5, column => Cell { page: 0, row: 0, column })
-  spare = Map<Cell, Text>.of_pairs([(cells[0], "a"), (cells[3], "c")])
+  spare = Map<Cell, Replaced>.of_pairs([
+    (cells[0], Replaced { says: "a", opens: none }),
+    (cells[3], Replaced { says: "c", opens: none }),
+  ])
   var free = FreeCells(file.board, Grid { rows: 1, columns: 5 }, spare)
   expect free.nearest[0] == cells[0] and free.nearest_empty[0] == cells[1]
 

@@ -2,14 +2,22 @@
 part proofs/offers
 
 import ./board { Button, Grid }
-import ./free_cells { Cell, FreeCells, is_free, is_in_grid }
+import ./free_cells { Cell, FreeCells, Replaced, is_free, is_in_grid }
 import ./routes { Choice, Route }
 import ./survey { Survey }
 
 // A free cell, and the route to a new button there. That button isn't on the board, so the route's
 // last choice is just past the end of the page's buttons. If the cell has a spare button,
-// `replaces` is what that says.
-pub data Offer { cell: Cell, route: Route, replaces: Text? }
+// `replaces` is what that does.
+pub data Offer { cell: Cell, route: Route, replaces: Replaced? }
+
+// Says what she would lose, as in "in place of Bye and its link to Home".
+pub fn Offer.in_place_of(self, survey: Survey, show_name: fn(Str) -> Text) -> Text? {
+  spare = try @replaces
+  words = "in place of {show_name(spare.says)}"
+  page = spare.opens else return words
+  "{words} and its link to {show_name(survey.name(page))}"
+}
 
 // Of two cells with the same effort, an empty one comes first.
 fn comes_first(a: Offer, b: Offer) -> Bool {

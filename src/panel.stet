@@ -97,16 +97,17 @@ fn Column.suggestions(edit self, survey: Survey, suggestions: [Suggestion]) {
 fn Column.suggestion(edit self, survey: Survey, suggestion: Suggestion) {
   (phrase, verdict) = (isolated(suggestion.favorite.text), suggestion.verdict(survey))
   uses = "{suggestion.uses.with_noun("use", "uses")} a day"
-  Offer { cell, route, replaces } = suggestion.offer else {
+  offer = suggestion.offer else {
     @entry(svg.lost_marker(), phrase, verdict.label, warning_style)
     return @detail(uses)
   }
 
+  Offer { cell, route, .. } = offer
   note = "{verdict.label}, {effort.show(route.effort)}"
   note_style = if verdict == :ok { body_style } else { warning_style }
   @entry(svg.suggestion_marker(), phrase, note, note_style)
   @detail_lines("Add at {survey.trail(route, isolated)}", [cell.position()])
-  if replaces is some(spare) { @detail_lines("in place of {isolated(spare)}", []) }
+  if offer.in_place_of(survey, isolated) is some(loss) { @detail_lines(loss, []) }
 
   var counts: List<Text> = [uses]
   if suggestion.saving() is some(saving) {

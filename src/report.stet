@@ -49,7 +49,7 @@ fn suggestion_table(survey: Survey, suggestions: [Suggestion]) -> Text {
     ]
     offer = suggestion.offer else return no_costs + about + ["-"]
     trail = survey.trail(offer.route, name => name)
-    ending = if offer.replaces is some(spare) { ", in place of {spare}" } else { "" }
+    ending = if offer.in_place_of(survey, name => name) is some(loss) { ", {loss}" } else { "" }
     costs(offer.route) + about + ["{trail}, {offer.cell.position()}{ending}"]
   })
 

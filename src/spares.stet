@@ -2,17 +2,17 @@
 part proofs/spares
 
 import ./board { Board, Button, home }
-import ./free_cells { Cell, has_button }
+import ./free_cells { Cell, Replaced, has_button }
 import ./hazards { can_get_home }
 import ./offers { is_usable }
 import ./phrases { key_of }
 import ./routes { Choice, Route }
 import ./survey { Survey }
 
-// Returns what each one says. A new button opens no page, so a spare one stays if she needs its
+// Returns what each one does. A new button opens no page, so a spare one stays if she needs its
 // link. Each is judged as if the cheaper ones had gone, so that any or all of them can go together.
-pub fn replaceable(survey: Survey) -> Map<Cell, Text> {
-  claim every cell, text in result { holds_spare(survey, cell, text) }
+pub fn replaceable(survey: Survey) -> Map<Cell, Replaced> {
+  claim every cell, replaced in result { holds_spare(survey, cell, replaced) }
   claim every page: Size { is_route_kept(survey, result, page) }
   claim are_ways_back_kept(survey.board, result)
 
@@ -23,10 +23,10 @@ pub fn replaceable(survey: Survey) -> Map<Cell, Text> {
     }
   }
 
-  var gone = Map<Cell, Text>()
+  var gone = Map<Cell, Replaced>()
   candidates = spare_buttons(survey)
   for index, spare in candidates {
-    invariant every cell, text in gone { holds_spare(survey, cell, text) }
+    invariant every cell, replaced in gone { holds_spare(survey, cell, replaced) }
     invariant every page: Size { is_route_kept(survey, gone, page) }
     invariant are_ways_back_kept(survey.board, gone)
     invariant every done in 0..index {
@@ -34,7 +34,7 @@ pub fn replaceable(survey: Survey) -> Map<Cell, Text> {
     }
 
     proof a_cell_has_one_button(survey.board, spare.cell, spare.button())
-    gone[spare.cell] = spare.says
+    gone[spare.cell] = Replaced { says: spare.says, opens: spare.opens }
     to = spare.opens else continue
     if not (keeps_route(survey, gone, to) and keeps_way_back(survey.board, gone, spare.cell.page)) {
       gone.swap_remove(spare.cell)
@@ -86,7 +86,7 @@ fn cell_of(page: Size, button: Button) -> Cell {
 }
 
 // Whether a page still opens from the one that it hangs from, for the same waits and presses.
-fn keeps_route(survey: Survey, gone: Map<Cell, Text>, page: Size) -> Bool {
+fn keeps_route(survey: Survey, gone: Map<Cell, Replaced>, page: Size) -> Bool {
   claim result == is_route_kept(survey, gone, page)
 
   last = survey.routes[page]?.last else return true
@@ -99,7 +99,7 @@ fn keeps_route(survey: Survey, gone: Map<Cell, Text>, page: Size) -> Bool {
 }
 
 // Whether some buttons still lead from a page to home. The nearest pages are tried first.
-fn keeps_way_back(board: Board, gone: Map<Cell, Text>, start: Size) -> Bool {
+fn keeps_way_back(board: Board, gone: Map<Cell, Replaced>, start: Size) -> Bool {
   claim every after: Board {
     if result and links_carry_home(board, gone, after) { can_get_home(after, start) }
   }

@@ -3,7 +3,7 @@ part proofs/suggestions
 
 import ./board { Grid, Uses }
 import ./effort { Thousandths }
-import ./free_cells { Cell, FreeCells, has_button, is_in_grid }
+import ./free_cells { Cell, FreeCells, Replaced, has_button, is_in_grid }
 import ./offers { Offer, Offers, cost_at, is_sound, is_usable }
 import ./phrases { Favorite, key_of }
 import ./routes { Route }

@@ -61,7 +61,8 @@ fn expect_model(plan: Plan) {
     expect favorite.text == move.phrase.name and uses == plan.uses(move.phrase)
     expect (offer is none) == (move.new is none)
     if offer is some(Offer { cell, route, replaces }) and move.new is some(walk) {
-      expect replaces == move.was.says.map(phrase => Text(phrase.name))
+      expect replaces?.says == move.was.says.map(phrase => Text(phrase.name))
+      expect replaces?.opens == move.was.opens.map(page => Size(page))
       expect Place { page: cell.page, row: cell.row, column: cell.column } == walk.last
       expect route.count.waits == walk.waits and route.count.presses == walk.presses
       expect route.effort.units == plan.sample.thousandths(walk)
@@ -83,7 +84,7 @@ fn with_button(text: Str, offer: Offer, phrase: Str) -> Text {
   while cells.size <= cell.column { cells.push("") }
   was = cells[cell.column]
   expect if offer.replaces is some(spare) {
-    was.cut_text(" -> ").0 == spare
+    was == spare.says + (spare.opens.map(page => " -> P{page}") else "")
   } else {
     was.is_empty()
   }
@@ -113,7 +114,7 @@ fn expect_promises_kept(text: Str, chosen: Int) {
     if (chosen >> index) & 1 == 1 and suggestion.offer is some(offer) {
       changed = with_button(changed, offer, suggestion.favorite.text)
       expected[suggestion.favorite.text] = cost(offer.route)
-      if offer.replaces is some(spare) { replaced.add(spare) }
+      if offer.replaces is some(spare) { replaced.add(spare.says) }
     }
   }
 

@@ -66,11 +66,11 @@ def board_with_room(seed):
 
 
 def board_with_spares(seed):
-    """Is full, so each favorite takes the place of a spare phrase."""
+    """Is full, so each favorite takes the place of a spare phrase, and one takes a link too."""
     page, *names = random.Random(seed).sample(NAMES, 7)
     board = f"grid: 3 by 1\npage: {page}\n"
-    for favorite, spare in zip(names[:3], names[3:]):
-        board += f"favorite: {favorite}\nspare: {spare}\n| {spare}\n"
+    for favorite, spare, link in zip(names[:3], names[3:], ["", "", f"-> {page}"]):
+        board += f"favorite: {favorite}\nspare: {spare}\n| {spare} {link}\n"
     return board
 
 

@@ -53,6 +53,6 @@ awk 'BEGIN {
   }
 }' > spare.txt
 "$PROGRAM" spare.txt --report --suggest > report.txt
-[ "$(grep -c ', in place of Bye$' report.txt)" = 16383 ]
+[ "$(grep -c ', in place of Bye and its link to P0$' report.txt)" = 16383 ]
 [ "$(grep -c ' no room ' report.txt)" = 16384 ]
-[ "$("$PROGRAM" spare.txt --suggest | grep -c '>in place of Bye<')" = 16383 ]
+[ "$("$PROGRAM" spare.txt --suggest | grep -c '>in place of Bye and its link to P0<')" = 16383 ]

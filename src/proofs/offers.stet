@@ -13,9 +13,9 @@ pub spec fn cost_at(survey: Survey, cell: Cell) -> Int {
   to_page.effort.units + routes.thousandths(survey.preferences.weights, cell.row + cell.column, 2)
 }
 
-// The offer is for a cell in the grid of a usable page, names any spare phrase that's there, and
+// The offer is for a cell in the grid of a usable page, names any spare button that's there, and
 // has the exact counts and effort.
-pub spec fn is_sound(survey: Survey, grid: Grid, spare: Map<Cell, Text>, offer: Offer) -> Bool {
+pub spec fn is_sound(survey: Survey, grid: Grid, spare: Map<Cell, Replaced>, offer: Offer) -> Bool {
   Offer { cell, route, replaces } = offer
   is_in_grid(grid, cell)
     and is_usable(survey, cell.page)

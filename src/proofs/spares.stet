@@ -12,10 +12,12 @@ pub spec fn is_at(board: Board, cell: Cell, button: Button) -> Bool {
     and button.column == cell.column
 }
 
-// The cell has a button, and its phrase is this spare one.
-pub spec fn holds_spare(survey: Survey, cell: Cell, text: Text) -> Bool {
-  is_spare(survey, text) and has_button(survey.board, cell) and every button: Button {
-    if is_at(survey.board, cell, button) { button.says == text }
+// The cell has a button, which says this spare phrase, and opens just this page or none.
+pub spec fn holds_spare(survey: Survey, cell: Cell, replaced: Replaced) -> Bool {
+  is_spare(survey, replaced.says) and has_button(survey.board, cell) and every button: Button {
+    if is_at(survey.board, cell, button) {
+      button.says == replaced.says and button.opens == replaced.opens
+    }
   }
 }
 
@@ -45,12 +47,12 @@ spec fn Spare.button(self) -> Button {
   Button { row: @cell.row, column: @cell.column, says: @says, opens: @opens }
 }
 
-pub spec fn stays(gone: Map<Cell, Text>, page: Size, button: Button) -> Bool {
+pub spec fn stays(gone: Map<Cell, Replaced>, page: Size, button: Button) -> Bool {
   not gone.has(Cell { page, row: button.row, column: button.column })
 }
 
 // A button that stays can stand in for the last choice on the page's route.
-pub spec fn is_route_kept(survey: Survey, gone: Map<Cell, Text>, page: Size) -> Bool {
+pub spec fn is_route_kept(survey: Survey, gone: Map<Cell, Replaced>, page: Size) -> Bool {
   if page >= survey.routes.size { return true }
   last = survey.routes[page]?.last else return true
   last.page < survey.board.pages.size and any button in survey.board.pages[last.page].buttons {
@@ -62,7 +64,7 @@ pub spec fn is_route_kept(survey: Survey, gone: Map<Cell, Text>, page: Size) -> 
 
 // On the board `after`, she can get home from home itself, and from any page whose remaining links
 // open a page that she can get home from.
-pub spec fn links_carry_home(board: Board, gone: Map<Cell, Text>, after: Board) -> Bool {
+pub spec fn links_carry_home(board: Board, gone: Map<Cell, Replaced>, after: Board) -> Bool {
   can_get_home(after, home) and every page in 0..board.pages.size {
     every button in board.pages[page].buttons {
       if button.opens is some(to) and stays(gone, page, button) and can_get_home(after, to) {
@@ -73,14 +75,14 @@ pub spec fn links_carry_home(board: Board, gone: Map<Cell, Text>, after: Board) 
 }
 
 // The remaining links give a way home to every page that all of them would.
-pub spec fn are_ways_back_kept(board: Board, gone: Map<Cell, Text>) -> Bool {
+pub spec fn are_ways_back_kept(board: Board, gone: Map<Cell, Replaced>) -> Bool {
   every after: Board {
     if links_carry_home(board, gone, after) { links_carry_home(board, Map(), after) }
   }
 }
 
 // With the remaining links, a way home from `to` gives one from `from`.
-spec fn leads_on_to(board: Board, gone: Map<Cell, Text>, from: Size, to: Size) -> Bool {
+spec fn leads_on_to(board: Board, gone: Map<Cell, Replaced>, from: Size, to: Size) -> Bool {
   every after: Board {
     if links_carry_home(board, gone, after) and can_get_home(after, to) {
       can_get_home(after, from)

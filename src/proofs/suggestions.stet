@@ -36,7 +36,7 @@ spec fn improves(survey: Survey, shown: Route, cell: Cell) -> Bool {
 spec fn may_have(
   survey: Survey,
   grid: Grid,
-  spare: Map<Cell, Text>,
+  spare: Map<Cell, Replaced>,
   favorite: Favorite,
   cell: Cell,
 ) -> Bool {
@@ -56,7 +56,7 @@ spec fn is_given(suggestions: [Suggestion], turn: Int, cell: Cell) -> Bool {
 pub spec fn is_fair(
   survey: Survey,
   grid: Grid,
-  spare: Map<Cell, Text>,
+  spare: Map<Cell, Replaced>,
   suggestions: [Suggestion],
   turn: Int,
 ) -> Bool {
@@ -76,9 +76,9 @@ pub spec fn is_fair(
   }
 }
 
-// Rule 12: a suggestion's cell is empty, or else its button says the spare phrase that's named.
+// Rule 12: a suggestion's cell is empty, or else its button's spare phrase and any link are named.
 pub spec fn names_what_goes(survey: Survey, suggestion: Suggestion) -> Bool {
   offer = suggestion.offer else return true
-  text = offer.replaces else return not has_button(survey.board, offer.cell)
-  holds_spare(survey, offer.cell, text)
+  replaced = offer.replaces else return not has_button(survey.board, offer.cell)
+  holds_spare(survey, offer.cell, replaced)
 }
