@@ -693,3 +693,54 @@ test "a suggestion says which link goes with the button that it replaces" with s
       .contains("row 1, button 1 in place of Bye and its link to Home 0 waits")
   })
 }
+
+test "the line of dashes in a Markdown table is refused" with scenarios {
+  expect_refused(
+    "favorite: Help\npage: Home\n| Yes | No |\n|---|---|\n| Help | Stop |\n",
+    "line 4: this looks like the line under a table's heading. Remove it, "
+      + "or write just | for an empty row",
+  )
+}
+
+test "a spreadsheet's cells with tabs between them are refused" with scenarios {
+  expect_refused(
+    "favorite: Help\npage: Home\n| Yes\tNo\tHelp\n",
+    "line 3: a cell can't have a tab inside it. Write | between buttons, or a space between words",
+  )
+}
+
+test "other tabs are spacing, and other dashes are phrases" with scenarios {
+  text = """
+    buried above: 4
+    favorite: My\t#1 fan
+    page: Home
+    |\tYes\t|\tNo\t
+    |-|-|
+    | --- | My #1 fan
+    """
+  stdout = """
+    Effort map
+    A wait counts 1, and a press counts 1.
+    A favorite is buried above 4.
+
+    Favorites
+    Effort  Waits  Presses  Phrase     Verdict  Route
+         5      3        2  My #1 fan  buried   Home, row 3, button 2
+
+    Pages
+    Effort  Waits  Presses  Page  Opened from
+         0      0        0  Home
+
+    Phrases
+    Effort  Waits  Presses  Phrase     Cheapest button
+         2      0        2  Yes        Home, row 1, button 1
+         3      1        2  No         Home, row 1, button 2
+         3      1        2  -          Home, row 2, button 1
+         4      2        2  ---        Home, row 3, button 1
+         5      3        2  My #1 fan  Home, row 3, button 2
+
+    """
+  with_board(text, () => {
+    expect run_command("board --report") == CommandResult { stdout }
+  })
+}
