@@ -206,6 +206,59 @@ test "signs are refused just when one of the four arrows is seen among them" {
   }
 }
 
+// What a pasted table is made of. The link's arrow counts as text, and an invisible character
+// doesn't.
+table Piece  | typed: Str | is_text: Bool {
+  bar        | "|"        | false
+  dash       | "-"        | true
+  colon      | ":"        | true
+  word       | "A"        | true
+  arrow      | "->"       | true
+  tab        | "\t"       | false
+  space      | " "        | false
+  hard_space | "\u{a0}"   | false
+  invisible  | "\u{200c}" | false
+}
+
+fn is_from_a_table(row: [Piece]) -> Bool {
+  seen = row.filter(piece => piece != :invisible)
+  has_two_dashes = any at in 1..seen.size { seen[at - 1] == :dash and seen[at] == :dash }
+  if has_two_dashes and not seen.has(:word) and not seen.has(:arrow) { return true }
+
+  seen.split_where(piece => piece == :bar).any(cell => any at in 0..cell.size {
+    cell[at] == :tab
+      and cell[..at].any(piece => piece.is_text)
+      and cell[at..].any(piece => piece.is_text)
+  })
+}
+
+fn expect_refused_if_from_a_table(row: [Piece]) {
+  text = "page: A\n\t|{row.map(piece => piece.typed).join("")}"
+  if is_from_a_table(row) {
+    expect mistake_in(text) is some((2, _))
+  } else {
+    spaced = text.replace("\t", " ")
+    expect mistake_in(text) == mistake_in(spaced)
+    if mistake_in(text) is none {
+      expect parse(text) == parse(spaced)
+    } else {
+      expect row.has(:arrow)
+    }
+  }
+}
+
+test "a row is refused just when it looks pasted from a table" (row: List<Piece>) {
+  expect_refused_if_from_a_table(row)
+}
+
+test "every short row is refused just when it looks pasted from a table" {
+  var rows: List<List<Piece>> = [[]]
+  for _ in 0..4 {
+    rows = rows.flat_map(row => Piece.all.map(piece => row + [piece]))
+    for row in rows { expect_refused_if_from_a_table(row) }
+  }
+}
+
 test "an invisible character changes nothing, wherever it's pasted into plain text" {
   text = "# Note\nwait: 1.5\nfavorite: a b\n\npage: A\n| a b | | c -> B\npage: B\n| -> A\n"
   plain = parse(text)
