@@ -41,6 +41,12 @@ A board is a UTF-8 text file. The first page is home, and everything but a page 
   name, a favorite or a spare phrase: `→`, `-->`, `–>` (with an en dash) and `—>` (with an em dash).
   A title or a comment may have them. Any other arrow, such as `=>` or `➡`, is read as part of a
   phrase.
+- Two things that come with a pasted table are mistakes. One is a row that has `--` in it and nothing
+  but `|`, `-`, `:` and white space, such as Markdown's `|---|---|`. But `|-|-|` is still two buttons.
+  The other is a tab with text on both sides of it within one cell, even if that text is `->`, as
+  between a spreadsheet's cells. Other tabs are just spacing.
+- `#` starts a comment only at the start of a line. Anywhere else it's text, so
+  `favorite: Help # urgent` isn't the button `Help`.
 - `wait` and `press` say what one step of the highlight and one press cost her. Each is 1 by default,
   and can be from 0 to 1000000, with up to three decimal places.
 - A favorite is buried if it costs more than `buried above`, or without that line, more than the

@@ -26,6 +26,8 @@ pub type Problem =
   | bad_page_name
   | page_twice(Text)
   | row_before_page
+  | table_rule
+  | tab_inside_cell
   | no_page_after_arrow
   | false_arrow_in_row(Text)
   | false_arrow_in_page_name(Text)
@@ -56,6 +58,10 @@ pub fn Problem.message(self) -> Text {
     :bad_page_name => "a page's name can't have | or -> in it"
     :page_twice(name) => "there's already a page called \"{name}\""
     :row_before_page => "a row needs a \"page:\" line above it"
+    :table_rule => "this looks like the line under a table's heading. Remove it, "
+      + "or write just | for an empty row"
+    :tab_inside_cell =>
+      "a cell can't have a tab inside it. Write | between buttons, or a space between words"
     :no_page_after_arrow => "expected a page's name after ->"
     :false_arrow_in_row(mark) => "a row can't have {mark} in it. A link is written ->"
     :false_arrow_in_page_name(mark) => "a page's name can't have {mark} in it"
@@ -119,15 +125,19 @@ fn Reader.read_line(edit self, raw_line: Str, line_number: Int) {
   // An editor may show these as the end of a line or as a space, and the counts depend on which.
   if raw_line.contains("\u{2028}") or raw_line.contains("\u{2029}") { fail Problem.soft_line_break }
 
-  line = unicode.words(without_strays(raw_line)).join(" ")
+  cleaned = without_strays(raw_line)
+  line = unicode.trim(cleaned)
   if line.is_empty() or line.starts_with("#") { return }
   if line.strip_prefix("|") is some(cells) { return @add_row(cells, line_number) }
 
-  (name, some(value)) = line.cut(':') else fail Problem.unknown_line
+  spaced = single_spaced(line)
+  (name, some(value)) = spaced.cut(':') else fail Problem.unknown_line
   setting = Setting.all.first_where(setting => setting.label == name.trim().lower_ascii())
     else fail Problem.unknown_line
   @set(setting, value.trim())
 }
+
+fn single_spaced(text: Str) -> Text { unicode.words(text).join(" ") }
 
 // These would upset a terminal, or can't be written in an SVG.
 fn is_forbidden(c: Char) -> Bool {
@@ -254,14 +264,26 @@ fn Reader.add_page(edit self, name: Str) {
   @next_row = 0
 }
 
+// Markdown puts such a line, as in |---|:-:|--:|, under a table's heading.
+fn is_table_rule(cells: Str) -> Bool {
+  cells.contains("--") and cells.chars.all(c => c is '|' | '-' | ':' or c.is_space())
+}
+
+// A spreadsheet puts tabs between its cells, so this may or may not be meant as several buttons.
+fn has_tab_inside(cell: Str) -> Bool { unicode.trim(cell).contains("\t") }
+
 // An empty cell has no button, but the highlight still stops on it, so it keeps its column.
 fn Reader.add_row(edit self, cells: Str, line: Int) {
   if false_arrow_in(cells) is some(mark) { fail Problem.false_arrow_in_row(mark) }
   if @pages.is_empty() { fail Problem.row_before_page }
+  if is_table_rule(cells) { fail Problem.table_rule }
+  if cells.split('|').any(has_tab_inside) { fail Problem.tab_inside_cell }
+
   page = @pages.size - 1
   edit buttons = @pages[page].buttons
 
-  for column, cell in cells.split('|').list() {
+  spaced = single_spaced(cells)
+  for column, cell in spaced.split('|').list() {
     if cell.is_blank() { continue }
     (phrase, target) = cell.cut_text("->")
     if target is some(name) {
