@@ -744,3 +744,43 @@ test "other tabs are spacing, and other dashes are phrases" with scenarios {
     expect run_command("board --report") == CommandResult { stdout }
   })
 }
+
+test "a joiner after an ellipsis hides neither a favorite nor a page" with scenarios {
+  text = """
+    buried above: 4
+    grid: 1 by 3
+    spare: Bye
+    favorite: Wait…\u{200c}
+    page: Home
+    | Wait… | -> More…\u{200c} | Bye
+    page: More…
+    | Yes | -> Home
+    """
+  stdout = """
+    Effort map
+    A wait counts 1, and a press counts 1.
+    A favorite is buried above 4.
+
+    Favorites
+    Effort  Waits  Presses  Phrase  Verdict  Route
+         2      0        2  Wait…   ok       Home, row 1, button 1
+
+    Suggestions
+    No favorite needs a new button.
+
+    Pages
+    Effort  Waits  Presses  Page   Opened from
+         0      0        0  Home
+         3      1        2  More…  Home, row 1, button 2
+
+    Phrases
+    Effort  Waits  Presses  Phrase  Cheapest button
+         2      0        2  Wait…   Home, row 1, button 1
+         4      2        2  Bye     Home, row 1, button 3
+         5      1        4  Yes     More…, row 1, button 1
+
+    """
+  with_board(text, () => {
+    expect run_command("board --report --suggest") == CommandResult { stdout }
+  })
+}
