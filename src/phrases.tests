@@ -126,5 +126,7 @@ test "any favorite that's accepted is found once she puts it on a button" (piece
     return
   }
 
-  expect favorites_of("{without_button}| {wanted}\n")[0].standing is :found(_)
+  // A cell can't have a tab inside it, and a row can't be just dashes.
+  row = "| {wanted.replace("\t", " ")} | Yes"
+  expect favorites_of("{without_button}{row}\n")[0].standing is :found(_)
 }
