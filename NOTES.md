@@ -45,8 +45,9 @@ There are none.
 - Page names and phrases match whatever their case, spacing or style of apostrophe. Accents and other
   punctuation count. The Turkish İ and ı don't match i and I.
 - Invisible characters, such as a zero-width space, a soft hyphen or a direction mark, are dropped,
-  unless they're part of an emoji or of a letter beyond ASCII. A symbol matches whether or not it's
-  marked to be shown as an emoji.
+  unless they're part of an emoji or of a letter beyond ASCII. So they go after any punctuation,
+  digit or other symbol, and so does a joiner that's left over after a whole emoji. A symbol matches
+  whether or not it's marked to be shown as an emoji.
 - A button that only opens a page doesn't say the page's name, so it isn't a match for a favorite.
 - A phrase that's on several buttons, or a favorite that's given twice, is listed once.
 - The middle phrase is the median of the different phrases that she can reach, or the cheaper of the

@@ -2,6 +2,7 @@
 import unicode
 import ./board { Board, Button, Grid, GridSide, Page, Preferences, Uses }
 import ./effort { Effort, Weight }
+import ./strays { without_strays }
 
 pub data BoardFile { board: Board, preferences: Preferences }
 
@@ -144,23 +145,6 @@ fn is_forbidden(c: Char) -> Bool {
   (unicode.category(c) == :control and c != '\t') or c is '\u{fffe}' | '\u{ffff}'
 }
 
-// Pasted text brings invisible characters, which she couldn't find and remove. They're only kept
-// as part of an emoji or a letter beyond ASCII, where they can change its shape.
-fn without_strays(line: Str) -> Text {
-  if line.is_ascii() { return line }
-  unicode.graphemes(line)
-    .map(grapheme => {
-      visible = visible_part(grapheme)
-      if visible.is_ascii() or visible.is_blank() { visible } else { Text(grapheme) }
-    })
-    .join("")
-}
-
-fn visible_part(text: Str) -> Text {
-  if text.is_ascii() { return text }
-  unicode.split_where(text, unicode.is_default_ignorable).join("")
-}
-
 table Setting  | label: Str     | may_repeat: Bool {
   title        | "title"        | false
   wait         | "wait"         | false
@@ -212,11 +196,7 @@ fn has_row_marks(text: Str) -> Bool { text.contains("|") or text.contains("->") 
 // Each of these may or may not be meant as a link. The last two have an en dash and an em dash.
 const false_arrows: List<Text> = ["→", "-->", "–>", "—>"]
 
-// An invisible character can be left after a long dash, where it mustn't hide an arrow.
-fn false_arrow_in(text: Str) -> Text? {
-  visible = visible_part(text)
-  try false_arrows.first_where(mark => visible.contains(mark))
-}
+fn false_arrow_in(text: Str) -> Text? { try false_arrows.first_where(mark => text.contains(mark)) }
 
 fn Reader.add_favorite(edit self, value: Str) {
   if false_arrow_in(value) is some(mark) { fail Problem.false_arrow_in_favorite(mark) }
