@@ -784,3 +784,105 @@ test "a joiner after an ellipsis hides neither a favorite nor a page" with scena
     expect run_command("board --report --suggest") == CommandResult { stdout }
   })
 }
+
+test "the marks that her keyboard chooses match, and are shown as written" with scenarios {
+  text = """
+    buried above: 4
+    favorite: Wait...
+    favorite: Say "hi"
+    favorite: צ'יפס
+    favorite: Help!
+    page: Home
+    | Wait… | Say “hi” | -> Food...
+    | Help !
+    page: Food…
+    | צ׳יפס | -> Home
+    """
+  stdout = """
+    Effort map
+    A wait counts 1, and a press counts 1.
+    A favorite is buried above 4.
+
+    Favorites
+    Effort  Waits  Presses  Phrase    Verdict  Route
+         -      -        -  Help!     missing  not on any page
+         6      2        4  צ'יפס     buried   Home > Food…, row 1, button 1
+         3      1        2  Say "hi"  ok       Home, row 1, button 2
+         2      0        2  Wait...   ok       Home, row 1, button 1
+
+    Pages
+    Effort  Waits  Presses  Page   Opened from
+         0      0        0  Home
+         4      2        2  Food…  Home, row 1, button 3
+
+    Phrases
+    Effort  Waits  Presses  Phrase    Cheapest button
+         2      0        2  Wait…     Home, row 1, button 1
+         3      1        2  Say “hi”  Home, row 1, button 2
+         3      1        2  Help !    Home, row 2, button 1
+         6      2        4  צ׳יפס     Food…, row 1, button 1
+
+    """
+  with_board(text, () => {
+    expect run_command("board --report") == CommandResult { stdout }
+  })
+}
+
+test "a spare phrase matches by such a mark, and a link's page is spelled as its own line has it"
+    with scenarios {
+  text = """
+    buried above: 5
+    grid: 1 by 3
+    favorite: Help | 3 a day
+    favorite: Stop | 2 a day
+    spare: Maybe...
+    spare: hungry
+    page: Home
+    | -> Food | Hungry -> FOOD | Maybe…
+    page: Food
+    | Water | Pizza | -> Home
+    """
+  stdout = """
+    Effort map
+    A wait counts 1, and a press counts 1.
+    A favorite is buried above 5.
+
+    Favorites
+    Effort  Waits  Presses  Phrase  Verdict  Route
+         -      -        -  Help    missing  not on any page
+         -      -        -  Stop    missing  not on any page
+
+    Suggestions
+    Effort  Waits  Presses  Phrase  Verdict  Uses  Saves  Add at
+         3      1        2  Help    ok       3     -      Home, row 1, button 2, in place of Hungry and its link to Food
+         4      2        2  Stop    ok       2     -      Home, row 1, button 3, in place of Maybe…
+    In all, this saves 0 a day.
+
+    Costly detours
+    Effort  Waits  Presses  To    Extra  Opens          From
+         3      1        2  Food  +1     as many pages  Home, row 1, button 2
+
+    Pages
+    Effort  Waits  Presses  Page  Opened from
+         0      0        0  Home
+         2      0        2  Food  Home, row 1, button 1
+
+    Phrases
+    Effort  Waits  Presses  Phrase  Cheapest button
+         3      1        2  Hungry  Home, row 1, button 2
+         4      2        2  Maybe…  Home, row 1, button 3
+         4      0        4  Water   Food, row 1, button 1
+         5      1        4  Pizza   Food, row 1, button 2
+
+    """
+  with_board(text, () => {
+    expect run_command("board --report --suggest") == CommandResult { stdout }
+  })
+}
+
+test "a phrase can't be spare and a favorite by way of other marks" with scenarios {
+  expect_refused(
+    "favorite: Say “hi”…\npage: Home\n| Yes | Say “hi”…\nspare: say \"hi\"...\n",
+    "line 4: \"say \"hi\"...\" can't be both spare and a favorite",
+  )
+}
