@@ -1,5 +1,7 @@
+import unicode
 import ./board_file
 import ./sample_boards { Sample, full_sample, place_of, survey_of }
+import ./spares { replaceable }
 
 fn favorites_of(text: Str) -> List<Favorite> { survey_of(text).favorites }
 
@@ -35,6 +37,59 @@ test "a favorite is found whichever way its apostrophe curls" {
 test "a favorite is found when her keyboard has another mark for an apostrophe" {
   favorites = favorites_of("favorite: I{each("´", "`", "＇", "′", "‛")}m OK\npage: Home\n| I'm OK")
   expect favorites[0].standing is :found(_)
+}
+
+// Her keyboard may choose any mark of a group.
+const same_marks: List<List<Text>> = [
+  ["...", "…"],
+  ["\"", "“", "”", "„", "\u{5f4}"],
+  ["'", "’", "‘", "‛", "ʼ", "＇", "′", "´", "`", "\u{5f3}"],
+]
+
+// Every way to type a group's mark, with or without an invisible character after it.
+fn ways_to_type(group: [Text]) -> List<Text> {
+  group.flat_map(mark => ["", "\u{200c}", "\u{200d}"].map(invisible => "{mark}{invisible}"))
+}
+
+test "wherever phrases or names are matched, it doesn't matter which mark of a group she typed" {
+  ways = ways_to_type(each(same_marks))
+  for first in ways {
+    for second in ways {
+      (one, other) = ("a{first}é{first}", "a{second}é{second}")
+      board = "page: {one}\n| {one} -> {other}\n"
+      survey = survey_of("{board}favorite: {one}\nfavorite: {other} | 7 a day")
+      [favorite] = survey.favorites else panic("expected one favorite")
+      expect favorite.standing is :found(_) and survey.preferences.uses_of(favorite.text) == 7
+      expect favorites_of("{board}favorite: {other}")[0].standing is :found(_)
+      expect replaceable(survey_of("{board}spare: {other}")).size == 1
+      expect survey_of("{board}page: {other}") fails
+      expect survey_of("{board}favorite: {one}\nspare: {other}") fails
+    }
+  }
+}
+
+test "any other punctuation counts, and each mark is shown as written" {
+  var row = "| a.. | a....", count = 2
+  for code in 0..0x20000 {
+    mark = Char.of(u32(code)) else continue
+    is_grouped = same_marks.any(group => group.has("{mark}"))
+
+    // A few marks, such as the Greek question mark, are just other codes for common ones.
+    if is_grouped or unicode.nfc("{mark}") != "{mark}" { continue }
+    if unicode.category(mark).label.starts_with("P") {
+      row += " | a{mark} | a {mark}"
+      count += 2
+    }
+  }
+
+  typed = same_marks.map(group => "a{group[1]}")
+  shown = survey_of("page: A\n{row} | {typed.join(" | ")}").phrases.values().map(each => each.text)
+  expect shown.size == count + typed.size and shown.last_items(typed.size) == typed
+}
+
+test "ignoring case matches words that differ only in that" {
+  (wanted, on_button) = each(("US", "us"), ("Maße", "Masse"))
+  expect favorites_of("favorite: {wanted}\npage: Home\n| {on_button}")[0].standing is :found(_)
 }
 
 test "a favorite is found when it differs from its button only in what can't be seen" {
