@@ -29,6 +29,8 @@ There are none.
 13. Adding suggested buttons never takes away a page's last way back.
 14. Spare phrases change nothing in the report or the picture of a board with no `spare:` line, or
     without `--suggest`.
+15. A favorite is never "missing" only because of the marks that README.md says match, or an
+    invisible character after punctuation.
 
 ## Other rules
 - The highlight starts on the first row of a page, and on the first button of a row, with no pause
@@ -42,12 +44,10 @@ There are none.
 - One button says all of a favorite. It isn't built from several, as in "I want" and then "juice".
 - Of two routes with the same effort, the one with fewer presses wins, then the one with fewer waits,
   and then the one whose last button is earlier in the file.
-- Page names and phrases match whatever their case, spacing or style of apostrophe. Accents and other
-  punctuation count. The Turkish İ and ı don't match i and I.
 - Invisible characters, such as a zero-width space, a soft hyphen or a direction mark, are dropped,
   unless they're part of an emoji or of a letter beyond ASCII. So they go after any punctuation,
-  digit or other symbol, and so does a joiner that's left over after a whole emoji. A symbol matches
-  whether or not it's marked to be shown as an emoji.
+  digit or other symbol, and so does a joiner that's left over after a whole emoji. A symbol matches,
+  and is shown as written, whether or not it's marked to be shown as an emoji.
 - A button that only opens a page doesn't say the page's name, so it isn't a match for a favorite.
 - A phrase that's on several buttons, or a favorite that's given twice, is listed once.
 - The middle phrase is the median of the different phrases that she can reach, or the cheaper of the

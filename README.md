@@ -63,6 +63,19 @@ A board is a UTF-8 text file. The first page is home, and everything but a page 
 The button in row 1, column 3 takes 2 waits and 2 presses, and "Pizza, please" takes 1 more wait and
 2 more presses. So it costs 3 × 1 + 4 × 2.5 = 13, and is buried.
 
+### What matches
+
+Phrases and page names are always matched in the same way, and each is still shown as written.
+
+- Case is ignored, so "US" matches "us", and "ß" matches "ss". That goes for a spare phrase too. The
+  Turkish İ and ı don't match i and I.
+- `…` matches `...`.
+- `“`, `”`, `„` and the Hebrew `״` (U+05F4) match `"`.
+- `’`, `‘`, `‛`, `ʼ`, `＇`, `′`, `´`, `` ` `` and the Hebrew `׳` (U+05F3) match `'`.
+- An invisible character is dropped, unless it's part of an emoji or of a letter beyond ASCII.
+- Accents and other punctuation count. So does whether there's a space, though not how many:
+  `Help!` isn't `Help !`.
+
 ## Suggestions
 
 With `--suggest`, the report and the picture say where to add a button for each favorite that's

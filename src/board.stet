@@ -58,12 +58,15 @@ pub fn Button.count(self) -> Count { Count { waits: @row + @column, presses: pre
 pub fn position(row: Size, column: Size) -> Text { "row {row + 1}, button {column + 1}" }
 
 // Two names or phrases are the same if their keys are. Case doesn't count, and nor does what a
-// keyboard chooses for her: the style of an apostrophe, or whether a symbol is shown as an emoji.
+// keyboard chooses for her: the style of an apostrophe, a quotation mark or an ellipsis, or whether
+// a symbol is shown as an emoji.
 pub fn key(text: Str) -> Text {
   var plain = ""
   for c in text.chars {
     match c {
-      '’' | '‘' | '‛' | 'ʼ' | '＇' | '′' | '´' | '`' => plain.push('\'')
+      '’' | '‘' | '‛' | 'ʼ' | '＇' | '′' | '´' | '`' | '\u{5f3}' => plain.push('\'')
+      '“' | '”' | '„' | '\u{5f4}' => plain.push('"')
+      '…' => plain.add("...")
       '\u{fe0e}' | '\u{fe0f}' => {}
       else => plain.push_char(c)
     }
