@@ -221,6 +221,16 @@ test "a suggestion never leaves a number on one line and its word on the next" {
   }
 }
 
+const maya: [u8] = embed "../examples/maya.txt"
+
+test "a detour's row and button move to the next line together" {
+  seen = SeenMap(draw(survey_of(maya.utf8_lossy().replace("wait: 1\n", "wait: 1.125\n"))))
+  lines = seen.words_in("text")
+  at = lines.find("Food to Snacks") else panic("the detour isn't in the panel")
+  expect lines[at + 1..at + 3]
+    == ["Opens as many pages and costs 18.75, not 17.625 ·", "row 2, button 3"]
+}
+
 test "the panel has all of a replaced phrase, however long it is" {
   spare = "<b> & so on, ".repeat(each(1, 30)) + "bye"
   seen = seen_with_suggestions("grid: 1 by 1\nfavorite: Hi\nspare: {spare}\npage: A\n| {spare}")
