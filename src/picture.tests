@@ -1,3 +1,4 @@
+import random
 import ./sample_boards {
   LongWay, Phrase, Sample, Walk, crowded_board, full_sample, shown, survey_of,
 }
@@ -229,6 +230,80 @@ test "a detour's row and button move to the next line together" {
   at = lines.find("Food to Snacks") else panic("the detour isn't in the panel")
   expect lines[at + 1..at + 3]
     == ["Opens as many pages and costs 18.75, not 17.625 ·", "row 2, button 3"]
+}
+
+// Each number in the panel's lines, which is written N here, belongs in one of these.
+const numbers_with_words: List<Text> = [
+  "wait counts N",
+  "press counts N",
+  "buried above N",
+  "row N, button N",
+  "N wait",
+  "N press",
+  "N use a day",
+  "N uses a day",
+  "saves N a day",
+  "costs N",
+  "not N",
+  "lists N more",
+]
+
+fn expect_numbers_beside_words(seen: SeenMap) {
+  expect seen.panel_lines().filter(has_a_parted_number) == []
+}
+
+fn has_a_parted_number(line: Text) -> Bool {
+  var rest = line.words().map(with_n_for_a_number).join(" ")
+  for words in numbers_with_words { rest = rest.replace(words, "") }
+  rest.contains("N")
+}
+
+fn with_n_for_a_number(word: Str) -> Text {
+  if not word[0].is_digit() { return word.lower_ascii() }
+  if word.ends_with(",") { "N," } else { "N" }
+}
+
+// Has from one to `max_digits` digits before its point, and up to three after it.
+fn random_number(edit rng: random.Rng, max_digits: Int) -> Text {
+  "{rng.below(10.pow(1 + rng.below(max_digits)))}{["", ".5", ".25", ".125"][rng.below(4)]}"
+}
+
+// A tight board whose numbers and names have any length, so that its lines wrap at any word.
+fn board_that_wraps(seed: Int) -> Text {
+  var rng = random.new(u64(seed))
+  var text = "wait: {random_number(edit rng, 6)}\npress: {random_number(edit rng, 6)}\n"
+  if rng.below(2) == 0 { text += "buried above: {random_number(edit rng, 15)}\n" }
+
+  var plan = spare_plan(seed)
+  plan.sample.buried_above = none
+  text += plan.file().lines()[2..].join("\n")
+  for page in 0..6 {
+    text = text.replace("P{page}", "P{page}{"i".repeat(rng.below(100))}")
+  }
+
+  text
+}
+
+test "however the panel's lines wrap, each number stays beside its word" (seed: u32) {
+  expect_numbers_beside_words(seen_with_suggestions(board_that_wraps(seed)))
+}
+
+test "each number stays beside its word, whatever the length of the weights" {
+  (wait, press) = (each(0..10), each(0..10))
+  weights = [
+    "1", "12", "123", "1234", "12345", "123456", "1000000", "1234.125", "12345.125", "123456.125",
+  ]
+  expect_numbers_beside_words(seen_with_suggestions("""
+    wait: {weights[wait]}
+    press: {weights[press]}
+    buried above: 0
+    grid: 1 by 5
+    favorite: Hi | 1000 a day
+    page: Home
+    | | -> A | -> A
+    page: A
+    | -> Home | Hi
+    """))
 }
 
 test "the panel has all of a replaced phrase, however long it is" {

@@ -315,11 +315,20 @@ pub fn SeenMap.labels(self) -> List<Label> {
   })
 }
 
+fn SeenMap.panel_shapes(self) -> [Shape] {
+  start = @shapes.find_where(shape => shape.get("font-size") == "32") else panic("there's no title")
+  @shapes[start..]
+}
+
+// The panel's lines as they wrap, without the notes at their right.
+pub fn SeenMap.panel_lines(self) -> List<Text> {
+  @panel_shapes().filter(shape => shape.get("text-anchor") == "start").map(shape => shape.text)
+}
+
 // The panel as one run of text, in reading order, with each small marker named in brackets.
 pub fn SeenMap.panel(self) -> Text {
-  start = @shapes.find_where(shape => shape.get("font-size") == "32") else panic("there's no title")
   var pieces = List<(Point, Text)>(), level = -F64.infinity()
-  for shape in @shapes[start..] {
+  for shape in @panel_shapes() {
     is_text = shape.tag.name == "text"
     at = if is_text { shape.corner() } else { shape.position() }
     expect @view.has(at)
