@@ -16,7 +16,7 @@ There are none.
 7. A row, a page's name or a favorite with `→`, `-->`, `–>` or `—>` in it is always pointed out, and
    never counted as a link or a phrase.
 8. In the picture, each number stays beside the word that says what it counts, whatever language my
-   board is in.
+   board is in, and however a line of the panel wraps.
 9. If I add any or all of the suggested buttons, each of those favorites then costs exactly what was
    promised, and every page and every other phrase costs what it did. Only a spare phrase whose
    button was replaced may cost more, or be gone.
@@ -59,8 +59,9 @@ There are none.
 - Favorites are listed with the worst off first: missing, out of reach, and then by effort.
 - A name in Arabic digits is set apart like one in Arabic letters, since it too could turn a route
   round.
-- When a route in the panel wraps, its counts move to the next line together. So do a suggestion's
-  row and button, its uses, and what it saves.
+- When a route in the panel wraps, its counts move to the next line together. So do a row and its
+  button, a suggestion's uses, what it saves, and any other clause with a number in it. Her own
+  names and phrases wrap at any space, even beside a number.
 - Labels stay level and don't cover each other, a marker or an arrowhead. A long one is cut short,
   and the marker's tooltip has all of it.
 - Names and phrases can't contain `|`, `->` or control characters. Only the first mistake in a board

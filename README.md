@@ -180,6 +180,9 @@ Only tested, against a slow model that tries every walk through generated boards
 Reading the board file, pointing out its mistakes and matching spellings are only tested too. So is
 that labels, markers, arrowheads and the rings' numbers stay in sight, on boards of up to 40 pages.
 
+That each number in the panel stays on a line with its word is only tested, with weights and names of
+many lengths.
+
 That words fit their labels rests on an estimate. Where Chromium and a font with Arial's widths are
 installed, test/fonts.py checks it for Latin, Greek, Cyrillic, Hebrew, and common symbols and emoji.
 Other scripts and fonts aren't tested.

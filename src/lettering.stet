@@ -17,7 +17,7 @@ pub fn Style.width(self, text: Str) -> F64 {
 
 fn em_width(c: Char) -> F64 {
   match c {
-    ' ' | 'i' | 'j' | 'l' | 'I' | '.' | ',' | '\'' | '‘' | '’' => 0.28
+    ' ' | '\u{a0}' | 'i' | 'j' | 'l' | 'I' | '.' | ',' | '\'' | '‘' | '’' => 0.28
     'f' | 't' | ':' | ';' | '!' | '·' => 0.34
     'r' | '-' | '(' | ')' => 0.37
     '“' | '”' => 0.47
@@ -55,13 +55,20 @@ pub fn Style.shortened(self, text: Str, max_width: F64) -> Text {
   direction.closed("{kept.trim_end()}…")
 }
 
+// Her own words never have this, since every space in a board is read as a plain one.
+const no_break_space = "\u{a0}"
+
+// Makes `wrapped` keep these words on one line, where it writes them with plain spaces again.
+pub fn unbroken(words: Str) -> Text { words.replace(" ", no_break_space) }
+
 // Breaks text into lines at its spaces, or anywhere in a word that's too wide, as a sentence in
 // Japanese may be.
 pub fn Style.wrapped(self, text: Str, max_width: F64) -> List<Text> {
   var lines = List<Text>()
   for row in wrapping.at_spaces(text, max_width, word => @width(word)) {
     var line = "", used = 0.0
-    for grapheme in unicode.graphemes(row) {
+    plain = row.replace(no_break_space, " ")
+    for grapheme in unicode.graphemes(plain) {
       if used + @width(grapheme) > max_width and not line.is_empty() {
         lines.push(replace(edit line, ""))
         used = 0
@@ -108,6 +115,11 @@ test "an isolated name that's cut short is closed after its ellipsis" {
 test "wraps at spaces where it can, and loses nothing" {
   style = Style { size: 10, color: "black" }
   expect style.wrapped("a b cc ありがとう", 30) == ["a b cc", "あり", "がと", "う"]
+}
+
+test "unbroken words move to the next line together" {
+  style = Style { size: 10, color: "black" }
+  expect style.wrapped("a {unbroken("b cc")}", 25) == ["a", "b cc"]
 }
 
 // Chromium measured these in Liberation Sans, which has Arial's widths, and Noto Color Emoji.

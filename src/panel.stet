@@ -5,7 +5,7 @@ import ./arrows
 import ./direction { isolated }
 import ./effort { Effort }
 import ./hazards { Detour }
-import ./lettering { Style }
+import ./lettering { Style, unbroken }
 import ./offers { Offer }
 import ./phrases { Favorite, Found }
 import ./space { Rect }
@@ -36,11 +36,11 @@ pub fn draw(
   column.paragraph(isolated(survey.preferences.title), title_style, inset: 0)
   column.y += 4
   column.paragraph("The further from the center, the more effort.", body_style, inset: 0)
-  column.paragraph(survey.weights_sentence(), body_style, inset: 0)
+  column.paragraph(numbers_held(survey.weights_sentence()), body_style, inset: 0)
   column.y += 10
   column.entry(svg.page_marker(svg.faint_ink), "A page, hanging from its cheapest route")
   if not survey.favorites.is_empty() and survey.buried_sentence() is some(sentence) {
-    column.entry(svg.limit_line("M-12 0H14"), sentence.trim_suffix("."))
+    column.entry(svg.limit_line("M-12 0H14"), numbers_held(sentence.trim_suffix(".")))
   }
 
   if suggestions is some(asked_for) and asked_for.any(each => each.offer is not none) {
@@ -91,7 +91,7 @@ fn Column.lost_favorite(edit self, favorite: Favorite, verdict: Str, reason: Str
 fn Column.suggestions(edit self, survey: Survey, suggestions: [Suggestion]) {
   @heading("Suggestions")
   for suggestion in suggestions { @suggestion(survey, suggestion) }
-  @paragraph(conclusion(suggestions), body_style, inset: 0)
+  @paragraph(numbers_held(conclusion(suggestions)), body_style, inset: 0)
 }
 
 fn Column.suggestion(edit self, survey: Survey, suggestion: Suggestion) {
@@ -126,7 +126,8 @@ fn Column.detours(edit self, survey: Survey, drawn: [Detour]) {
     @entry(marker, ends, "+{effort.show(detour.extra)}")
     costs =
       "{effort.show(detour.route.effort)}, not {effort.show(detour.route.effort - detour.extra)}"
-    @detail("Opens {detour.looks()} and costs {costs} · {survey.position(detour.button)}")
+    comparison = numbers_held("Opens {detour.looks()} and costs {costs}")
+    @detail(comparison, [survey.position(detour.button)])
   }
 
   left_out = survey.detours.size - drawn.size
@@ -177,18 +178,19 @@ fn Column.detail(edit self, text: Str, counts: List<Text> = []) {
 
 // Each of the counts moves to the next line whole, so that no number is parted from its word.
 fn Column.detail_lines(edit self, text: Str, counts: [Text]) {
-  var pending: Text = text
-  for count in counts {
-    longer = "{pending} · {count}"
-    if detail_style.wrapped(longer, width - indent).last() is some(line) and line.ends_with(count) {
-      pending = longer
-    } else {
-      @paragraph("{pending} ·", detail_style, inset: indent)
-      pending = count
-    }
-  }
+  parts = [Text(text)] + counts.map(unbroken)
+  @paragraph(parts.join(" · "), detail_style, inset: indent)
+}
 
-  @paragraph(pending, detail_style, inset: indent)
+// Likewise keeps whole each clause that has a number in it. The sentence has no words of hers.
+fn numbers_held(sentence: Str) -> Text {
+  sentence.split_text(", ")
+    .map(clause => if clause.chars.any(c => c.is_digit()) {
+      unbroken(clause)
+    } else {
+      Text(clause)
+    })
+    .join(", ")
 }
 
 fn Column.paragraph(edit self, text: Str, style: Style, inset: F64, reserved: F64 = 0) {
