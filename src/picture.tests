@@ -94,6 +94,13 @@ test "home's name is in a tooltip when it's cut short" {
   expect file.contains("…</text>") and file.contains("<title>Main menu for school</title>")
 }
 
+test "a Hebrew favorite that's cut short has a quotation mark at each end" {
+  phrase = "אני רוצה מים, בבקשה!"
+  seen = SeenMap(draw(survey_of("buried above: 1\nfavorite: {phrase}\npage: Home\n| {phrase}")))
+  shown_phrase = seen.labels()[0].words[0]
+  expect shown_phrase.starts_with("“\u{2067}אני רוצה") and shown_phrase.ends_with("…\u{2069}”")
+}
+
 test "whatever is cut short is whole in a tooltip" (sample: Sample, length: u8) {
   var text = "grid: 3 by 4\n{sample.file()}", names = List<Text>()
   for name in ["P0", "P1", "P2", "P3", "P4", "P5", "yes", "no", "more", "stop"] {
