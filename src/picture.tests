@@ -1,4 +1,5 @@
 import random
+import unicode
 import ./sample_boards {
   LongWay, Phrase, Sample, Walk, crowded_board, full_sample, shown, survey_of,
 }
@@ -101,6 +102,25 @@ test "a Hebrew favorite that's cut short has a quotation mark at each end" {
   expect shown_phrase.starts_with("“\u{2067}אני רוצה") and shown_phrase.ends_with("…\u{2069}”")
 }
 
+test "a label quotes its phrase, or the start of it, in any language and at any length" {
+  phrase = each("a", "W", "ab ", "אב ", "م", "あ", "👍", "a”", "iPad אב ").repeat(each(1..40)) + "!"
+  limit = each(0, 9)
+  seen = seen_with_suggestions(
+    "grid: 1 by 2\nburied above: {limit}\nfavorite: {phrase}\npage: A\n| | {phrase}"
+  )
+
+  // A buried favorite has a second label, for its suggestion.
+  expect seen.labels().size == if limit == 0 { 2 } else { 1 }
+  for label in seen.labels() {
+    words = label.words[0]
+    expect words.starts_with("“") and words.ends_with("”")
+    quoted =
+      unicode.trim_where(words["“".size..words.size - "”".size], unicode.is_default_ignorable)
+    expect quoted == phrase
+      or (quoted.strip_suffix("…") is some(start) and phrase.starts_with(start))
+  }
+}
+
 test "whatever is cut short is whole in a tooltip" (sample: Sample, length: u8) {
   var text = "grid: 3 by 4\n{sample.file()}", names = List<Text>()
   for name in ["P0", "P1", "P2", "P3", "P4", "P5", "yes", "no", "more", "stop"] {
@@ -111,7 +131,7 @@ test "whatever is cut short is whole in a tooltip" (sample: Sample, length: u8) 
 
   seen = seen_either_way(text)
   for words in seen.words_in("text") {
-    start = words.trim_prefix("“").strip_suffix("…") else continue
+    start = words.trim_prefix("“").trim_suffix("”").strip_suffix("…") else continue
     name = names.first_where(each => each.starts_with(start)) else panic("only names are cut short")
     expect seen.words_in("title").any(tip => tip.starts_with(name))
   }
