@@ -63,7 +63,7 @@ There are none.
   button, a suggestion's uses, what it saves, and any other clause with a number in it. Her own
   names and phrases wrap at any space, even beside a number.
 - Labels stay level and don't cover each other, a marker or an arrowhead. A long one is cut short,
-  and the marker's tooltip has all of it.
+  and the marker's tooltip has all of it. A phrase has a quotation mark at each end, even then.
 - Names and phrases can't contain `|`, `->` or control characters. Only the first mistake in a board
   is reported. Reading stops at a line that can't be read, so a `grid:` below it isn't applied.
 - A grid and uses are written in the digits 0 to 9, with no sign, comma or point. Their words, "by"

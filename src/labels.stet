@@ -39,7 +39,7 @@ pub fn draw(
   for label in labels(survey, suggestions, layout) + arrows.map(detour_label) {
     style = Style { size: 14, color: label.kind.color, is_bold: label.kind.is_bold }
     note_style = Style { ..style, size: 12, is_bold: false }
-    name = style.shortened(label.name, max_name_width)
+    name = label.shown_name(style)
     width = style.width(name) + note_style.width(label.note) + 3 * padding
     rect = placer.place(label.marker, width, height)
 
@@ -54,6 +54,15 @@ pub fn draw(
   }
 
   Drawing { shapes: Html.join(leaders + tags), bounds }
+}
+
+// A phrase is quoted after it's cut short, so that it keeps both marks.
+fn Label.shown_name(self, style: Style) -> Text {
+  if @kind is :favorite | :buried | :suggestion {
+    "“{style.shortened(@name, max_name_width - style.width("“”"))}”"
+  } else {
+    style.shortened(@name, max_name_width)
+  }
 }
 
 // Pages come first, from the center outward, since there's least room there.
@@ -75,7 +84,7 @@ fn labels(survey: Survey, suggestions: [Suggestion], layout: Layout) -> List<Lab
     all.push(Label {
       kind: if found.is_buried { :buried } else { :favorite },
       marker: layout.favorite(index).point(),
-      name: "“{isolated(favorite.text)}”",
+      name: isolated(favorite.text),
       note: effort.show(found.route.effort),
     })
   }
@@ -85,7 +94,7 @@ fn labels(survey: Survey, suggestions: [Suggestion], layout: Layout) -> List<Lab
     all.push(Label {
       kind: :suggestion,
       marker: layout.suggestion(index).point(),
-      name: "“{isolated(suggestion.favorite.text)}”",
+      name: isolated(suggestion.favorite.text),
       note: "{effort.show(route.effort)} if added",
     })
   }
