@@ -182,6 +182,6 @@ test "any favorite that's accepted is found once she puts it on a button" (piece
   }
 
   // A cell can't have a tab inside it, and a row can't be just dashes.
-  row = "| {wanted.replace("\t", " ")} | Yes"
+  row = "| Yes | {wanted.replace("\t", " ")}"
   expect favorites_of("{without_button}{row}\n")[0].standing is :found(_)
 }
