@@ -4,7 +4,7 @@ import ./seen_map { SeenMap }
 
 const small_board = "page: Home\n| Yes | -> Food\npage: Food\n| Pizza"
 
-fn with_board(text: Str, scene: fn()) {
+pub fn with_board(text: Str, scene: fn()) {
   scenarios.run(main, autostart: false, files: [("board", text)], scene)
 }
 
@@ -59,48 +59,6 @@ test "a board that can't be read exits with 2" with scenarios {
     expect run_command("x")
       == CommandResult { exit_code: 2, stderr: "effort-map: \"x\": no such file or folder\n" }
   })
-}
-
-// The board is refused with this message, and nothing is printed or saved.
-fn expect_refused(text: Str, message: Str) {
-  with_board(text, () => {
-    for command in ["board", "board --report", "board --suggest", "board -o map.svg"] {
-      expect run_command(command)
-        == CommandResult { exit_code: 1, stderr: "effort-map: {message}\n" }
-    }
-
-    expect read_file("map.svg") is none
-  })
-}
-
-test "an arrow in a row that isn't quite -> is shown, with how to write a link" with scenarios {
-  (text, line, mark) = each(
-    (
-      "favorite: Louder\npage: Home\n| -> Quick | Yes | No | Help | -> Music\n"
-        + "page: Quick\n| → Music | -> Home\npage: Music\n| Louder | -> Home\n",
-      5,
-      "→",
-    ),
-    ("page: Home\n| Yes | --> Food\npage: Food\n| Water | -> Home\n", 2, "-->"),
-    ("page: Home\n| Yes | -> Food\npage: Food\n| Water | I'm full –> Home\n| —> Home\n", 4, "–>"),
-    ("page: Home\n| Yes | No\n| ← | →\n", 3, "→"),
-  )
-  expect_refused(text, "line {line}: a row can't have {mark} in it. A link is written ->")
-}
-
-test "such an arrow is a mistake in a favorite" with scenarios {
-  expect_refused(
-    "# Her favorites\nfavorite: I'm hungry —> Food\n"
-      + "page: Home\n| I'm hungry -> Food\npage: Food\n| -> Home\n",
-    "line 2: a favorite can't have —> in it",
-  )
-}
-
-test "such an arrow is a mistake in a page's name" with scenarios {
-  expect_refused(
-    "page: Home\n| Yes\npage: Food → Drinks\n| Water | -> Home\n",
-    "line 3: a page's name can't have → in it",
-  )
 }
 
 test "a title or a comment may have such an arrow, and other signs are phrases" with scenarios {
@@ -172,21 +130,6 @@ test "the report has Hebrew names just as she wrote them" with scenarios {
   with_board(text, () => {
     expect run_command("board --report") == CommandResult { stdout }
   })
-}
-
-test "a button outside the grid is refused, though the grid comes last" with scenarios {
-  expect_refused(
-    "page: Home\n| Yes | No | |\n| Help | | Stop\n| Again\ngrid: 2 by 2\n",
-    "line 3: row 2, button 3 is outside the grid",
-  )
-}
-
-test "two different uses for one favorite are refused on the later line" with scenarios {
-  expect_refused(
-    "grid: 2 by 2\nfavorite: Yes | 3 a day\nfavorite: yes | 3 a day\nfavorite: YES | 4 a day\n"
-      + "page: Home\n| Yes\n",
-    "line 4: this favorite was already given as 3 a day",
-  )
 }
 
 test "--suggest exits with 2 if the board has no grid" with scenarios {
@@ -452,26 +395,6 @@ test "the report says so when no favorite needs a new button" with scenarios {
   })
 }
 
-test "a phrase is refused on the first line that makes it spare and a favorite" with scenarios {
-  (text, line, phrase) = each(
-    (
-      "grid: 1 by 2\nspare: Goodbye\npage: Home\n| Yes | Goodbye\nfavorite: GOODBYE | 2 a day\n"
-        + "spare: Goodbye\n",
-      5,
-      "GOODBYE",
-    ),
-    ("favorite: Yes\nspare: yes\npage: Home\n| Yes | Goodbye\n", 2, "yes"),
-  )
-  expect_refused(text, "line {line}: \"{phrase}\" can't be both spare and a favorite")
-}
-
-test "two spare phrases on one line are refused" with scenarios {
-  expect_refused(
-    "page: Home\n| Hello | Goodbye\nspare: Hello | Goodbye\n",
-    "line 3: a spare phrase is just what one button says, so it can't have | or -> in it",
-  )
-}
-
 test "on a full board, favorites take the place of spare phrases" with scenarios {
   text = """
     title: Maya
@@ -694,21 +617,6 @@ test "a suggestion says which link goes with the button that it replaces" with s
   })
 }
 
-test "the line of dashes in a Markdown table is refused" with scenarios {
-  expect_refused(
-    "favorite: Help\npage: Home\n| Yes | No |\n|---|---|\n| Help | Stop |\n",
-    "line 4: this looks like the line under a table's heading. Remove it, "
-      + "or write just | for an empty row",
-  )
-}
-
-test "a spreadsheet's cells with tabs between them are refused" with scenarios {
-  expect_refused(
-    "favorite: Help\npage: Home\n| Yes\tNo\tHelp\n",
-    "line 3: a cell can't have a tab inside it. Write | between buttons, or a space between words",
-  )
-}
-
 test "other tabs are spacing, and other dashes are phrases" with scenarios {
   text = """
     buried above: 4
@@ -878,11 +786,4 @@ test "a spare phrase matches by such a mark, and a link's page is spelled as its
   with_board(text, () => {
     expect run_command("board --report --suggest") == CommandResult { stdout }
   })
-}
-
-test "a phrase can't be spare and a favorite by way of other marks" with scenarios {
-  expect_refused(
-    "favorite: Say “hi”…\npage: Home\n| Yes | Say “hi”…\nspare: say \"hi\"...\n",
-    "line 4: \"say \"hi\"...\" can't be both spare and a favorite",
-  )
 }
