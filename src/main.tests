@@ -1,11 +1,26 @@
 // These tests run the real main on a simulated machine.
 import server/scenarios { CommandResult, read_file, run_command }
+import ./report { without_suggestions }
 import ./seen_map { SeenMap }
 
 const small_board = "page: Home\n| Yes | -> Food\npage: Food\n| Pizza"
 
 pub fn with_board(text: Str, scene: fn()) {
   scenarios.run(main, autostart: false, files: [("board", text)], scene)
+}
+
+pub fn expect_report(text: Str, stdout: Str) {
+  with_board(text, () => {
+    expect run_command("board --report") == CommandResult { stdout }
+  })
+}
+
+// The Suggestions section is all that --suggest adds.
+pub fn expect_report_with_suggestions(text: Str, stdout: Str) {
+  with_board(text, () => {
+    expect run_command("board --report --suggest") == CommandResult { stdout }
+    expect run_command("board --report") == CommandResult { stdout: without_suggestions(stdout) }
+  })
 }
 
 test "prints a report" with scenarios {
@@ -92,9 +107,7 @@ test "a title or a comment may have such an arrow, and other signs are phrases" 
          4      0        4  3 > 2    Math, row 1, button 1
 
     """
-  with_board(text, () => {
-    expect run_command("board --report") == CommandResult { stdout }
-  })
+  expect_report(text, stdout)
 }
 
 test "the report has Hebrew names just as she wrote them" with scenarios {
@@ -127,9 +140,7 @@ test "the report has Hebrew names just as she wrote them" with scenarios {
          7      3        4  מים     אוכל, row 1, button 2
 
     """
-  with_board(text, () => {
-    expect run_command("board --report") == CommandResult { stdout }
-  })
+  expect_report(text, stdout)
 }
 
 test "--suggest exits with 2 if the board has no grid" with scenarios {
@@ -233,12 +244,7 @@ test "--suggest adds a table after the favorites, and changes nothing else" with
          -      -        -  Merry Christmas  Holidays, row 1, button 1
 
     """
-  with_board(text, () => {
-    expect run_command("board --report --suggest") == CommandResult { stdout }
-
-    others = stdout.split_text("\n\n").filter(section => not section.starts_with("Suggestions"))
-    expect run_command("board --report") == CommandResult { stdout: others.join("\n\n") }
-  })
+  expect_report_with_suggestions(text, stdout)
 }
 
 test "on a nearly full board, the favorite with most uses gets the last cell" with scenarios {
@@ -293,9 +299,7 @@ test "on a nearly full board, the favorite with most uses gets the last cell" wi
       10.5      6        6  Fog     Weather, row 1, button 4
 
     """
-  with_board(text, () => {
-    expect run_command("board --report --suggest") == CommandResult { stdout }
-  })
+  expect_report_with_suggestions(text, stdout)
 }
 
 test "ties between cells go by presses, then by page, and then by row" with scenarios {
@@ -355,9 +359,7 @@ test "ties between cells go by presses, then by page, and then by row" with scen
          5      3        2  Far     Home, row 3, button 2
 
     """
-  with_board(text, () => {
-    expect run_command("board --report --suggest") == CommandResult { stdout }
-  })
+  expect_report_with_suggestions(text, stdout)
 }
 
 test "the report says so when no favorite needs a new button" with scenarios {
@@ -390,9 +392,7 @@ test "the report says so when no favorite needs a new button" with scenarios {
          3      1        2  No      Home, row 1, button 2
 
     """
-  with_board(text, () => {
-    expect run_command("board --report --suggest") == CommandResult { stdout }
-  })
+  expect_report_with_suggestions(text, stdout)
 }
 
 test "on a full board, favorites take the place of spare phrases" with scenarios {
@@ -446,12 +446,7 @@ test "on a full board, favorites take the place of spare phrases" with scenarios
         15      3        4  My hip hurts  Body, row 2, button 2
 
     """
-  with_board(text, () => {
-    expect run_command("board --report --suggest") == CommandResult { stdout }
-
-    others = stdout.split_text("\n\n").filter(section => not section.starts_with("Suggestions"))
-    expect run_command("board --report") == CommandResult { stdout: others.join("\n\n") }
-  })
+  expect_report_with_suggestions(text, stdout)
 }
 
 test "an empty cell comes before a spare one that costs the same" with scenarios {
@@ -496,9 +491,7 @@ test "an empty cell comes before a spare one that costs the same" with scenarios
          3      1        2  Goodbye  Home, row 1, button 2
 
     """
-  with_board(text, () => {
-    expect run_command("board --report --suggest") == CommandResult { stdout }
-  })
+  expect_report_with_suggestions(text, stdout)
 }
 
 test "a spare phrase may go from each of its buttons, as each spells it" with scenarios {
@@ -562,9 +555,7 @@ test "a spare phrase may go from each of its buttons, as each spells it" with sc
          8      4        4  Glue    Art, row 1, button 3
 
     """
-  with_board(text, () => {
-    expect run_command("board --report --suggest") == CommandResult { stdout }
-  })
+  expect_report_with_suggestions(text, stdout)
 }
 
 test "a suggestion says which link goes with the button that it replaces" with scenarios {
@@ -609,8 +600,8 @@ test "a suggestion says which link goes with the button that it replaces" with s
          9      3        6  Ho      Jokes, row 1, button 2
 
     """
+  expect_report_with_suggestions(text, stdout)
   with_board(text, () => {
-    expect run_command("board --report --suggest") == CommandResult { stdout }
     expect SeenMap(run_command("board --suggest").stdout)
       .panel()
       .contains("row 1, button 1 in place of Bye and its link to Home 0 waits")
@@ -648,9 +639,7 @@ test "other tabs are spacing, and other dashes are phrases" with scenarios {
          5      3        2  My #1 fan  Home, row 3, button 2
 
     """
-  with_board(text, () => {
-    expect run_command("board --report") == CommandResult { stdout }
-  })
+  expect_report(text, stdout)
 }
 
 test "a joiner after an ellipsis hides neither a favorite nor a page" with scenarios {
@@ -688,9 +677,7 @@ test "a joiner after an ellipsis hides neither a favorite nor a page" with scena
          5      1        4  Yes     More…, row 1, button 1
 
     """
-  with_board(text, () => {
-    expect run_command("board --report --suggest") == CommandResult { stdout }
-  })
+  expect_report_with_suggestions(text, stdout)
 }
 
 test "the marks that her keyboard chooses match, and are shown as written" with scenarios {
@@ -731,9 +718,7 @@ test "the marks that her keyboard chooses match, and are shown as written" with 
          6      2        4  צ׳יפס     Food…, row 1, button 1
 
     """
-  with_board(text, () => {
-    expect run_command("board --report") == CommandResult { stdout }
-  })
+  expect_report(text, stdout)
 }
 
 test "a spare phrase matches by such a mark, and a link's page is spelled as its own line has it"
@@ -783,7 +768,5 @@ test "a spare phrase matches by such a mark, and a link's page is spelled as its
          5      1        4  Pizza   Food, row 1, button 2
 
     """
-  with_board(text, () => {
-    expect run_command("board --report --suggest") == CommandResult { stdout }
-  })
+  expect_report_with_suggestions(text, stdout)
 }

@@ -159,6 +159,9 @@ fn expect_moves(plan: Plan) {
   // The rest is as it would be with no grid, uses or spare phrases.
   plain = report_of(plan.sample.file())
   expect write(survey) == plain
-  expect report.split_text("\n\n").filter(part => not part.starts_with("Suggestions")).join("\n\n")
-    == plain
+  expect without_suggestions(report) == plain
+}
+
+pub fn without_suggestions(report: Str) -> Text {
+  report.split_text("\n\n").filter(section => not section.starts_with("Suggestions")).join("\n\n")
 }
