@@ -83,7 +83,7 @@ test "--suggest exits with 2 if the board has no grid" with scenarios {
 
 test "never overwrites the board" with scenarios {
   with_board(small_board, () => {
-    expect run_command("board -o {each("board", "./board")}")
+    expect run_command("board {each("-o", "--out")} {each("board", "./board")}")
       == CommandResult { exit_code: 2, stderr: "effort-map: --out would overwrite the board\n" }
     expect read_file("board") == small_board
   })

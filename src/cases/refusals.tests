@@ -108,3 +108,27 @@ test "a button outside the grid is refused, though the grid comes last" with sce
     "line 3: row 2, button 3 is outside the grid",
   )
 }
+
+test "two spellings of one page's name are one page given twice" with scenarios {
+  expect_refused(
+    "page: Home\n| -> More…\npage: More…\n| -> Home\npage: More...\n| Yes\n",
+    "line 5: there's already a page called \"More...\"",
+  )
+}
+
+// Boards with two mistakes.
+
+test "a link to no page is reported before a later button outside the grid" with scenarios {
+  expect_refused(
+    "grid: 2 by 2\npage: Home\n| Yes | -> Fod\n| No | Help | Stop\n",
+    "line 3: there's no page called \"Fod\"",
+  )
+}
+
+test "a grid below a line that can't be read isn't applied" with scenarios {
+  expect_refused(
+    "page: Home\n| Yes | No | Help\nfavourite: Help\ngrid: 1 by 2\n",
+    "line 3: expected a row that starts with |, or one of title:, wait:, press:, buried above:, "
+      + "grid:, favorite:, spare: and page:",
+  )
+}

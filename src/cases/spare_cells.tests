@@ -166,6 +166,52 @@ test "an empty cell comes before a spare one that costs the same" with scenarios
   expect_report_with_suggestions(text, stdout)
 }
 
+test "when waits are free, a far empty cell comes before a near spare one" with scenarios {
+  text = """
+    wait: 0
+    grid: 1 by 4
+    buried above: 2
+    favorite: Help | 3 a day
+    favorite: Stop | 2 a day
+    favorite: More
+    spare: Bye
+    page: Home
+    | Bye | -> Food | -> Food
+    page: Food
+    | Water | -> Home
+    """
+  stdout = """
+    Effort map
+    A wait counts 0, and a press counts 1.
+    A favorite is buried above 2.
+
+    Favorites
+    Effort  Waits  Presses  Phrase  Verdict  Route
+         -      -        -  Help    missing  not on any page
+         -      -        -  Stop    missing  not on any page
+         -      -        -  More    missing  not on any page
+
+    Suggestions
+    Effort  Waits  Presses  Phrase  Verdict  Uses  Saves  Add at
+         2      3        2  Help    ok       3     -      Home, row 1, button 4
+         2      0        2  Stop    ok       2     -      Home, row 1, button 1, in place of Bye
+         4      3        4  More    buried   1     -      Home > Food, row 1, button 3
+    In all, this saves 0 a day.
+
+    Pages
+    Effort  Waits  Presses  Page  Opened from
+         0      0        0  Home
+         2      1        2  Food  Home, row 1, button 2
+
+    Phrases
+    Effort  Waits  Presses  Phrase  Cheapest button
+         2      0        2  Bye     Home, row 1, button 1
+         4      1        4  Water   Food, row 1, button 1
+
+    """
+  expect_report_with_suggestions(text, stdout)
+}
+
 test "a suggestion says which link goes with the button that it replaces" with scenarios {
   text = """
     grid: 1 by 3
@@ -214,6 +260,57 @@ test "a suggestion says which link goes with the button that it replaces" with s
       .panel()
       .contains("row 1, button 1 in place of Bye and its link to Home 0 waits")
   })
+}
+
+test "a spare button stays if she needs its link, and of two ways back the costlier stays"
+    with scenarios {
+  text = """
+    grid: 1 by 3
+    buried above: 6
+    favorite: Help | 3 a day
+    favorite: Stop | 2 a day
+    spare: Hungry
+    spare: Bye
+    page: Home
+    | Hungry -> Food | -> Chat | Yes
+    page: Food
+    | Bye -> Home | Water | Pizza
+    page: Chat
+    | Hi | Bye -> Home | Bye -> Home
+    """
+  stdout = """
+    Effort map
+    A wait counts 1, and a press counts 1.
+    A favorite is buried above 6.
+
+    Favorites
+    Effort  Waits  Presses  Phrase  Verdict  Route
+         -      -        -  Help    missing  not on any page
+         -      -        -  Stop    missing  not on any page
+
+    Suggestions
+    Effort  Waits  Presses  Phrase  Verdict  Uses  Saves  Add at
+         6      2        4  Help    ok       3     -      Home > Chat, row 1, button 2, in place of Bye and its link to Home
+         -      -        -  Stop    no room  2     -      -
+    In all, this saves 0 a day.
+
+    Pages
+    Effort  Waits  Presses  Page  Opened from
+         0      0        0  Home
+         2      0        2  Food  Home, row 1, button 1
+         3      1        2  Chat  Home, row 1, button 2
+
+    Phrases
+    Effort  Waits  Presses  Phrase  Cheapest button
+         2      0        2  Hungry  Home, row 1, button 1
+         4      2        2  Yes     Home, row 1, button 3
+         4      0        4  Bye     Food, row 1, button 1
+         5      1        4  Water   Food, row 1, button 2
+         5      1        4  Hi      Chat, row 1, button 1
+         6      2        4  Pizza   Food, row 1, button 3
+
+    """
+  expect_report_with_suggestions(text, stdout)
 }
 
 test "a spare phrase matches by another mark, and a link's page is spelled as its own line has it"
