@@ -6,18 +6,12 @@ import ./sample_boards {
 import ./sample_plans { Move, Plan, spare_plan, suggestions_for, tight_plan, tight_plans }
 import ./seen_map { Color, Look, Marker, Point, SeenMap, center, is_about }
 
-// Returns how far from the center the SVG puts a page's marker.
-fn drawn_radius(file: Str, name: Str) -> F64? {
-  line = try file.lines().first_where(line => line.contains("<title>{name}: effort"))
-  (try line.cut_text("translate(0 -").1).cut(')').0.to_float()
-}
-
-test "the file never has a costlier page closer to the center" (sample: Sample) {
-  file = draw(survey_of(sample.file()))
+test "the picture never has a costlier page closer to the center" (sample: Sample) {
+  seen = seen_map_of(sample.file())
   var drawn = List<(Int, F64)>()
   for page in 1..sample.pages.size {
     best = sample.best_walk_to(page)
-    radius = drawn_radius(file, "P{page}")
+    radius = seen.find_marker("P{page}").map(marker => marker.at.distance(center))
     expect (radius is none) == (best is none)
     if best is some(walk) and radius is some(distance) {
       drawn.push((sample.thousandths(walk), distance))
@@ -26,7 +20,7 @@ test "the file never has a costlier page closer to the center" (sample: Sample) 
 
   for (effort, radius) in drawn {
     expect drawn.all(
-      ((other_effort, other_radius)) => other_effort <= effort or other_radius > radius
+      ((other_effort, other_radius)) => other_effort <= effort or other_radius > radius + 0.001
     )
   }
 }
@@ -37,28 +31,26 @@ test "her words can't become markup" {
 }
 
 test "labels name each page and favorite, and say which pages have no way back" {
-  file = draw(
-    survey_of("favorite: Hi\npage: Start\n| -> Out | -> In\npage: Out\n| Hi -> Start\npage: In")
-  )
+  seen =
+    seen_map_of("favorite: Hi\npage: Start\n| -> Out | -> In\npage: Out\n| Hi -> Start\npage: In")
   for text in ["Start", "Out", "2", "In", "3, no way back", "“Hi”", "4"] {
-    expect file.contains(">{text}</text>")
+    expect seen.words_in("text").has(text)
   }
 }
 
-// Each detour has an arrow on the map, and a small one in the panel.
-fn arrow_count(file: Str) -> Int { file.count("class=\"detour\"") / 2 }
-
 test "draws as many detours as she asks for, with what each one adds" {
   survey = survey_of("page: Home\n| -> A | -> A | | | -> A\npage: A")
-  both = draw(survey)
-  expect arrow_count(both) == 2 and both.contains(">+1<") and both.contains(">+4<")
+  both = SeenMap(draw(survey))
+  expect both.arrows().size == 2 and both.panel().count("[arrow]") == 2
+  expect both.words_in("text").has("+1") and both.words_in("text").has("+4")
 
-  worst = draw(survey, max_detours: 1)
-  expect arrow_count(worst) == 1 and worst.contains(">+4<") and worst.contains("lists 1 more")
+  worst = SeenMap(draw(survey, max_detours: 1))
+  expect worst.arrows().size == 1 and worst.panel().count("[arrow]") == 1
+  expect worst.words_in("text").has("+4") and worst.panel_lines().has("The report lists 1 more.")
 }
 
 test "a crowd of labels leaves a detour's arrowhead in sight" {
-  seen = SeenMap(draw(survey_of("""
+  seen = seen_map_of("""
     wait: 800
     favorite: Phrase 0
     favorite: Phrase 1
@@ -74,7 +66,7 @@ test "a crowd of labels leaves a detour's arrowhead in sight" {
     | Phrase 2 | -> Home
     | Phrase 0
     page: Page 4
-    """)))
+    """)
   expect seen.arrows().size == 1
   for point in seen.arrowhead_points() {
     expect not seen.labels().any(label => label.area.has(point))
@@ -86,18 +78,19 @@ test "a ring's long number isn't covered by the page beside it" {
   for number in 0..30 { text += "| -> P{number}\n" }
   for number in 0..30 { text += "page: P{number}\n" }
 
-  seen = SeenMap(draw(survey_of(text)))
-  expect seen.rings()[0].digits.distance(marker_of(seen, "P0").at) > 9.9
+  seen = seen_map_of(text)
+  expect seen.rings()[0].digits.distance(seen.marker("P0").at) > 9.9
 }
 
 test "home's name is in a tooltip when it's cut short" {
-  file = draw(survey_of("page: Main menu for school"))
-  expect file.contains("…</text>") and file.contains("<title>Main menu for school</title>")
+  seen = seen_map_of("page: Main menu for school")
+  expect seen.words_in("text").any(words => words.ends_with("…"))
+  expect seen.words_in("title").has("Main menu for school")
 }
 
 test "a Hebrew favorite that's cut short has a quotation mark at each end" {
   phrase = "אני רוצה מים, בבקשה!"
-  seen = SeenMap(draw(survey_of("buried above: 1\nfavorite: {phrase}\npage: Home\n| {phrase}")))
+  seen = seen_map_of("buried above: 1\nfavorite: {phrase}\npage: Home\n| {phrase}")
   shown_phrase = seen.labels()[0].words[0]
   expect shown_phrase.starts_with("“\u{2067}אני רוצה") and shown_phrase.ends_with("…\u{2069}”")
 }
@@ -162,7 +155,7 @@ test "her Hebrew is isolated from the program's words on every line" (seed: u32,
 
 test "a route never leaves a count on one line and its word on the next" {
   name = each("א", "a").repeat(each(1..100))
-  seen = SeenMap(draw(survey_of("favorite: Hi\npage: {name}\n| | Hi")))
+  seen = seen_map_of("favorite: Hi\npage: {name}\n| | Hi")
   expect seen.words_in("text").any(line => line.ends_with("1 wait, 2 presses"))
 }
 
@@ -177,25 +170,26 @@ test "every number in the picture is finite" (sample: Sample) {
 }
 
 test "the panel accounts for what has no place on the map" {
-  file = draw(survey_of("favorite: Hi\nfavorite: Bye\npage: Home\npage: Old\n| Bye"))
+  seen = seen_map_of("favorite: Hi\nfavorite: Bye\npage: Home\npage: Old\n| Bye")
   for text in ["Hi", "missing", "Bye", "out of reach", "Old"] {
-    expect file.contains(">{text}</text>")
+    expect seen.words_in("text").has(text)
   }
 }
 
 test "every favorite is in the panel, and has a star if she can say it" (sample: Sample) {
-  file = draw(survey_of(sample.file()))
+  seen = seen_map_of(sample.file())
   sayable = sample.walks_from(0).flat_map(walk => sample.selections(walk)).map(pair => pair.0.says)
   for favorite in sample.favorites {
-    expect file.count(">{favorite.name}</text>") == 1
-    expect file.contains("<title>{favorite.name}: effort") == sayable.has(favorite)
+    expect seen.words_in("text").count(words => words == favorite.name) == 1
+    expect (seen.find_marker(favorite.name) is not none) == sayable.has(favorite)
   }
 }
 
 test "her limit is a dotted ring, which the panel explains" {
-  file = draw(survey_of("buried above: 2.5\nfavorite: b\npage: Home\n| a | b"))
-  expect file.count("0.5 6") == 2 and file.contains(">A favorite is buried above 2.5</text>")
-  expect file.contains(">buried, 3</text>")
+  seen = seen_map_of("buried above: 2.5\nfavorite: b\npage: Home\n| a | b")
+  expect seen.limit() is not none and seen.count_dotted_lines() == 2
+  expect seen.panel_lines().has("A favorite is buried above 2.5")
+  expect seen.words_in("text").has("buried, 3")
 }
 
 test "the picture shows what trying every walk finds" (sample: Sample) { expect_true(sample) }
@@ -207,12 +201,14 @@ test "the picture shows what trying every walk finds on full boards" {
 test "the picture is true of any full board" (seed: u32) { expect_true(full_sample(seed)) }
 
 test "nothing is hidden on crowded boards" {
-  expect_legible(SeenMap(draw(survey_of(crowded_board(each(0..100))))))
+  expect_legible(seen_map_of(crowded_board(each(0..100))))
 }
 
 test "nothing is hidden on any crowded board" (seed: u32) {
-  expect_legible(SeenMap(draw(survey_of(crowded_board(seed)))))
+  expect_legible(seen_map_of(crowded_board(seed)))
 }
+
+pub fn seen_map_of(text: Str) -> SeenMap { SeenMap(draw(survey_of(text))) }
 
 fn seen_with_suggestions(text: Str) -> SeenMap {
   survey = survey_of(text)
@@ -220,7 +216,7 @@ fn seen_with_suggestions(text: Str) -> SeenMap {
 }
 
 fn seen_either_way(text: Str) -> SeenMap {
-  if each(false, true) { seen_with_suggestions(text) } else { SeenMap(draw(survey_of(text))) }
+  if each(false, true) { seen_with_suggestions(text) } else { seen_map_of(text) }
 }
 
 test "a grid and uses change nothing unless she asks for suggestions" (plan: Plan) {
@@ -252,7 +248,7 @@ test "a suggestion never leaves a number on one line and its word on the next" {
 const maya: [u8] = embed "../examples/maya.txt"
 
 test "a detour's row and button move to the next line together" {
-  seen = SeenMap(draw(survey_of(maya.utf8_lossy().replace("wait: 1\n", "wait: 1.125\n"))))
+  seen = seen_map_of(maya.utf8_lossy().replace("wait: 1\n", "wait: 1.125\n"))
   lines = seen.words_in("text")
   at = lines.find("Food to Snacks") else panic("the detour isn't in the panel")
   expect lines[at + 1..at + 3]
@@ -340,7 +336,7 @@ test "the panel has all of a replaced phrase, however long it is" {
 }
 
 fn expect_true(sample: Sample) {
-  seen = SeenMap(draw(survey_of(sample.file())))
+  seen = seen_map_of(sample.file())
   expect_map(seen, sample, things_on(sample))
   expect seen.panel() == panel_of(sample)
 }
@@ -392,14 +388,10 @@ fn counts(walk: Walk) -> Text {
   "{walk.waits.with_noun("wait", "waits")}, {walk.presses} presses"
 }
 
-fn marker_of(seen: SeenMap, name: Str) -> Marker {
-  seen.markers().first_where(marker => marker.tip.starts_with("{name}: ")) else panic("no marker")
-}
-
 fn expect_markers(seen: SeenMap, things: [Thing]) {
   expect seen.markers().size == things.size
   for thing in things {
-    marker = marker_of(seen, thing.name)
+    marker = seen.marker(thing.name)
     expect marker.look == thing.look
     expect marker.tip == "{thing.name}: effort {shown(thing.effort)} ({counts(thing.walk)})"
   }
@@ -422,7 +414,7 @@ fn expect_rings(seen: SeenMap, things: [Thing]) {
   }
 
   for thing in things {
-    radius = marker_of(seen, thing.name).at.distance(center)
+    radius = seen.marker(thing.name).at.distance(center)
     expect is_about(radius, radius_by_rings(seen, shown(thing.effort)))
     expect shown(thing.effort) <= outermost.effort
   }
@@ -445,7 +437,7 @@ fn expect_limit(seen: SeenMap, sample: Sample) {
 }
 
 fn page_at(seen: SeenMap, page: Int) -> Point {
-  if page == 0 { center } else { marker_of(seen, "P{page}").at }
+  if page == 0 { center } else { seen.marker("P{page}").at }
 }
 
 fn expect_lines(seen: SeenMap, things: [Thing]) {
@@ -453,7 +445,7 @@ fn expect_lines(seen: SeenMap, things: [Thing]) {
   expect solid.size + dashed.size == things.size
   for thing in things {
     lines = if thing.look == :boxed_plus { dashed } else { solid }
-    (from, to) = (page_at(seen, thing.walk.last.page), marker_of(seen, thing.name).at)
+    (from, to) = (page_at(seen, thing.walk.last.page), seen.marker(thing.name).at)
     expect lines.any(line => line.from.is_at(from) and line.to.is_at(to))
   }
 }
@@ -513,7 +505,7 @@ fn expect_labels(seen: SeenMap, sample: Sample, things: [Thing]) {
   for thing in things {
     label = all.first_where(each => each.words == thing.words()) else panic("it has no label")
     expect label.color == label_color(thing.look)
-    expect label.points_to.distance(marker_of(seen, thing.name).at) < 10.1
+    expect label.points_to.distance(seen.marker(thing.name).at) < 10.1
   }
 
   extras = sample.long_ways().first_items(6).map(way => "+{shown(way.extra)}")

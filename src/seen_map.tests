@@ -115,7 +115,7 @@ fn Shape.look(self) -> Look {
     [(:disc, :red, _), (:star, :white, _)] => :star_on_red
     [(:box, :white, :black), (:plus, _, :black)] => :boxed_plus
     [(:disc, :other, :red)] => :broken_circle
-    [(:bar, _, :red)] => :dotted_line
+    [(:bar, _, :red)] if @parts[0].is_dotted() => :dotted_line
     else => panic("this marker isn't in the key")
   }
 }
@@ -130,6 +130,13 @@ pub fn SeenMap.markers(self) -> List<Marker> {
     Marker { look: shape.look(), at: shape.position(), tip: title.text }
   })
 }
+
+// A marker's tooltip starts with its name.
+pub fn SeenMap.find_marker(self, name: Str) -> Marker? {
+  try @markers().first_where(marker => marker.tip.starts_with("{name}: effort"))
+}
+
+pub fn SeenMap.marker(self, name: Str) -> Marker { @find_marker(name) else panic("no marker") }
 
 // The words in every element of one kind, such as "text", wherever it is.
 pub fn SeenMap.words_in(self, element: Str) -> List<Text> { words_among(@shapes, element) }
@@ -201,6 +208,7 @@ fn turn_around_center(from: Point, arc: Step) -> F64 {
 // The radius of the red dotted ring, if there is one.
 pub fn SeenMap.limit(self) -> F64? {
   ring = try @shapes.first_where(shape => shape.is_dashed() and shape.color("stroke") == :red)
+  expect ring.is_dotted()
   [start, first, second] = ring.steps() else panic("expected two arcs")
   turn = turn_around_center(start.end(), first) + turn_around_center(first.end(), second)
   expect is_about(turn, 360) and first.numbers[4] == second.numbers[4]
@@ -208,6 +216,19 @@ pub fn SeenMap.limit(self) -> F64? {
 }
 
 fn Shape.is_dashed(self) -> Bool { @get("stroke-dasharray") != "" }
+
+// Dashes look like dots if they're shorter than the line is wide, and the gaps are longer.
+fn Shape.is_dotted(self) -> Bool {
+  [dash, gap] = numbers(@get("stroke-dasharray")) else return false
+  dash < @number("stroke-width") < gap
+}
+
+// Counts them on the map and in the panel.
+pub fn SeenMap.count_dotted_lines(self) -> Int { count_dotted(@shapes) }
+
+fn count_dotted(shapes: [Shape]) -> Int {
+  shapes.sum(shape => if shape.is_dotted() { 1 } else { count_dotted(shape.parts) })
+}
 
 // How far out the wedges are pale.
 pub fn SeenMap.pale_radius(self) -> F64 {
