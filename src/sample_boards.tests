@@ -241,6 +241,8 @@ pub fn Sample.trail_text(self, walk: Walk) -> Text {
   @trail_to(walk.last.page).map(page => "P{page}").join(" > ")
 }
 
+pub fn Walk.counts(self) -> Text { "{@waits.with_noun("wait", "waits")}, {@presses} presses" }
+
 pub fn Place.position(self) -> Text { "row {@row + 1}, button {@column + 1}" }
 
 pub fn LongWay.opens(self) -> Str {
