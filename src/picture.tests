@@ -1,8 +1,8 @@
-import random
 import unicode
+import ./awkward_boards { board_that_wraps, crowded_board, sample_names }
 import ./map_model { expect_legible, expect_map, things_on, things_suggested }
 import ./panel_model { panel_of }
-import ./sample_boards { Sample, crowded_board, full_sample, survey_of }
+import ./sample_boards { Sample, full_sample, survey_of }
 import ./sample_plans { Plan, spare_plan, suggestions_for, tight_plan, tight_plans }
 import ./seen_map { SeenMap, center }
 
@@ -116,7 +116,7 @@ test "a label quotes its phrase, or the start of it, in any language and at any 
 
 test "whatever is cut short is whole in a tooltip" (sample: Sample, length: u8) {
   var text = "grid: 3 by 4\n{sample.file()}", names = List<Text>()
-  for name in ["P0", "P1", "P2", "P3", "P4", "P5", "yes", "no", "more", "stop"] {
+  for name in sample_names {
     longer = name + "x".repeat(Int(length))
     text = text.replace(name, longer)
     names.push(longer)
@@ -137,7 +137,7 @@ test "her Hebrew is isolated from the program's words on every line" (seed: u32,
     spare_plan(seed).file(),
   )
   var text = "title: כותרת\n{pages}"
-  for index, name in ["P0", "P1", "P2", "P3", "P4", "P5", "yes", "no", "more", "stop"] {
+  for index, name in sample_names {
     text = text.replace(name, "א".repeat(index + 1) + " אב".repeat(Int(length) % 40))
   }
 
@@ -284,27 +284,6 @@ fn has_a_parted_number(line: Text) -> Bool {
 fn with_n_for_a_number(word: Str) -> Text {
   if not word[0].is_digit() { return word.lower_ascii() }
   if word.ends_with(",") { "N," } else { "N" }
-}
-
-// Has from one to `max_digits` digits before its point, and up to three after it.
-fn random_number(edit rng: random.Rng, max_digits: Int) -> Text {
-  "{rng.below(10.pow(1 + rng.below(max_digits)))}{["", ".5", ".25", ".125"][rng.below(4)]}"
-}
-
-// A tight board whose numbers and names have any length, so that its lines wrap at any word.
-fn board_that_wraps(seed: Int) -> Text {
-  var rng = random.new(u64(seed))
-  var text = "wait: {random_number(edit rng, 6)}\npress: {random_number(edit rng, 6)}\n"
-  if rng.below(2) == 0 { text += "buried above: {random_number(edit rng, 15)}\n" }
-
-  var plan = spare_plan(seed)
-  plan.sample.buried_above = none
-  text += plan.file().lines()[2..].join("\n")
-  for page in 0..6 {
-    text = text.replace("P{page}", "P{page}{"i".repeat(rng.below(100))}")
-  }
-
-  text
 }
 
 test "however the panel's lines wrap, each number stays beside its word" (seed: u32) {

@@ -53,35 +53,6 @@ fn random_cell(edit rng: random.Rng) -> Cell {
   }
 }
 
-// The text of a board that's too large for the model, on which things compete for room. Its weights
-// have from one to six digits.
-pub fn crowded_board(seed: Int) -> Text {
-  var rng = random.new(u64(seed))
-  most = 10.pow(1 + rng.below(6))
-  var text = "wait: {rng.below(most)}\npress: {rng.below(most)}\n"
-
-  page_count = 2 + rng.below(39)
-  menu_count = 1 + rng.below(6)
-  var cells = List<List<Text>>.filled(page_count, [])
-  for page in 1..page_count {
-    cells[rng.below(min(page, menu_count))].push("-> Page {page}")
-    if rng.below(4) == 0 { cells[rng.below(page_count)].push("-> Page {page}") }
-    if rng.below(4) > 0 { cells[page].push("-> Page 0") }
-    if rng.below(2) == 0 {
-      text += "favorite: Phrase {page}\n"
-      cells[rng.below(page)].push("Phrase {page}")
-    }
-  }
-
-  for page, edit on_page in cells {
-    rng.shuffle(edit on_page)
-    text += "page: Page {page}\n"
-    for row in on_page.chunks(5) { text += "| {row.join(" | ")}\n" }
-  }
-
-  text
-}
-
 pub fn Sample.file(self) -> Text {
   var text = "wait: {F64(@wait) / 2}\npress: {F64(@press) / 2}\n"
   if @buried_above is some(halves) { text += "buried above: {F64(halves) / 2}\n" }
