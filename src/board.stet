@@ -1,6 +1,6 @@
 // A speech board, and what its owner says about it.
-import unicode
 import ./effort { Count, Effort, Weights }
+import ./spelling
 
 // A page is known by its position in the board's list, and home comes first.
 pub const home = 0
@@ -33,7 +33,9 @@ pub data Preferences {
   spare: Set<Text> = Set(),             // The keys of the phrases that she would give up.
 }
 
-pub fn Preferences.uses_of(self, favorite: Str) -> Uses { @given_uses.get(key(favorite)) else 1 }
+pub fn Preferences.uses_of(self, favorite: Str) -> Uses {
+  @given_uses.get(spelling.key(favorite)) else 1
+}
 
 // Whether there's a home page, and every page that a button opens is there.
 fn is_complete(pages: [Page]) -> Bool {
@@ -57,24 +59,5 @@ pub fn Button.count(self) -> Count { Count { waits: @row + @column, presses: pre
 // Says where a cell is, as in "row 2, button 1".
 pub fn position(row: Size, column: Size) -> Text { "row {row + 1}, button {column + 1}" }
 
-// Two names or phrases are the same if their keys are. Case doesn't count, and nor does what a
-// keyboard chooses for her: the style of an apostrophe, a quotation mark or an ellipsis, or whether
-// a symbol is shown as an emoji.
-pub fn key(text: Str) -> Text {
-  var plain = ""
-  for c in text.chars {
-    match c {
-      '’' | '‘' | '‛' | 'ʼ' | '＇' | '′' | '´' | '`' | '\u{5f3}' => plain.push('\'')
-      '“' | '”' | '„' | '\u{5f4}' => plain.push('"')
-      '…' => plain.add("...")
-      '\u{fe0e}' | '\u{fe0f}' => {}
-      else => plain.push_char(c)
-    }
-  }
-
-  unicode.name_key(plain)
-}
-
 expect Button { row: 0, column: 0 }.count() == Count { waits: 0, presses: 2 }
 expect Button { row: 2, column: 3 }.count() == Count { waits: 5, presses: 2 }
-expect key("I’m OK") == key("i'm ok") and key("résumé") != key("resume")

@@ -2,7 +2,7 @@
 import unicode
 import ./board { Board, Button, Grid, GridSide, Page, Preferences, Uses }
 import ./effort { Effort, Weight }
-import ./strays { without_strays }
+import ./spelling { single_spaced, without_strays }
 
 pub data BoardFile { board: Board, preferences: Preferences }
 
@@ -105,7 +105,7 @@ pub fn parse(text: Str) -> BoardFile {
   var linked = pages
   for link in links {
     if outside_grid is some(earlier) and earlier.line < link.line { break }
-    target = page_numbers.get(board.key(link.target))
+    target = page_numbers.get(spelling.key(link.target))
       else fail Mistake { line: link.line, problem: :unknown_page(link.target) }
     linked[link.page].buttons[link.button].opens = target
   }
@@ -137,8 +137,6 @@ fn Reader.read_line(edit self, raw_line: Str, line_number: Int) {
     else fail Problem.unknown_line
   @set(setting, value.trim())
 }
-
-fn single_spaced(text: Str) -> Text { unicode.words(text).join(" ") }
 
 // These would upset a terminal, or can't be written in an SVG.
 fn is_forbidden(c: Char) -> Bool {
@@ -204,7 +202,7 @@ fn Reader.add_favorite(edit self, value: Str) {
   phrase = before_bar.trim()
   if has_row_marks(phrase) { fail Problem.bad_favorite }
   if after_bar is some(text) { @set_uses(phrase, parse_uses(text.trim())) }
-  key = board.key(phrase)
+  key = spelling.key(phrase)
   if @preferences.spare.has(key) { fail Problem.spare_and_favorite(phrase) }
 
   @favorite_keys.add(key)
@@ -214,7 +212,7 @@ fn Reader.add_favorite(edit self, value: Str) {
 fn Reader.add_spare(edit self, phrase: Str) {
   if false_arrow_in(phrase) is some(mark) { fail Problem.false_arrow_in_spare(mark) }
   if has_row_marks(phrase) { fail Problem.bad_spare }
-  key = board.key(phrase)
+  key = spelling.key(phrase)
   if @favorite_keys.has(key) { fail Problem.spare_and_favorite(phrase) }
 
   @preferences.spare.add(key)
@@ -229,14 +227,14 @@ fn parse_uses(text: Str) -> Uses {
 
 fn Reader.set_uses(edit self, phrase: Str, uses: Uses) {
   if phrase.is_empty() { fail Problem.uses_without_phrase }
-  first = @preferences.given_uses.get_or_insert(board.key(phrase), uses)
+  first = @preferences.given_uses.get_or_insert(spelling.key(phrase), uses)
   if first != uses { fail Problem.different_uses(first) }
 }
 
 fn Reader.add_page(edit self, name: Str) {
   if false_arrow_in(name) is some(mark) { fail Problem.false_arrow_in_page_name(mark) }
   if has_row_marks(name) { fail Problem.bad_page_name }
-  key = board.key(name)
+  key = spelling.key(name)
   if @page_numbers.has(key) { fail Problem.page_twice(name) }
 
   @page_numbers[key] = @pages.size

@@ -4,11 +4,12 @@ part proofs/phrases
 import ./board { Board }
 import ./effort { Effort, Weights }
 import ./routes { Choice, Route }
+import ./spelling
 
 // The route ends by choosing the button. It's none if she can't get to the button's page.
 pub data Phrase { text: Text, button: Choice, route: Route? }
 
-// The keys are those of `board.key`.
+// The keys are those of `spelling.key`.
 pub type Phrases = Map<Text, Phrase>
 
 pub fn cheapest_phrases(board: Board, weights: Weights, page_routes: [Route?]) -> Phrases {
@@ -52,7 +53,7 @@ fn keep_cheaper(edit phrases: Phrases, take phrase: Phrase) {
     (old phrases).get(key) == kept or (kept == phrase and key_of(phrase.text) == key)
   }
 
-  key = board.key(phrase.text)
+  key = spelling.key(phrase.text)
   if phrases.get(key) is some(known) and not phrase.is_better_than(known) { return }
   phrases[key] = phrase
 }
@@ -98,7 +99,7 @@ pub fn rate_favorites(wanted: [Text], phrases: Phrases, buried_above: Effort?) -
       any favorite in favorites { key_of(favorite.text) == known }
     }
 
-    key = board.key(text)
+    key = spelling.key(text)
     if seen.add(key) {
       favorites.push(Favorite { text, standing: standing(phrases, key, buried_above) })
     }

@@ -7,6 +7,7 @@ import ./hazards { can_get_home }
 import ./offers { is_usable }
 import ./phrases { key_of }
 import ./routes { Choice, Route }
+import ./spelling
 import ./survey { Survey }
 
 // Returns what each one does. A new button opens no page, so a spare one stays if she needs its
@@ -71,7 +72,7 @@ fn spare_buttons(survey: Survey) -> List<Spare> {
       }
 
       says = button.says else continue
-      if not survey.preferences.spare.has(board.key(says)) { continue }
+      if not survey.preferences.spare.has(spelling.key(says)) { continue }
 
       route = to_page.then(survey.board, survey.preferences.weights, Choice { page, button: index })
       found.push(Spare { cell: cell_of(page, button), says, opens: button.opens, route })

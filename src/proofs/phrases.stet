@@ -1,12 +1,12 @@
 // The terms that the claims about phrases and favorites are written in. Of the code, they share
-// only `board.key`, which says when two spellings are one phrase.
+// only `spelling.key`, which says when two spellings are one phrase.
 part of phrases
 
 // This is none only for a text so long that making its key would run out of memory.
 pub spec fn key_of(text: Str) -> Text? {
   opaque
-  has_key = board.key(text) returns _
-  if has_key { board.key(text) } else { none }
+  has_key = spelling.key(text) returns _
+  if has_key { spelling.key(text) } else { none }
 }
 
 pub spec fn said_by(board: Board, choice: Choice) -> Text? {

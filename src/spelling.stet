@@ -1,11 +1,39 @@
-// Pasted text brings invisible characters, which she couldn't find and remove. They're only kept
-// as part of an emoji or a letter beyond ASCII, where they can change its shape.
+// Says when two spellings are the same phrase or name. Her text goes through three steps, of which
+// the first two also give the spelling that's shown:
+// 1. `without_strays` drops invisible characters.
+// 2. `single_spaced` evens out the spacing.
+// 3. `key` makes the text that's compared.
 import unicode
 
+// Pasted text brings invisible characters, which she couldn't find and remove. They're only kept
+// as part of an emoji or a letter beyond ASCII, where they can change its shape.
 pub fn without_strays(line: Str) -> Text {
   if line.is_ascii() { return line }
   unicode.graphemes(line).map(grapheme_without_strays).join("")
 }
+
+// Leaves one plain space between words, and none at the ends.
+pub fn single_spaced(text: Str) -> Text { unicode.words(text).join(" ") }
+
+// Two names or phrases are the same if their keys are. Case doesn't count, and nor does what a
+// keyboard chooses for her: the style of an apostrophe, a quotation mark or an ellipsis, or whether
+// a symbol is shown as an emoji.
+pub fn key(text: Str) -> Text {
+  var plain = ""
+  for c in text.chars {
+    match c {
+      '’' | '‘' | '‛' | 'ʼ' | '＇' | '′' | '´' | '`' | '\u{5f3}' => plain.push('\'')
+      '“' | '”' | '„' | '\u{5f4}' => plain.push('"')
+      '…' => plain.add("...")
+      '\u{fe0e}' | '\u{fe0f}' => {}
+      else => plain.push_char(c)
+    }
+  }
+
+  unicode.name_key(plain)
+}
+
+expect key("I’m OK") == key("i'm ok") and key("résumé") != key("resume")
 
 fn grapheme_without_strays(grapheme: Str) -> Text {
   if not grapheme.chars.any(unicode.is_default_ignorable) { return grapheme }
