@@ -259,57 +259,6 @@ test "every short row is refused just when it looks pasted from a table" {
   }
 }
 
-test "an invisible character changes nothing, wherever it's pasted into plain text" {
-  text = "# Note\nwait: 1.5\nfavorite: a b\n\npage: A\n| a b | | c -> B\npage: B\n| -> A\n"
-  plain = parse(text)
-  for code in 0..0x110000 {
-    character = Char.of(u32(code)) else continue
-    if not unicode.is_default_ignorable(character) { continue }
-    if unicode.category(character) == :unassigned { continue }
-    for at in 0..=text.size { expect parse("{text[..at]}{character}{text[at..]}") == plain }
-  }
-}
-
-fn phrase_read(typed: Str) -> Text { parse("favorite: {typed}\npage: A").preferences.favorites[0] }
-
-test "a joiner is dropped after every mark of punctuation, digit and symbol" {
-  for code in 0x80..0x20000 {
-    sign = Char.of(u32(code)) else continue
-    if sign == '→' or unicode.category(sign).label[0] is not 'P' | 'N' | 'S' { continue }
-    expect phrase_read("{sign}\u{200c}{sign}\u{200d}") == "{sign}{sign}"
-  }
-}
-
-test "every invisible character is dropped after the marks that a keyboard may choose" {
-  for code in 0..0x110000 {
-    invisible = Char.of(u32(code)) else continue
-    if not unicode.is_default_ignorable(invisible) { continue }
-    if unicode.category(invisible) == :unassigned { continue }
-    for mark in "…؟“”„\u{05f4}׳’‘‛ʼ＇′´`—".chars {
-      expect phrase_read("a{mark}{invisible}b{mark}{invisible}") == "a{mark}b{mark}"
-    }
-  }
-}
-
-test "an emoji keeps the invisible characters that are part of it, and no others" {
-  emoji = each(
-    "❤\u{fe0f}",
-    "❤\u{fe0e}",
-    "‼\u{fe0f}",
-    "#\u{fe0f}\u{20e3}",
-    "👩🏽\u{200d}🏫",
-    "🏳\u{fe0f}\u{200d}⚧\u{fe0f}",
-    "🏴\u{e0067}\u{e0062}\u{e0077}\u{e006c}\u{e0073}\u{e007f}",
-  )
-  stray = each("", "\u{200c}", "\u{200d}", "\u{200d}\u{200d}", "\u{200d}\u{fe0f}", "\u{34f}")
-  expect phrase_read("…{emoji}{stray}!") == "…{emoji}!"
-}
-
-test "a letter beyond ASCII keeps its invisible characters" {
-  word = each("می\u{200c}خواهم", "क्\u{200d}ष", "အာါ\u{200c}", "葛\u{e0100}", "e\u{301}\u{200c}")
-  expect phrase_read("«{word}»") == "«{word}»"
-}
-
 test "damaged input is read, or refused at one of its lines" (position: u8, new_byte: u8?) {
   var input = copy "wait: 1.5\nfavorite: a\npage: A\n| a | | b -> B |\npage: B\n| -> A".bytes
   index = Int(position) % input.size

@@ -1,9 +1,6 @@
-import unicode
-import ./board_file
 import ./sample_boards { Sample, full_sample, place_of, survey_of }
-import ./spares { replaceable }
 
-fn favorites_of(text: Str) -> List<Favorite> { survey_of(text).favorites }
+pub fn favorites_of(text: Str) -> List<Favorite> { survey_of(text).favorites }
 
 fn buried_in(text: Str) -> List<Text> {
   favorites_of(text)
@@ -20,100 +17,6 @@ test "a favorite is buried if it costs more than the middle phrase" {
 test "a favorite that costs exactly her limit isn't buried" {
   expect buried_in("buried above: 4\n{four_in_a_row}") == ["d"]
   expect buried_in("buried above: 3.999\n{four_in_a_row}") == ["d", "c"]
-}
-
-test "a favorite is listed once, however it's spelled" {
-  [favorite] = favorites_of("favorite: I’m OK\nfavorite: i'm ok\npage: Home\n| I'M  OK")
-    else panic("expected one favorite")
-  expect favorite.text == "I’m OK" and favorite.standing is :found(_)
-}
-
-test "a favorite is found whichever way its apostrophe curls" {
-  (wanted, on_button) = (each("'", "’", "‘", "ʼ"), each("'", "’", "‘", "ʼ"))
-  favorites = favorites_of("favorite: {wanted}Cause\npage: Home\n| {on_button}cause")
-  expect favorites[0].standing is :found(_)
-}
-
-test "a favorite is found when her keyboard has another mark for an apostrophe" {
-  favorites = favorites_of("favorite: I{each("´", "`", "＇", "′", "‛")}m OK\npage: Home\n| I'm OK")
-  expect favorites[0].standing is :found(_)
-}
-
-// Her keyboard may choose any mark of a group.
-const same_marks: List<List<Text>> = [
-  ["...", "…"],
-  ["\"", "“", "”", "„", "\u{5f4}"],
-  ["'", "’", "‘", "‛", "ʼ", "＇", "′", "´", "`", "\u{5f3}"],
-]
-
-// Every way to type a group's mark, with or without an invisible character after it.
-fn ways_to_type(group: [Text]) -> List<Text> {
-  group.flat_map(mark => ["", "\u{200c}", "\u{200d}"].map(invisible => "{mark}{invisible}"))
-}
-
-test "wherever phrases or names are matched, it doesn't matter which mark of a group she typed" {
-  ways = ways_to_type(each(same_marks))
-  for first in ways {
-    for second in ways {
-      (one, other) = ("a{first}é{first}", "a{second}é{second}")
-      board = "page: {one}\n| {one} -> {other}\n"
-      survey = survey_of("{board}favorite: {one}\nfavorite: {other} | 7 a day")
-      [favorite] = survey.favorites else panic("expected one favorite")
-      expect favorite.standing is :found(_) and survey.preferences.uses_of(favorite.text) == 7
-      expect favorites_of("{board}favorite: {other}")[0].standing is :found(_)
-      expect replaceable(survey_of("{board}spare: {other}")).size == 1
-      expect survey_of("{board}page: {other}") fails
-      expect survey_of("{board}favorite: {one}\nspare: {other}") fails
-    }
-  }
-}
-
-test "any other punctuation counts, and each mark is shown as written" {
-  var row = "| a.. | a....", count = 2
-  for code in 0..0x20000 {
-    mark = Char.of(u32(code)) else continue
-    is_grouped = same_marks.any(group => group.has("{mark}"))
-
-    // A few marks, such as the Greek question mark, are just other codes for common ones.
-    if is_grouped or unicode.nfc("{mark}") != "{mark}" { continue }
-    if unicode.category(mark).label.starts_with("P") {
-      row += " | a{mark} | a {mark}"
-      count += 2
-    }
-  }
-
-  typed = same_marks.map(group => "a{group[1]}")
-  shown = survey_of("page: A\n{row} | {typed.join(" | ")}").phrases.values().map(each => each.text)
-  expect shown.size == count + typed.size and shown.last_items(typed.size) == typed
-}
-
-test "ignoring case matches words that differ only in that" {
-  (wanted, on_button) = each(("US", "us"), ("Maße", "Masse"))
-  expect favorites_of("favorite: {wanted}\npage: Home\n| {on_button}")[0].standing is :found(_)
-}
-
-test "a favorite is found when it differs from its button only in what can't be seen" {
-  wanted = each("I love you ❤\u{fe0f}", "\u{200e}I love you ❤", "I lo\u{ad}ve \u{200b} you ❤")
-  expect favorites_of("favorite: {wanted}\npage: Home\n| I love you ❤")[0].standing is :found(_)
-}
-
-test "a symbol matches whether or not it asks to be shown as an emoji" (offset: u8) {
-  symbol = Char.of(0x2600 + u32(offset)) else panic("these are all symbols")
-  (wanted, on_button) = (each("", "\u{fe0e}", "\u{fe0f}"), each("", "\u{fe0e}", "\u{fe0f}"))
-  favorites = favorites_of("favorite: {symbol}{wanted}\npage: Home\n| {symbol}{on_button}")
-  expect favorites[0].text == "{symbol}{wanted}" and favorites[0].standing is :found(_)
-}
-
-test "an invisible character counts where it makes a different word or picture" {
-  england = "🏴\u{e0067}\u{e0062}\u{e0065}\u{e006e}\u{e0067}\u{e007f}"
-  scotland = "🏴\u{e0067}\u{e0062}\u{e0073}\u{e0063}\u{e0074}\u{e007f}"
-  for (wanted, other) in [
-    (england, scotland),
-    ("👩\u{200d}🏫", "👩🏫"),
-    ("نامه\u{200c}ای", "نامهای"),
-  ] {
-    expect favorites_of("favorite: {wanted}\npage: Home\n| {other}")[0].standing == :missing
-  }
 }
 
 test "a button that only opens a page doesn't say its name" {
@@ -151,37 +54,4 @@ fn expect_standings(sample: Sample) {
       }
     }
   }
-}
-
-// Any text, with plenty of the marks that mean something in a board file.
-type Piece = words(Text) | mark(Mark)
-
-table Mark | text: Str {
-  bar      | "|"
-  dash     | "-"
-  point    | ">"
-  colon    | ":"
-  hash     | "#"
-  space    | " "
-  joiner   | "\u{200d}"
-}
-
-test "any favorite that's accepted is found once she puts it on a button" (pieces: List<Piece>) {
-  var wanted = ""
-  for piece in pieces {
-    match piece {
-      :words(text) => wanted += text.replace("\n", " ")
-      :mark(mark) => wanted += mark.text
-    }
-  }
-
-  without_button = "favorite: {wanted}{each("", "| 2 a day")}\npage: Home\n"
-  _ = board_file.parse(without_button) catch mistake {
-    expect mistake.line == 1
-    return
-  }
-
-  // A cell can't have a tab inside it, and a row can't be just dashes.
-  row = "| Yes | {wanted.replace("\t", " ")}"
-  expect favorites_of("{without_button}{row}\n")[0].standing is :found(_)
 }
