@@ -120,6 +120,18 @@ test "of a button outside the grid and another mistake, the earlier is reported"
   expect mistake_in("grid: 2 by 1\npage: A\n{other}\n| a | b") is some((3, _))
 }
 
+test "a link to no page comes before a button outside the grid on the same row" {
+  expect mistake_in("grid: 1 by 1\npage: A\n| a | b | -> B") == (3, :unknown_page("B"))
+}
+
+test "a link isn't judged if a later line can't be read, since its page may be below that" {
+  expect mistake_in("page: A\n| -> B\nnonsense") == (3, :unknown_line)
+}
+
+test "of a row's mistakes, a tab inside any cell comes before a link with no name" {
+  expect mistake_in("page: A\n| -> | a\tb") == (2, :tab_inside_cell)
+}
+
 test "a favorite's uses come from any of its lines, and are 1 if none gives them" {
   preferences = parse("""
     favorite: I'm OK

@@ -46,6 +46,12 @@ test "such an arrow is a mistake in a page's name" with scenarios {
   )
 }
 
+test "such an arrow is reported before a bar, even if it comes after it" with scenarios {
+  (setting, subject) =
+    each(("favorite", "a favorite"), ("spare", "a spare phrase"), ("page", "a page's name"))
+  expect_refused("{setting}: a | b | →", "line 1: {subject} can't have → in it")
+}
+
 // Pasted tables.
 
 test "the line of dashes in a Markdown table is refused" with scenarios {
@@ -70,6 +76,14 @@ test "two different uses for one favorite are refused on the later line" with sc
     "grid: 2 by 2\nfavorite: Yes | 3 a day\nfavorite: yes | 3 a day\nfavorite: YES | 4 a day\n"
       + "page: Home\n| Yes\n",
     "line 4: this favorite was already given as 3 a day",
+  )
+}
+
+test "a favorite with a link is refused" with scenarios {
+  expect_refused(
+    "favorite: I'm hungry -> Food\n",
+    "line 1: a favorite is just what one button says, so it can't have | or -> in it. "
+      + "Its uses may follow it, as in \"Yes | 6 a day\"",
   )
 }
 
@@ -114,6 +128,10 @@ test "two spellings of one page's name are one page given twice" with scenarios 
     "page: Home\n| -> More…\npage: More…\n| -> Home\npage: More...\n| Yes\n",
     "line 5: there's already a page called \"More...\"",
   )
+}
+
+test "a page's name with a bar is refused" with scenarios {
+  expect_refused("page: Food | Drinks\n", "line 1: a page's name can't have | or -> in it")
 }
 
 // Boards with two mistakes.
