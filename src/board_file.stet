@@ -2,7 +2,7 @@
 import unicode
 import ./board { Board, Button, Grid, GridSide, Page, Preferences, Uses }
 import ./effort { Effort, Weight }
-import ./mistakes { Mistake, Problem }
+import ./mistakes { Mistake, Problem, Subject }
 import ./spelling { single_spaced, without_strays }
 
 pub data BoardFile { board: Board, preferences: Preferences }
@@ -100,9 +100,9 @@ fn Reader.set(edit self, setting: Setting, value: Str) {
     :press => @preferences.weights.press = parse_weight(value) else fail Problem.bad_weight
     :buried_above => @preferences.buried_above = parse_limit(value) else fail Problem.bad_limit
     :grid => @preferences.grid = parse_grid(value) else fail Problem.bad_grid
-    :favorite => @add_favorite(value)
-    :spare => @add_spare(value)
-    :page => @add_page(value)
+    :favorite => @add_favorite(parse_entry(:favorite, value, if_split: :bad_favorite))
+    :spare => @add_spare(parse_entry(:spare, value, if_split: :bad_spare).name)
+    :page => @add_page(parse_entry(:page_name, value, if_split: :bad_page_name).name)
   }
 }
 
@@ -122,34 +122,34 @@ fn parse_grid(text: Str) -> Grid? {
   }
 }
 
-// A row is split at these, so no button could say such a text, or open a page by that name.
-fn has_row_marks(text: Str) -> Bool { text.contains("|") or text.contains("->") }
-
 // Each of these may or may not be meant as a link. The last two have an en dash and an em dash.
 const false_arrows: List<Text> = ["→", "-->", "–>", "—>"]
 
-fn false_arrow_in(text: Str) -> Text? { try false_arrows.first_where(mark => text.contains(mark)) }
+fn refuse_false_arrows(subject: Subject, text: Str) {
+  for mark in false_arrows {
+    if text.contains(mark) { fail Problem.false_arrow(subject, mark) }
+  }
+}
 
-fn Reader.add_favorite(edit self, value: Str) {
-  if false_arrow_in(value) is some(mark) { fail Problem.false_arrow_in_favorite(mark) }
-  (before_bar, after_bar) = value.cut_last('|')
-  phrase = before_bar.trim()
-  if has_row_marks(phrase) { fail Problem.bad_favorite }
-  if after_bar is some(text) { @set_uses(phrase, parse_uses(text.trim())) }
+// A phrase or a page's name, as a setting gives it. Only a favorite may have uses after it.
+type Entry { name: Str, uses: Str? }
+
+// A row is split at | and ->, so no button could say a phrase with those, or open such a page.
+fn parse_entry(subject: Subject, value: Str, if_split: Problem) -> Entry {
+  refuse_false_arrows(subject, value)
+  (name, uses) = if subject == :favorite { value.cut_last('|') } else { (value, none) }
+  if name.contains("|") or name.contains("->") { fail if_split }
+  Entry { name: name.trim(), uses }
+}
+
+fn Reader.add_favorite(edit self, entry: Entry) {
+  phrase = entry.name
+  if entry.uses is some(text) { @set_uses(phrase, parse_uses(text.trim())) }
   key = spelling.key(phrase)
   if @preferences.spare.has(key) { fail Problem.spare_and_favorite(phrase) }
 
   @favorite_keys.add(key)
   @preferences.favorites.push(phrase)
-}
-
-fn Reader.add_spare(edit self, phrase: Str) {
-  if false_arrow_in(phrase) is some(mark) { fail Problem.false_arrow_in_spare(mark) }
-  if has_row_marks(phrase) { fail Problem.bad_spare }
-  key = spelling.key(phrase)
-  if @favorite_keys.has(key) { fail Problem.spare_and_favorite(phrase) }
-
-  @preferences.spare.add(key)
 }
 
 fn parse_uses(text: Str) -> Uses {
@@ -165,9 +165,14 @@ fn Reader.set_uses(edit self, phrase: Str, uses: Uses) {
   if first != uses { fail Problem.different_uses(first) }
 }
 
+fn Reader.add_spare(edit self, phrase: Str) {
+  key = spelling.key(phrase)
+  if @favorite_keys.has(key) { fail Problem.spare_and_favorite(phrase) }
+
+  @preferences.spare.add(key)
+}
+
 fn Reader.add_page(edit self, name: Str) {
-  if false_arrow_in(name) is some(mark) { fail Problem.false_arrow_in_page_name(mark) }
-  if has_row_marks(name) { fail Problem.bad_page_name }
   key = spelling.key(name)
   if @page_numbers.has(key) { fail Problem.page_twice(name) }
 
@@ -186,7 +191,7 @@ fn has_tab_inside(cell: Str) -> Bool { unicode.trim(cell).contains("\t") }
 
 // An empty cell has no button, but the highlight still stops on it, so it keeps its column.
 fn Reader.add_row(edit self, cells: Str, line: Int) {
-  if false_arrow_in(cells) is some(mark) { fail Problem.false_arrow_in_row(mark) }
+  refuse_false_arrows(:row, cells)
   if @pages.is_empty() { fail Problem.row_before_page }
   if is_table_rule(cells) { fail Problem.table_rule }
   if cells.split('|').any(has_tab_inside) { fail Problem.tab_inside_cell }

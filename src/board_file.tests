@@ -172,7 +172,7 @@ test "a spare phrase is written like a favorite without uses" {
     expect mistake_in("spare: {phrase}") == (1, :bad_spare)
   }
 
-  expect mistake_in("spare: a --> A") == (1, :false_arrow_in_spare("-->"))
+  expect mistake_in("spare: a --> A") == (1, :false_arrow(:spare, "-->"))
 }
 
 // Every run of up to four signs that an arrow might be made of, as it's typed and as it's seen.

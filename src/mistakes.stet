@@ -25,12 +25,17 @@ pub type Problem =
   | table_rule
   | tab_inside_cell
   | no_page_after_arrow
-  | false_arrow_in_row(Text)
-  | false_arrow_in_page_name(Text)
-  | false_arrow_in_favorite(Text)
-  | false_arrow_in_spare(Text)
+  | false_arrow(Subject, Text)
   | unknown_page(Text)
   | no_pages
+
+// The parts of a file in which an arrow might be meant as a link.
+pub table Subject | noun: Str {
+  row             | "a row"
+  page_name       | "a page's name"
+  favorite        | "a favorite"
+  spare           | "a spare phrase"
+}
 
 pub fn Problem.message(self) -> Text {
   match self {
@@ -59,10 +64,8 @@ pub fn Problem.message(self) -> Text {
     :tab_inside_cell =>
       "a cell can't have a tab inside it. Write | between buttons, or a space between words"
     :no_page_after_arrow => "expected a page's name after ->"
-    :false_arrow_in_row(mark) => "a row can't have {mark} in it. A link is written ->"
-    :false_arrow_in_page_name(mark) => "a page's name can't have {mark} in it"
-    :false_arrow_in_favorite(mark) => "a favorite can't have {mark} in it"
-    :false_arrow_in_spare(mark) => "a spare phrase can't have {mark} in it"
+    :false_arrow(subject, mark) => "{subject.noun} can't have {mark} in it"
+      + (if subject == :row { ". A link is written ->" } else { "" })
     :unknown_page(name) => "there's no page called \"{name}\""
     :no_pages => "the board has no pages. Start one with a line such as \"page: Home\""
   }
