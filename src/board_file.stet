@@ -24,28 +24,43 @@ type Reader {
   settings_given: Set<Text> = Set(),
 }
 
+// Only one mistake is reported. Reading stops at a line that can't be read, so a grid below that
+// isn't applied, and no link is looked up. A button outside the grid wins over another mistake only
+// if it's on an earlier line.
 pub fn parse(text: Str) -> BoardFile {
   var reader = Reader {}
+  stopped_by = reader.read_lines(text) else reader.link_pages()
+  if earlier(stopped_by, reader.first_outside_grid()) is some(mistake) { fail mistake }
+
+  Reader { pages, preferences, .. } = take reader
+  BoardFile { board: Board { pages }, preferences }
+}
+
+// A tie goes to the first.
+fn earlier(first: Mistake?, second: Mistake?) -> Mistake? {
+  one = first else return second
+  other = second else return first
+  if other.line < one.line { other } else { one }
+}
+
+// Returns the mistake that stopped it, if any.
+fn Reader.read_lines(edit self, text: Str) -> Mistake? {
   for index, line in text.trim_prefix("\u{feff}").lines() {
-    reader.read_line(line, index + 1) catch problem {
-      fail reader.first_outside_grid() else Mistake { line: index + 1, problem }
-    }
+    @read_line(line, index + 1) catch problem { return Mistake { line: index + 1, problem } }
   }
 
-  outside_grid = reader.first_outside_grid()
-  Reader { pages, page_numbers, links, preferences, .. } = take reader
-  if pages.is_empty() { fail Mistake { line: 1, problem: :no_pages } }
+  if @pages.is_empty() { Mistake { line: 1, problem: :no_pages } } else { none }
+}
 
-  var linked = pages
-  for link in links {
-    if outside_grid is some(earlier) and earlier.line < link.line { break }
-    target = page_numbers.get(spelling.key(link.target))
-      else fail Mistake { line: link.line, problem: :unknown_page(link.target) }
-    linked[link.page].buttons[link.button].opens = target
+// Tells each button which page it opens. Returns the mistake that stopped it, if any.
+fn Reader.link_pages(edit self) -> Mistake? {
+  for link in @links {
+    target = @page_numbers.get(spelling.key(link.target))
+      else return Mistake { line: link.line, problem: :unknown_page(link.target) }
+    @pages[link.page].buttons[link.button].opens = target
   }
 
-  if outside_grid is some(mistake) { fail mistake }
-  BoardFile { board: Board { pages: linked }, preferences }
+  none
 }
 
 fn Reader.first_outside_grid(self) -> Mistake? {
