@@ -78,7 +78,7 @@ fn Reader.read_line(edit self, raw_line: Str, line_number: Int) {
   cleaned = without_strays(raw_line)
   line = unicode.trim(cleaned)
   if line.is_empty() or line.starts_with("#") { return }
-  if line.strip_prefix("|") is some(cells) { return @add_row(cells, line_number) }
+  if line.strip_prefix("|") is some(row) { return @add_row(row, line_number) }
 
   spaced = single_spaced(line)
   (name, some(value)) = spaced.cut(':') else fail Problem.unknown_line
@@ -197,33 +197,33 @@ fn Reader.add_page(edit self, name: Str) {
 }
 
 // Markdown puts such a line, as in |---|:-:|--:|, under a table's heading.
-fn is_table_rule(cells: Str) -> Bool {
-  cells.contains("--") and cells.chars.all(c => c is '|' | '-' | ':' or c.is_space())
+fn is_table_rule(row: Str) -> Bool {
+  row.contains("--") and row.chars.all(c => c is '|' | '-' | ':' or c.is_space())
 }
 
 // A spreadsheet puts tabs between its cells, so this may or may not be meant as several buttons.
 fn has_tab_inside(cell: Str) -> Bool { unicode.trim(cell).contains("\t") }
 
 // An empty cell has no button, but the highlight still stops on it, so it keeps its column.
-fn Reader.add_row(edit self, cells: Str, line: Int) {
-  refuse_false_arrows(:row, cells)
+fn Reader.add_row(edit self, row: Str, line: Int) {
+  refuse_false_arrows(:row, row)
   if @pages.is_empty() { fail Problem.row_before_page }
-  if is_table_rule(cells) { fail Problem.table_rule }
-  if cells.split('|').any(has_tab_inside) { fail Problem.tab_inside_cell }
+  if is_table_rule(row) { fail Problem.table_rule }
+  cells = row.split('|').list()
+  if cells.any(has_tab_inside) { fail Problem.tab_inside_cell }
 
   page = @pages.size - 1
   edit buttons = @pages[page].buttons
 
-  spaced = single_spaced(cells)
-  for column, cell in spaced.split('|').list() {
+  for column, cell in cells {
     if cell.is_blank() { continue }
     (phrase, target) = cell.cut_text("->")
     if target is some(name) {
       if name.is_blank() { fail Problem.no_page_after_arrow }
-      @links.push(Link { line, page, button: buttons.size, target: name.trim() })
+      @links.push(Link { line, page, button: buttons.size, target: single_spaced(name) })
     }
 
-    says: Text? = if phrase.is_blank() { none } else { phrase.trim() }
+    says: Text? = if phrase.is_blank() { none } else { single_spaced(phrase) }
     buttons.push(Button { row: @next_row, column, says })
   }
 
