@@ -13,7 +13,12 @@ pub fn without_strays(line: Str) -> Text {
 }
 
 // Leaves one plain space between words, and none at the ends.
-pub fn single_spaced(text: Str) -> Text { unicode.words(text).join(" ") }
+pub fn single_spaced(text: Str) -> Text {
+  // Every cell comes through here, and most only need trimming, which is quicker.
+  trimmed = unicode.trim(text)
+  is_uneven = trimmed.contains("  ") or trimmed.chars.any(c => c != ' ' and c.is_space())
+  if is_uneven { unicode.words(trimmed).join(" ") } else { trimmed }
+}
 
 // Two names or phrases are the same if their keys are. Case doesn't count, and nor does what a
 // keyboard chooses for her: the style of an apostrophe, a quotation mark or an ellipsis, or whether
