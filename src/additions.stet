@@ -1,12 +1,12 @@
 // Rules 9 and 13 of NOTES.md: what adding suggested buttons does to a board. Nothing here runs.
 import ./board { Board, Button, Grid, home }
 import ./effort { Effort }
-import ./free_cells { Cell, Replaced }
+import ./free_cells { Cell }
 import ./hazards { Way, can_get_home, leads_home }
 import ./offers { is_sound }
 import ./phrases { key_of }
 import ./routes { Choice, Route, costs_at_most, thousandths }
-import ./spares { is_route_kept, links_carry_home, replaceable, stays }
+import ./spares { Replaceable, find_replaceable, is_route_kept, links_carry_home, stays }
 import ./suggestions { Suggestion, is_fair, names_what_goes, suggest }
 import ./survey { Survey }
 
@@ -59,7 +59,7 @@ pub proof fn every_page_costs_what_it_did(
 
   only_replaceable_buttons_go(before, grid, added, after)
   if before.routes[page] is some(route) {
-    kept_routes_are_as_cheap(before, replaceable(before), after, page, route)
+    kept_routes_are_as_cheap(before, find_replaceable(before), after, page, route)
   }
 
   if after.routes[page] is some(route) { the_same_links_are_as_cheap(after, before, page, route) }
@@ -114,7 +114,7 @@ pub proof fn an_added_favorite_costs_what_was_promised(
 
   all = suggest(before, grid)
   if all.find(one) is some(turn) {
-    prove is_fair(before, grid, replaceable(before), all, turn)
+    prove is_fair(before, grid, find_replaceable(before), all, turn)
     a_cheaper_button_sets_the_cost(before, grid, added, after, one, key)
   }
 }
@@ -132,13 +132,13 @@ pub proof fn no_page_loses_its_way_back(
   claim can_get_home(after.board, page)
 
   only_replaceable_buttons_go(before, grid, added, after)
-  remaining_links_carry_home(before.board, replaceable(before), after.board)
+  remaining_links_carry_home(before.board, find_replaceable(before), after.board)
   every_way_home_is_made_up_for(before.board, after.board, page, way)
 }
 
-proof fn remaining_links_carry_home(before: Board, gone: Map<Cell, Replaced>, after: Board) {
-  require has_the_rest(before, gone, after)
-  claim links_carry_home(before, gone, after)
+proof fn remaining_links_carry_home(before: Board, replaceable: Replaceable, after: Board) {
+  require has_the_rest(before, replaceable, after)
+  claim links_carry_home(before, replaceable, after)
 
   prove leads_home(after, home, Way { choices: [] }.choices)
   prove every page in 0..after.pages.size {
@@ -172,7 +172,7 @@ proof fn a_cheaper_button_sets_the_cost(
 ) {
   require are_suggested(before, grid, added), is_extended(before, added, after), added.has(one)
   require every each in added { (key_of(each.favorite.text) == key) == (each == one) }
-  require one.offer is some(offer) and is_sound(before, grid, replaceable(before), offer)
+  require one.offer is some(offer) and is_sound(before, grid, find_replaceable(before), offer)
   require if effort_to_say(before, key) is some(today) and one.offer is some(offer) {
     offer.route.effort < today
   }
@@ -196,10 +196,10 @@ proof fn a_cheaper_button_sets_the_cost(
   }
 }
 
-spec fn has_the_rest(before: Board, gone: Map<Cell, Replaced>, after: Board) -> Bool {
+spec fn has_the_rest(before: Board, replaceable: Replaceable, after: Board) -> Bool {
   after.pages.size == before.pages.size and every page in 0..before.pages.size {
     every button in before.pages[page].buttons {
-      if stays(gone, page, button) { after.pages[page].buttons.has(button) }
+      if stays(replaceable, page, button) { after.pages[page].buttons.has(button) }
     }
   }
 }
@@ -211,27 +211,27 @@ proof fn only_replaceable_buttons_go(
   after: Survey,
 ) {
   require are_suggested(before, grid, added), is_extended(before, added, after)
-  claim replaceable(before) returns _
-    and has_the_rest(before.board, replaceable(before), after.board)
+  claim find_replaceable(before) returns _
+    and has_the_rest(before.board, find_replaceable(before), after.board)
 }
 
 proof fn kept_routes_are_as_cheap(
   before: Survey,
-  gone: Map<Cell, Replaced>,
+  replaceable: Replaceable,
   after: Survey,
   page: Size,
   route: Route,
 ) {
-  require has_the_rest(before.board, gone, after.board)
-  require every each: Size { is_route_kept(before, gone, each) }
+  require has_the_rest(before.board, replaceable, after.board)
+  require every each: Size { is_route_kept(before, replaceable, each) }
   require before.preferences.weights == after.preferences.weights
   require page < before.routes.size, before.routes[page] == route
   decreases route.count.presses
   claim costs_at_most(after.routes, page, route.effort.units)
 
   if route.last is some(choice) and before.routes[choice.page] is some(earlier) {
-    kept_routes_are_as_cheap(before, gone, after, choice.page, earlier)
-    prove is_route_kept(before, gone, page)
+    kept_routes_are_as_cheap(before, replaceable, after, choice.page, earlier)
+    prove is_route_kept(before, replaceable, page)
     waits = routes.waits_for(before.board, choice)
     buttons = after.board.pages[choice.page].buttons
     if buttons.find_where(link => link.opens == page and link.row + link.column == waits)

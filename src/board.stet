@@ -30,7 +30,7 @@ pub data Preferences {
   grid: Grid? = none,
   favorites: List<Text> = [],
   given_uses: Map<Text, Uses> = Map(),  // By each favorite's key.
-  spare: Set<Text> = Set(),             // The keys of the phrases that she would give up.
+  spare_keys: Set<Text> = Set(),        // Of the phrases that she would give up.
 }
 
 pub fn Preferences.uses_of(self, favorite: Str) -> Uses {

@@ -161,7 +161,7 @@ fn Reader.add_favorite(edit self, entry: Entry) {
   phrase = entry.name
   if entry.uses is some(text) { @set_uses(phrase, parse_uses(text.trim())) }
   key = spelling.key(phrase)
-  if @preferences.spare.has(key) { fail Problem.spare_and_favorite(phrase) }
+  if @preferences.spare_keys.has(key) { fail Problem.spare_and_favorite(phrase) }
 
   @favorite_keys.add(key)
   @preferences.favorites.push(phrase)
@@ -184,7 +184,7 @@ fn Reader.add_spare(edit self, phrase: Str) {
   key = spelling.key(phrase)
   if @favorite_keys.has(key) { fail Problem.spare_and_favorite(phrase) }
 
-  @preferences.spare.add(key)
+  @preferences.spare_keys.add(key)
 }
 
 fn Reader.add_page(edit self, name: Str) {

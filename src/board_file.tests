@@ -162,7 +162,7 @@ test "refuses uses with a wrong form or number" {
 
 test "reads spare phrases wherever they're given, and ignores a repeat" {
   file = parse("spare: I'm  hot\npage: A\n| a\nSpare: I’M HOT\n| b\nspare: Wait: no")
-  expect file.preferences.spare == Set.of([spelling.key("i'm hot"), spelling.key("wait: no")])
+  expect file.preferences.spare_keys == Set.of([spelling.key("i'm hot"), spelling.key("wait: no")])
   expect file.board == parse("page: A\n| a\n| b").board
 }
 

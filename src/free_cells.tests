@@ -1,4 +1,5 @@
 import ./board_file
+import ./spares { SpareButton }
 
 // Fills the nearest cell until the page is full, and returns each one's row and column.
 fn fill_page(edit free: FreeCells, page: Size) -> List<(Size, Size)> {
@@ -31,11 +32,11 @@ test "each cell of an empty page comes once, whatever the grid's shape" {
 test "a spare button's cell is free, but is never the nearest empty one" {
   file = board_file.parse("page: A\n| a | | b | c")
   cells = List.filled_by(5, column => Cell { page: 0, row: 0, column })
-  spare = Map<Cell, Replaced>.of_pairs([
-    (cells[0], Replaced { says: "a", opens: none }),
-    (cells[3], Replaced { says: "c", opens: none }),
+  replaceable = Replaceable.of_pairs([
+    (cells[0], SpareButton { says: "a", opens: none }),
+    (cells[3], SpareButton { says: "c", opens: none }),
   ])
-  var free = FreeCells(file.board, Grid { rows: 1, columns: 5 }, spare)
+  var free = FreeCells(file.board, Grid { rows: 1, columns: 5 }, replaceable)
   expect free.nearest[0] == cells[0] and free.nearest_empty[0] == cells[1]
 
   free.fill(cells[1])

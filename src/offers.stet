@@ -2,20 +2,20 @@
 part proofs/offers
 
 import ./board { Button, Grid }
-import ./free_cells { Cell, FreeCells, Replaced, is_free, is_in_grid }
+import ./free_cells { Cell, FreeCells, is_free, is_in_grid }
 import ./routes { Choice, Route }
+import ./spares { Replaceable, SpareButton }
 import ./survey { Survey }
 
 // A free cell, and the route to a new button there. That button isn't on the board, so the route's
-// last choice is just past the end of the page's buttons. If the cell has a spare button,
-// `replaces` is what that does.
-pub data Offer { cell: Cell, route: Route, replaces: Replaced? }
+// last choice is just past the end of the page's buttons. `replaces` is none for an empty cell.
+pub data Offer { cell: Cell, route: Route, replaces: SpareButton? }
 
 // Says what she would lose, as in "in place of Bye and its link to Home".
 pub fn Offer.in_place_of(self, survey: Survey, show_name: fn(Str) -> Text) -> Text? {
-  spare = try @replaces
-  words = "in place of {show_name(spare.says)}"
-  page = spare.opens else return words
+  replaceable = try @replaces
+  words = "in place of {show_name(replaceable.says)}"
+  page = replaceable.opens else return words
   "{words} and its link to {show_name(survey.name(page))}"
 }
 
@@ -48,7 +48,7 @@ fn Offers.add_nearest(edit self, survey: Survey, free: FreeCells, page: Size) {
   claim every each in (old self).items() { @items().has(each) }
   claim every each in @items() {
     (old self).items().has(each)
-      or (each.cell.page == page and is_sound(survey, free.grid, free.spare, each))
+      or (each.cell.page == page and is_sound(survey, free.grid, free.replaceable, each))
   }
 
   claim every cell: Cell {
@@ -72,7 +72,7 @@ fn offer_at(survey: Survey, free: FreeCells, to_page: Route, cell: Cell) -> Offe
   count = to_page.count.plus(Button { row: cell.row, column: cell.column }.count())
   last = Choice { page: cell.page, button: survey.board.pages[cell.page].buttons.size }
   route = Route { count, effort: survey.preferences.weights.effort(count), last }
-  Offer { cell, route, replaces: free.spare.get(cell) }
+  Offer { cell, route, replaces: free.replaceable.get(cell) }
 }
 
 pub fn Offers.cheapest(edit self, survey: Survey, free: FreeCells) -> Offer? {

@@ -2,7 +2,7 @@
 part proofs/spares
 
 import ./board { Board, Button, home }
-import ./free_cells { Cell, Replaced, has_button }
+import ./free_cells { Cell, has_button }
 import ./hazards { can_get_home }
 import ./offers { is_usable }
 import ./phrases { key_of }
@@ -10,10 +10,17 @@ import ./routes { Choice, Route }
 import ./spelling
 import ./survey { Survey }
 
-// Returns what each one does. A new button opens no page, so a spare one stays if she needs its
-// link. Each is judged as if the cheaper ones had gone, so that any or all of them can go together.
-pub fn replaceable(survey: Survey) -> Map<Cell, Replaced> {
-  claim every cell, replaced in result { holds_spare(survey, cell, replaced) }
+// A button that says a spare phrase. She loses its phrase and its link if a new one takes its cell.
+pub data SpareButton { says: Text, opens: Size? }
+
+// The spare buttons that may be replaced, by their cells.
+pub type Replaceable = Map<Cell, SpareButton>
+
+// Returns the spare buttons that she can do without. A new button opens no page, so a spare one is
+// left out if she needs its link. Each is judged as if the cheaper ones had gone, so that any or
+// all of them can go together.
+pub fn find_replaceable(survey: Survey) -> Replaceable {
+  claim every cell, spare in result { holds_spare(survey, cell, spare) }
   claim every page: Size { is_route_kept(survey, result, page) }
   claim are_ways_back_kept(survey.board, result)
 
@@ -24,39 +31,40 @@ pub fn replaceable(survey: Survey) -> Map<Cell, Replaced> {
     }
   }
 
-  var gone = Map<Cell, Replaced>()
-  candidates = spare_buttons(survey)
-  for index, spare in candidates {
-    invariant every cell, replaced in gone { holds_spare(survey, cell, replaced) }
-    invariant every page: Size { is_route_kept(survey, gone, page) }
-    invariant are_ways_back_kept(survey.board, gone)
+  var replaceable = Replaceable()
+  candidates = find_candidates(survey)
+  for index, candidate in candidates {
+    invariant every cell, spare in replaceable { holds_spare(survey, cell, spare) }
+    invariant every page: Size { is_route_kept(survey, replaceable, page) }
+    invariant are_ways_back_kept(survey.board, replaceable)
     invariant every done in 0..index {
-      candidates[done].opens is not none or gone.has(candidates[done].cell)
+      candidates[done].spare.opens is not none or replaceable.has(candidates[done].cell)
     }
 
-    proof a_cell_has_one_button(survey.board, spare.cell, spare.button())
-    gone[spare.cell] = Replaced { says: spare.says, opens: spare.opens }
-    to = spare.opens else continue
-    if not (keeps_route(survey, gone, to) and keeps_way_back(survey.board, gone, spare.cell.page)) {
-      gone.swap_remove(spare.cell)
-    }
+    proof a_cell_has_one_button(survey.board, candidate.cell, candidate.button())
+    replaceable[candidate.cell] = candidate.spare
+    to = candidate.spare.opens else continue
+    may_go = keeps_route(survey, replaceable, to)
+      and keeps_way_back(survey.board, replaceable, candidate.cell.page)
+    if not may_go { replaceable.swap_remove(candidate.cell) }
   }
 
-  gone
+  replaceable
 }
 
-type Spare { cell: Cell, says: Text, opens: Size?, route: Route }
+// A spare button that has yet to be judged, with the route to it.
+type Candidate { cell: Cell, spare: SpareButton, route: Route }
 
 // The buttons that say a spare phrase, on pages that may have a new button, cheapest first.
-fn spare_buttons(survey: Survey) -> List<Spare> {
-  claim every spare in result { is_candidate(survey, spare.cell, spare.button()) }
+fn find_candidates(survey: Survey) -> List<Candidate> {
+  claim every each in result { is_candidate(survey, each.cell, each.button()) }
   claim every choice: Choice { is_listed_if_spare(survey, result, choice) }
 
-  if survey.preferences.spare.is_empty() { return [] }
+  if survey.preferences.spare_keys.is_empty() { return [] }
 
-  var found = List<Spare>()
+  var found = List<Candidate>()
   for page, reached in survey.routes {
-    invariant every spare in found { is_candidate(survey, spare.cell, spare.button()) }
+    invariant every each in found { is_candidate(survey, each.cell, each.button()) }
     invariant every done: Choice {
       if done.page < page { is_listed_if_spare(survey, found, done) }
     }
@@ -64,7 +72,7 @@ fn spare_buttons(survey: Survey) -> List<Spare> {
     to_page = reached else continue
     if survey.is_trap[page] { continue }
     for index, button in survey.board.pages[page].buttons {
-      invariant every spare in found { is_candidate(survey, spare.cell, spare.button()) }
+      invariant every each in found { is_candidate(survey, each.cell, each.button()) }
       invariant every done: Choice {
         if done.page < page or (done.page == page and done.button < index) {
           is_listed_if_spare(survey, found, done)
@@ -72,14 +80,15 @@ fn spare_buttons(survey: Survey) -> List<Spare> {
       }
 
       says = button.says else continue
-      if not survey.preferences.spare.has(spelling.key(says)) { continue }
+      if not survey.preferences.spare_keys.has(spelling.key(says)) { continue }
 
       route = to_page.then(survey.board, survey.preferences.weights, Choice { page, button: index })
-      found.push(Spare { cell: cell_of(page, button), says, opens: button.opens, route })
+      spare = SpareButton { says, opens: button.opens }
+      found.push(Candidate { cell: cell_of(page, button), spare, route })
     }
   }
 
-  found.sorted_by(spare => (spare.route.effort, spare.route.count.presses, spare.route.count.waits))
+  found.sorted_by(each => (each.route.effort, each.route.count.presses, each.route.count.waits))
 }
 
 fn cell_of(page: Size, button: Button) -> Cell {
@@ -87,34 +96,34 @@ fn cell_of(page: Size, button: Button) -> Cell {
 }
 
 // Whether a page still opens from the one that it hangs from, for the same waits and presses.
-fn keeps_route(survey: Survey, gone: Map<Cell, Replaced>, page: Size) -> Bool {
-  claim result == is_route_kept(survey, gone, page)
+fn keeps_route(survey: Survey, replaceable: Replaceable, page: Size) -> Bool {
+  claim result == is_route_kept(survey, replaceable, page)
 
   last = survey.routes[page]?.last else return true
   buttons = survey.board.pages[last.page].buttons
   buttons.any(button => {
     button.opens == page
       and button.count() == buttons[last.button].count()
-      and not gone.has(cell_of(last.page, button))
+      and not replaceable.has(cell_of(last.page, button))
   })
 }
 
 // Whether some buttons still lead from a page to home. The nearest pages are tried first.
-fn keeps_way_back(board: Board, gone: Map<Cell, Replaced>, start: Size) -> Bool {
+fn keeps_way_back(board: Board, replaceable: Replaceable, start: Size) -> Bool {
   claim every after: Board {
-    if result and links_carry_home(board, gone, after) { can_get_home(after, start) }
+    if result and links_carry_home(board, replaceable, after) { can_get_home(after, start) }
   }
 
   if start == home { return true }
 
   var found: List<Size> = [start], seen = Set<Size>.of([start]), next = 0
   while next < found.size {
-    invariant every each in found { leads_on_to(board, gone, start, each) }
+    invariant every each in found { leads_on_to(board, replaceable, start, each) }
 
     page = found[next]
     for button in board.pages[page].buttons {
       to = button.opens else continue
-      if gone.has(cell_of(page, button)) { continue }
+      if replaceable.has(cell_of(page, button)) { continue }
       if to == home { return true }
       if seen.add(to) { found.push(to) }
     }

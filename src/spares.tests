@@ -4,7 +4,8 @@ import ./sample_plans { Plan, spare_plan }
 // Says where each button is that may go, if "x" is spare.
 fn going_from(text: Str) -> List<Text> {
   survey = survey_of("spare: x\n{text}")
-  replaceable(survey).map((cell, _) => "{survey.name(cell.page)} {cell.row + 1} {cell.column + 1}")
+  find_replaceable(survey)
+    .map((cell, _) => "{survey.name(cell.page)} {cell.row + 1} {cell.column + 1}")
 }
 
 test "a button that only opens a page of that name isn't spare" {
@@ -42,7 +43,7 @@ test "agrees with taking out each button and trying every walk on tight boards" 
 }
 
 fn expect_model(plan: Plan) {
-  places = replaceable(survey_of(plan.file())).map((cell, _) => {
+  places = find_replaceable(survey_of(plan.file())).map((cell, _) => {
     Place { page: cell.page, row: cell.row, column: cell.column }
   })
 

@@ -2,7 +2,7 @@
 import ./board_file { parse }
 import ./phrases { favorites_of }
 import ./sample_boards { survey_of }
-import ./spares { replaceable }
+import ./spares { find_replaceable }
 
 // Case and punctuation.
 
@@ -50,7 +50,7 @@ test "wherever phrases or names are matched, it doesn't matter which mark of a g
       [favorite] = survey.favorites else panic("expected one favorite")
       expect favorite.standing is :found(_) and survey.preferences.uses_of(favorite.text) == 7
       expect favorites_of("{board}favorite: {other}")[0].standing is :found(_)
-      expect replaceable(survey_of("{board}spare: {other}")).size == 1
+      expect find_replaceable(survey_of("{board}spare: {other}")).size == 1
       expect survey_of("{board}page: {other}") fails
       expect survey_of("{board}favorite: {one}\nspare: {other}") fails
     }

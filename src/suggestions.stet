@@ -3,11 +3,11 @@ part proofs/suggestions
 
 import ./board { Grid, Uses }
 import ./effort { Thousandths }
-import ./free_cells { Cell, FreeCells, Replaced, has_button, is_in_grid }
+import ./free_cells { Cell, FreeCells, has_button, is_in_grid }
 import ./offers { Offer, Offers, cost_at, is_sound, is_usable }
 import ./phrases { Favorite, key_of }
 import ./routes { Route }
-import ./spares { holds_spare, replaceable }
+import ./spares { Replaceable, find_replaceable, holds_spare }
 import ./survey { Survey }
 
 // The offer is none if there's no room.
@@ -15,18 +15,21 @@ pub data Suggestion { favorite: Favorite, uses: Uses, offer: Offer? }
 
 pub fn suggest(survey: Survey, grid: Grid) -> List<Suggestion> {
   claim are_for_those_in_need(survey, result)
-  claim replaceable(survey) returns _
-    and every turn in 0..result.size { is_fair(survey, grid, replaceable(survey), result, turn) }
+  claim find_replaceable(survey) returns _ and every turn in 0..result.size {
+    is_fair(survey, grid, find_replaceable(survey), result, turn)
+  }
+
   claim every each in result { names_what_goes(survey, each) }
 
-  spare = replaceable(survey)
-  var free = FreeCells(survey.board, grid, spare)
+  replaceable = find_replaceable(survey)
+  var free = FreeCells(survey.board, grid, replaceable)
   var anywhere = Offers(survey, free, List<Size>.filled_by(survey.routes.size, page => page))
   var suggestions = List<Suggestion>()
   waiting = in_need(survey)
   for turn, next in waiting {
-    invariant suggestions.size == turn and free.grid == grid and identical(free.spare, spare)
-    invariant every done in 0..turn { is_fair(survey, grid, spare, suggestions, done) }
+    invariant suggestions.size == turn and free.grid == grid
+    invariant identical(free.replaceable, replaceable)
+    invariant every done in 0..turn { is_fair(survey, grid, replaceable, suggestions, done) }
     invariant every page: Size {
       if page < survey.routes.size { anywhere.pages.has(page) }
     }
@@ -35,7 +38,7 @@ pub fn suggest(survey: Survey, grid: Grid) -> List<Suggestion> {
     invariant anywhere.are_for(survey, free, anywhere.pages)
     invariant every cell: Cell {
       free.taken.has(cell)
-        == ((has_button(survey.board, cell) and not spare.has(cell))
+        == ((has_button(survey.board, cell) and not replaceable.has(cell))
           or is_given(suggestions, turn, cell))
     }
 
@@ -46,7 +49,7 @@ pub fn suggest(survey: Survey, grid: Grid) -> List<Suggestion> {
     }
 
     suggestions.push(Suggestion { ..next, offer })
-    prove is_fair(survey, grid, spare, suggestions, turn)
+    prove is_fair(survey, grid, replaceable, suggestions, turn)
     if offer is some(given) { free.fill(given.cell) }
   }
 
@@ -68,7 +71,7 @@ fn in_need(survey: Survey) -> List<Suggestion> {
 // A buried favorite stays on its route, where she already looks, and has to cost less there.
 fn cheapest_along(survey: Survey, free: FreeCells, route: Route) -> Offer? {
   claim if result is some(offer) {
-    is_sound(survey, free.grid, free.spare, offer)
+    is_sound(survey, free.grid, free.replaceable, offer)
       and not free.taken.has(offer.cell)
       and improves(survey, route, offer.cell)
   }

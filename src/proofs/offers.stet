@@ -15,12 +15,12 @@ pub spec fn cost_at(survey: Survey, cell: Cell) -> Int {
 
 // The offer is for a cell in the grid of a usable page, names any spare button that's there, and
 // has the exact counts and effort.
-pub spec fn is_sound(survey: Survey, grid: Grid, spare: Map<Cell, Replaced>, offer: Offer) -> Bool {
+pub spec fn is_sound(survey: Survey, grid: Grid, replaceable: Replaceable, offer: Offer) -> Bool {
   Offer { cell, route, replaces } = offer
   is_in_grid(grid, cell)
     and is_usable(survey, cell.page)
     and survey.routes[cell.page] is some(to_page)
-    and replaces == spare.get(cell)
+    and replaces == replaceable.get(cell)
     and route.last?.page == cell.page
     and route.count.waits == to_page.count.waits + cell.row + cell.column
     and route.count.presses == to_page.count.presses + 2
@@ -34,7 +34,7 @@ pub spec fn is_available(survey: Survey, free: FreeCells, cell: Cell) -> Bool {
 // What's found is a free cell on one of the pages, and no such cell is cheaper.
 pub spec fn is_cheapest(survey: Survey, free: FreeCells, pages: [Size], found: Offer?) -> Bool {
   (if found is some(offer) {
-    is_sound(survey, free.grid, free.spare, offer)
+    is_sound(survey, free.grid, free.replaceable, offer)
       and pages.has(offer.cell.page)
       and not free.taken.has(offer.cell)
   } else {
@@ -59,7 +59,7 @@ spec fn Offers.covers(self, survey: Survey, cell: Cell) -> Bool {
 // The offers are from these pages, and cover all their free cells. Filling a cell keeps this true.
 pub spec fn Offers.are_for(self, survey: Survey, free: FreeCells, pages: [Size]) -> Bool {
   (every offer in @items() {
-    pages.has(offer.cell.page) and is_sound(survey, free.grid, free.spare, offer)
+    pages.has(offer.cell.page) and is_sound(survey, free.grid, free.replaceable, offer)
   })
     and every cell: Cell {
       if pages.has(cell.page) and is_available(survey, free, cell) { @covers(survey, cell) }

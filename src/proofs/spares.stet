@@ -2,7 +2,7 @@
 part of spares
 
 pub spec fn is_spare(survey: Survey, text: Text) -> Bool {
-  key_of(text) is some(key) and survey.preferences.spare.has(key)
+  key_of(text) is some(key) and survey.preferences.spare_keys.has(key)
 }
 
 pub spec fn is_at(board: Board, cell: Cell, button: Button) -> Bool {
@@ -13,10 +13,10 @@ pub spec fn is_at(board: Board, cell: Cell, button: Button) -> Bool {
 }
 
 // The cell has a button, which says this spare phrase, and opens just this page or none.
-pub spec fn holds_spare(survey: Survey, cell: Cell, replaced: Replaced) -> Bool {
-  is_spare(survey, replaced.says) and has_button(survey.board, cell) and every button: Button {
+pub spec fn holds_spare(survey: Survey, cell: Cell, spare: SpareButton) -> Bool {
+  is_spare(survey, spare.says) and has_button(survey.board, cell) and every button: Button {
     if is_at(survey.board, cell, button) {
-      button.says == replaced.says and button.opens == replaced.opens
+      button.says == spare.says and button.opens == spare.opens
     }
   }
 }
@@ -36,38 +36,38 @@ spec fn spare_cell(survey: Survey, choice: Choice) -> Cell? {
   if is_candidate(survey, cell, button) { cell } else { none }
 }
 
-spec fn is_listed_if_spare(survey: Survey, listed: [Spare], choice: Choice) -> Bool {
+spec fn is_listed_if_spare(survey: Survey, listed: [Candidate], choice: Choice) -> Bool {
   cell = spare_cell(survey, choice) else return true
-  any spare in listed {
-    spare.cell == cell and spare.opens == routes.target_of(survey.board, choice)
+  any candidate in listed {
+    candidate.cell == cell and candidate.spare.opens == routes.target_of(survey.board, choice)
   }
 }
 
-spec fn Spare.button(self) -> Button {
-  Button { row: @cell.row, column: @cell.column, says: @says, opens: @opens }
+spec fn Candidate.button(self) -> Button {
+  Button { row: @cell.row, column: @cell.column, says: @spare.says, opens: @spare.opens }
 }
 
-pub spec fn stays(gone: Map<Cell, Replaced>, page: Size, button: Button) -> Bool {
-  not gone.has(Cell { page, row: button.row, column: button.column })
+pub spec fn stays(replaceable: Replaceable, page: Size, button: Button) -> Bool {
+  not replaceable.has(Cell { page, row: button.row, column: button.column })
 }
 
 // A button that stays can stand in for the last choice on the page's route.
-pub spec fn is_route_kept(survey: Survey, gone: Map<Cell, Replaced>, page: Size) -> Bool {
+pub spec fn is_route_kept(survey: Survey, replaceable: Replaceable, page: Size) -> Bool {
   if page >= survey.routes.size { return true }
   last = survey.routes[page]?.last else return true
   last.page < survey.board.pages.size and any button in survey.board.pages[last.page].buttons {
     button.opens == page
       and button.row + button.column == routes.waits_for(survey.board, last)
-      and stays(gone, last.page, button)
+      and stays(replaceable, last.page, button)
   }
 }
 
 // On the board `after`, she can get home from home itself, and from any page whose remaining links
 // open a page that she can get home from.
-pub spec fn links_carry_home(board: Board, gone: Map<Cell, Replaced>, after: Board) -> Bool {
+pub spec fn links_carry_home(board: Board, replaceable: Replaceable, after: Board) -> Bool {
   can_get_home(after, home) and every page in 0..board.pages.size {
     every button in board.pages[page].buttons {
-      if button.opens is some(to) and stays(gone, page, button) and can_get_home(after, to) {
+      if button.opens is some(to) and stays(replaceable, page, button) and can_get_home(after, to) {
         can_get_home(after, page)
       }
     }
@@ -75,16 +75,16 @@ pub spec fn links_carry_home(board: Board, gone: Map<Cell, Replaced>, after: Boa
 }
 
 // The remaining links give a way home to every page that all of them would.
-pub spec fn are_ways_back_kept(board: Board, gone: Map<Cell, Replaced>) -> Bool {
+pub spec fn are_ways_back_kept(board: Board, replaceable: Replaceable) -> Bool {
   every after: Board {
-    if links_carry_home(board, gone, after) { links_carry_home(board, Map(), after) }
+    if links_carry_home(board, replaceable, after) { links_carry_home(board, Map(), after) }
   }
 }
 
 // With the remaining links, a way home from `to` gives one from `from`.
-spec fn leads_on_to(board: Board, gone: Map<Cell, Replaced>, from: Size, to: Size) -> Bool {
+spec fn leads_on_to(board: Board, replaceable: Replaceable, from: Size, to: Size) -> Bool {
   every after: Board {
-    if links_carry_home(board, gone, after) and can_get_home(after, to) {
+    if links_carry_home(board, replaceable, after) and can_get_home(after, to) {
       can_get_home(after, from)
     }
   }

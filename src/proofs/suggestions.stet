@@ -36,12 +36,12 @@ spec fn improves(survey: Survey, shown: Route, cell: Cell) -> Bool {
 spec fn may_have(
   survey: Survey,
   grid: Grid,
-  spare: Map<Cell, Replaced>,
+  replaceable: Replaceable,
   favorite: Favorite,
   cell: Cell,
 ) -> Bool {
   is_in_grid(grid, cell)
-    and (spare.has(cell) or not has_button(survey.board, cell))
+    and (replaceable.has(cell) or not has_button(survey.board, cell))
     and is_usable(survey, cell.page)
     and if favorite.standing is :found(found) { improves(survey, found.route, cell) } else { true }
 }
@@ -56,21 +56,22 @@ spec fn is_given(suggestions: [Suggestion], turn: Int, cell: Cell) -> Bool {
 pub spec fn is_fair(
   survey: Survey,
   grid: Grid,
-  spare: Map<Cell, Replaced>,
+  replaceable: Replaceable,
   suggestions: [Suggestion],
   turn: Int,
 ) -> Bool {
   Suggestion { favorite, offer, .. } = suggestions.get(turn) else return false
   is_allowed = if offer is some(given) {
-    is_sound(survey, grid, spare, given)
-      and may_have(survey, grid, spare, favorite, given.cell)
+    is_sound(survey, grid, replaceable, given)
+      and may_have(survey, grid, replaceable, favorite, given.cell)
       and not is_given(suggestions, turn, given.cell)
   } else {
     true
   }
 
   is_allowed and every cell: Cell {
-    if may_have(survey, grid, spare, favorite, cell) and not is_given(suggestions, turn, cell) {
+    if may_have(survey, grid, replaceable, favorite, cell)
+        and not is_given(suggestions, turn, cell) {
       offer is some(given) and given.route.effort.units <= cost_at(survey, cell)
     }
   }
@@ -79,6 +80,6 @@ pub spec fn is_fair(
 // Rule 12: a suggestion's cell is empty, or else its button's spare phrase and any link are named.
 pub spec fn names_what_goes(survey: Survey, suggestion: Suggestion) -> Bool {
   offer = suggestion.offer else return true
-  replaced = offer.replaces else return not has_button(survey.board, offer.cell)
-  holds_spare(survey, offer.cell, replaced)
+  spare = offer.replaces else return not has_button(survey.board, offer.cell)
+  holds_spare(survey, offer.cell, spare)
 }
