@@ -56,8 +56,5 @@ pub const presses_per_choice = 2
 // The highlight starts on the first row, and after a press, on that row's first button.
 pub fn Button.count(self) -> Count { Count { waits: @row + @column, presses: presses_per_choice } }
 
-// Says where a cell is, as in "row 2, button 1".
-pub fn position(row: Size, column: Size) -> Text { "row {row + 1}, button {column + 1}" }
-
 expect Button { row: 0, column: 0 }.count() == Count { waits: 0, presses: 2 }
 expect Button { row: 2, column: 3 }.count() == Count { waits: 5, presses: 2 }

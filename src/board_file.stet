@@ -4,6 +4,7 @@ import ./board { Board, Button, Grid, GridSide, Page, Preferences, Uses }
 import ./effort { Effort, Weight }
 import ./mistakes { Mistake, Problem, Subject }
 import ./spelling { single_spaced, without_strays }
+import ./wording
 
 pub data BoardFile { board: Board, preferences: Preferences }
 
@@ -66,7 +67,7 @@ fn Reader.link_pages(edit self) -> Mistake? {
 fn Reader.first_outside_grid(self) -> Mistake? {
   grid = try @preferences.grid
   end = try @row_ends.first_where(each => not grid.has(each.row, each.column))
-  Mistake { line: end.line, problem: :outside_grid(board.position(end.row, end.column)) }
+  Mistake { line: end.line, problem: :outside_grid(wording.position(end.row, end.column)) }
 }
 
 fn Reader.read_line(edit self, raw_line: Str, line_number: Int) {

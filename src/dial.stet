@@ -3,14 +3,17 @@ import markup
 import vectors { vec2 }
 import ./board { home }
 import ./direction { isolated }
+import ./effort
 import ./layout { Layout, Spot, ring_style }
 import ./lettering { Style }
 import ./placement { Placer }
+import ./routes { Route }
 import ./scale { to_float }
 import ./space { Point, Rect, polar }
 import ./suggestions { Suggestion }
 import ./survey { Survey }
 import ./svg { Drawing, number, pair }
+import ./wording { waits_and_presses }
 
 // Gold, crimson and orange are left out, since they have meanings of their own.
 const wedge_colors: List<Text> = ["#2f74c0", "#2c8c57", "#7d56c2", "#0f8f9c", "#6f7f1f", "#4a57a8"]
@@ -154,7 +157,7 @@ fn page_markers(survey: Survey, layout: Layout) -> Html {
       svg.page_marker(color_of(spot.wedge))
     }
 
-    markers.push(marker("page", spot, "{isolated(survey.name(page))}: {route.summary()}", shape))
+    markers.push(marker("page", spot, "{isolated(survey.name(page))}: {summary(route)}", shape))
   }
 
   Html.join(markers)
@@ -164,7 +167,7 @@ fn favorite_markers(survey: Survey, layout: Layout) -> Html {
   var markers = List<Html>()
   for index, favorite in survey.favorites {
     :found(found) = favorite.standing else continue
-    tip = "{isolated(favorite.text)}: {found.route.summary()}"
+    tip = "{isolated(favorite.text)}: {summary(found.route)}"
     markers.push(
       marker("favorite", layout.favorite(index), tip, svg.favorite_marker(found.is_buried))
     )
@@ -177,11 +180,15 @@ fn suggestion_markers(suggestions: [Suggestion], layout: Layout) -> Html {
   var markers = List<Html>()
   for index, suggestion in suggestions {
     route = suggestion.route() else continue
-    tip = "{isolated(suggestion.favorite.text)}, if added: {route.summary()}"
+    tip = "{isolated(suggestion.favorite.text)}, if added: {summary(route)}"
     markers.push(marker("suggestion", layout.suggestion(index), tip, svg.suggestion_marker()))
   }
 
   Html.join(markers)
+}
+
+fn summary(route: Route) -> Text {
+  "effort {effort.show(route.effort)} ({waits_and_presses(route.count)})"
 }
 
 // Turning and then moving out puts the marker at exactly its radius, which rounded x and y

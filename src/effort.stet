@@ -15,10 +15,6 @@ pub fn Count.plus(self, more: Count) -> Count {
   Count { waits: @waits + more.waits, presses: @presses + more.presses }
 }
 
-pub fn Count.summary(self) -> Text {
-  "{@waits.with_noun("wait", "waits")}, {@presses.with_noun("press", "presses")}"
-}
-
 pub fn Weights.effort(self, count: Count) -> Effort { @wait * count.waits + @press * count.presses }
 
 pub fn show(effort: Effort) -> Text { effort.text().without_trailing_zeros() }

@@ -6,8 +6,6 @@ import ./spares { Replaceable }
 
 pub data Cell { page: Size, row: Size, column: Size }
 
-pub fn Cell.position(self) -> Text { board.position(@row, @column) }
-
 pub type FreeCells {
   pub readonly grid: Grid,
   // The cell of each of these is free until it's taken.

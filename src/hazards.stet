@@ -105,9 +105,3 @@ pub fn detours(board: Board, weights: Weights, routes: [Route?], tree: Tree) -> 
 
   found.sorted_by(detour => (detour.extra_pages.sign(), -detour.extra))
 }
-
-pub table Detour.looks(self) -> Str {
-  Detour { extra_pages: ..0, .. } => "fewer pages"
-  Detour { extra_pages: 0, .. }   => "as many pages"
-  else                            => "more pages"
-}

@@ -1,4 +1,5 @@
 import ./sample_boards { Sample, full_sample, place_of, survey_of }
+import ./wording { pages_opened }
 
 test "pages that only open each other have no way back" {
   survey = survey_of("""
@@ -37,7 +38,8 @@ test "a false shortcut comes first, and a way back or a tie is no detour" {
     page: Games
     """)
   found = survey.detours.map(detour => {
-    "{survey.name(detour.button.page)} to {survey.name(detour.to)} +{detour.extra}, {detour.looks()}"
+    ends = "{survey.name(detour.button.page)} to {survey.name(detour.to)}"
+    "{ends} +{detour.extra}, {pages_opened(detour)}"
   })
 
   expect found == [

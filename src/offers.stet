@@ -11,14 +11,6 @@ import ./survey { Survey }
 // last choice is just past the end of the page's buttons. `replaces` is none for an empty cell.
 pub data Offer { cell: Cell, route: Route, replaces: SpareButton? }
 
-// Says what she would lose, as in "in place of Bye and its link to Home".
-pub fn Offer.in_place_of(self, survey: Survey, show_name: fn(Str) -> Text) -> Text? {
-  replaceable = try @replaces
-  words = "in place of {show_name(replaceable.says)}"
-  page = replaceable.opens else return words
-  "{words} and its link to {show_name(survey.name(page))}"
-}
-
 // Of two cells with the same effort, an empty one comes first.
 fn comes_first(a: Offer, b: Offer) -> Bool {
   if a.route.effort == b.route.effort and (a.replaces is none) != (b.replaces is none) {

@@ -9,9 +9,12 @@ import ./lettering { Style, unbroken }
 import ./offers { Offer }
 import ./phrases { Favorite, Found }
 import ./space { Rect }
-import ./suggestions { Suggestion, conclusion }
+import ./suggestions { Suggestion }
 import ./survey { Survey }
 import ./svg { Drawing }
+import ./wording {
+  button_position, cell_position, in_place_of, pages_opened, trail, waits_and_presses,
+}
 
 const width = 440.0
 const indent = 34.0
@@ -36,10 +39,10 @@ pub fn draw(
   column.paragraph(isolated(survey.preferences.title), title_style, inset: 0)
   column.y += 4
   column.paragraph("The further from the center, the more effort.", body_style, inset: 0)
-  column.paragraph(numbers_held(survey.weights_sentence()), body_style, inset: 0)
+  column.paragraph(numbers_held(wording.weights_sentence(survey)), body_style, inset: 0)
   column.y += 10
   column.entry(svg.page_marker(svg.faint_ink), "A page, hanging from its cheapest route")
-  if not survey.favorites.is_empty() and survey.buried_sentence() is some(sentence) {
+  if not survey.favorites.is_empty() and wording.buried_sentence(survey) is some(sentence) {
     column.entry(svg.limit_line("M-12 0H14"), numbers_held(sentence.trim_suffix(".")))
   }
 
@@ -77,7 +80,7 @@ fn Column.favorites(edit self, survey: Survey) {
           @entry(marker, isolated(favorite.text), amount)
         }
 
-        @detail(survey.trail(found.route, isolated), [found.route.count.summary()])
+        @detail(trail(survey, found.route, isolated), [waits_and_presses(found.route.count)])
       }
     }
   }
@@ -91,7 +94,7 @@ fn Column.lost_favorite(edit self, favorite: Favorite, verdict: Str, reason: Str
 fn Column.suggestions(edit self, survey: Survey, suggestions: [Suggestion]) {
   @heading("Suggestions")
   for suggestion in suggestions { @suggestion(survey, suggestion) }
-  @paragraph(numbers_held(conclusion(suggestions)), body_style, inset: 0)
+  @paragraph(numbers_held(wording.conclusion(suggestions)), body_style, inset: 0)
 }
 
 fn Column.suggestion(edit self, survey: Survey, suggestion: Suggestion) {
@@ -102,19 +105,19 @@ fn Column.suggestion(edit self, survey: Survey, suggestion: Suggestion) {
     return @detail(uses)
   }
 
-  Offer { cell, route, .. } = offer
+  Offer { cell, route, replaces } = offer
   note = "{verdict.label}, {effort.show(route.effort)}"
   note_style = if verdict == :ok { body_style } else { warning_style }
   @entry(svg.suggestion_marker(), phrase, note, note_style)
-  @detail_lines("Add at {survey.trail(route, isolated)}", [cell.position()])
-  if offer.in_place_of(survey, isolated) is some(loss) { @detail_lines(loss, []) }
+  @detail_lines("Add at {trail(survey, route, isolated)}", [cell_position(cell)])
+  if replaces is some(spare) { @detail_lines(in_place_of(survey, spare, isolated), []) }
 
   var counts: List<Text> = [uses]
   if suggestion.saving() is some(saving) {
     counts.push("saves {effort.show_thousandths(saving)} a day")
   }
 
-  @detail(route.count.summary(), counts)
+  @detail(waits_and_presses(route.count), counts)
 }
 
 fn Column.detours(edit self, survey: Survey, drawn: [Detour]) {
@@ -126,8 +129,8 @@ fn Column.detours(edit self, survey: Survey, drawn: [Detour]) {
     @entry(marker, ends, "+{effort.show(detour.extra)}")
     costs =
       "{effort.show(detour.route.effort)}, not {effort.show(detour.route.effort - detour.extra)}"
-    comparison = numbers_held("Opens {detour.looks()} and costs {costs}")
-    @detail(comparison, [survey.position(detour.button)])
+    comparison = numbers_held("Opens {pages_opened(detour)} and costs {costs}")
+    @detail(comparison, [button_position(survey, detour.button)])
   }
 
   left_out = survey.detours.size - drawn.size

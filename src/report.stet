@@ -2,8 +2,9 @@
 import unicode
 import ./effort { Effort }
 import ./routes { Choice, Route }
-import ./suggestions { Suggestion, conclusion }
+import ./suggestions { Suggestion }
 import ./survey { Survey }
+import ./wording { button_position, cell_position, in_place_of, pages_opened, trail }
 
 pub fn write(survey: Survey, suggestions: List<Suggestion>? = none) -> Text {
   sections = [
@@ -19,9 +20,12 @@ pub fn write(survey: Survey, suggestions: List<Suggestion>? = none) -> Text {
   sections.filter(section => not section.is_empty()).join("\n")
 }
 
+// Unlike the picture, the report does nothing to a piece of the wording.
+fn as_is(words: Str) -> Text { words }
+
 fn heading(survey: Survey) -> Text {
-  var lines: List<Text> = [survey.preferences.title, survey.weights_sentence()]
-  if survey.buried_sentence() is some(sentence) { lines.push(sentence) }
+  var lines: List<Text> = [survey.preferences.title, wording.weights_sentence(survey)]
+  if wording.buried_sentence(survey) is some(sentence) { lines.push(sentence) }
   unicode.format_table(lines.map(line => [line]), [])
 }
 
@@ -31,7 +35,7 @@ fn favorites(survey: Survey) -> Text {
     :out_of_reach(button) => no_costs + [favorite.text, "out of reach", place(survey, button)]
     :found(found) => {
       verdict = if found.is_buried { "buried" } else { "ok" }
-      route = "{survey.trail(found.route, name => name)}, {survey.position(found.button)}"
+      route = "{trail(survey, found.route, as_is)}, {button_position(survey, found.button)}"
       costs(found.route) + [favorite.text, verdict, route]
     }
   })
@@ -48,14 +52,14 @@ fn suggestion_table(survey: Survey, suggestions: [Suggestion]) -> Text {
       suggestion.saving().map(effort.show_thousandths) else "-",
     ]
     offer = suggestion.offer else return no_costs + about + ["-"]
-    trail = survey.trail(offer.route, name => name)
-    ending = if offer.in_place_of(survey, name => name) is some(loss) { ", {loss}" } else { "" }
-    costs(offer.route) + about + ["{trail}, {offer.cell.position()}{ending}"]
+    var add_at = "{trail(survey, offer.route, as_is)}, {cell_position(offer.cell)}"
+    if offer.replaces is some(spare) { add_at += ", {in_place_of(survey, spare, as_is)}" }
+    costs(offer.route) + about + [add_at]
   })
 
   columns = cost_columns + ["Phrase", "Verdict", "Uses", "Saves", "Add at"]
   listed = if rows.is_empty() { "Suggestions\n" } else { section("Suggestions", columns, rows) }
-  "{listed}{conclusion(suggestions)}\n"
+  "{listed}{wording.conclusion(suggestions)}\n"
 }
 
 fn unreachable_pages(survey: Survey) -> Text {
@@ -67,7 +71,7 @@ fn detours(survey: Survey) -> Text {
   rows = survey.detours.map(detour => {
     extra = "+{effort.show(detour.extra)}"
     costs(detour.route)
-      + [survey.name(detour.to), extra, detour.looks(), place(survey, detour.button)]
+      + [survey.name(detour.to), extra, pages_opened(detour), place(survey, detour.button)]
   })
 
   section("Costly detours", cost_columns + ["To", "Extra", "Opens", "From"], rows)
@@ -102,7 +106,7 @@ fn costs(route: Route) -> List<Text> {
 }
 
 fn place(survey: Survey, choice: Choice) -> Text {
-  "{survey.name(choice.page)}, {survey.position(choice)}"
+  "{survey.name(choice.page)}, {button_position(survey, choice)}"
 }
 
 // A section with no rows is left out. A table with headings starts with three columns of numbers.

@@ -18,8 +18,6 @@ pub fn Route.then(self, board: Board, weights: Weights, choice: Choice) -> Route
 
 pub fn Route.pages_opened(self) -> Int { @count.presses / board.presses_per_choice }
 
-pub fn Route.summary(self) -> Text { "effort {effort.show(@effort)} ({@count.summary()})" }
-
 // A tie in effort goes to fewer presses, then to fewer waits, and then to the button that's earlier
 // in the file.
 pub fn Route.is_better_than(self, other: Route) -> Bool {

@@ -105,10 +105,3 @@ pub fn Suggestion.saving(self) -> Thousandths? {
   fall = try @favorite.route()?.effort - try @route()?.effort
   i128(fall.units) * @uses
 }
-
-// The last line of the report's section, and of the panel's.
-pub fn conclusion(suggestions: [Suggestion]) -> Text {
-  if suggestions.is_empty() { return "No favorite needs a new button." }
-  total = suggestions.filter_map(suggestion => suggestion.saving()).sum()
-  "In all, this saves {effort.show_thousandths(total)} a day."
-}

@@ -131,7 +131,9 @@ fn expect_promises_kept(text: Str, chosen: Int) {
   expect after.is_trap == before.is_trap
 }
 
-fn cost(route: Route?) -> Text { route?.summary() else "out of reach" }
+fn cost(route: Route?) -> Text {
+  if route is some(found) { "{found.effort} for {found.count}" } else { "out of reach" }
+}
 
 fn phrase_costs(survey: Survey) -> Map<Text, Text> {
   Map.of(survey.phrases.values(), phrase => (phrase.text, cost(phrase.route)))

@@ -92,25 +92,3 @@ pub fn Survey.unreachable_pages(self) -> List<Size> {
 
   pages
 }
-
-// Names the pages on which a route's choices are made, as in "Home > Chat > Jokes".
-pub fn Survey.trail(self, route: Route, show_name: fn(Str) -> Text) -> Text {
-  route.choices(@routes).map(choice => show_name(@name(choice.page))).join(" > ")
-}
-
-// Says where a button is, as in "row 2, button 1".
-pub fn Survey.position(self, choice: Choice) -> Text {
-  button = @board.pages[choice.page].buttons[choice.button]
-  board.position(button.row, button.column)
-}
-
-pub fn Survey.weights_sentence(self) -> Text {
-  weights = @preferences.weights
-  "A wait counts {effort.show(weights.wait)}, and a press counts {effort.show(weights.press)}."
-}
-
-pub fn Survey.buried_sentence(self) -> Text? {
-  limit = effort.show(try @buried_above)
-  source = if @preferences.buried_above is none { ", the effort of the middle phrase" } else { "" }
-  "A favorite is buried above {limit}{source}."
-}
