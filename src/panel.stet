@@ -13,7 +13,8 @@ import ./suggestions { Suggestion }
 import ./survey { Survey }
 import ./svg { Drawing }
 import ./wording {
-  button_position, cell_position, in_place_of, pages_opened, trail, waits_and_presses,
+  button_position, cell_position, in_place_of, pages_opened, trail, verdict_words,
+  waits_and_presses,
 }
 
 const width = 440.0
@@ -63,32 +64,31 @@ pub fn draw(
 fn Column.favorites(edit self, survey: Survey) {
   if survey.favorites.is_empty() { return }
   @heading("Favorites")
-
-  for favorite in survey.favorites {
-    match favorite.standing {
-      :missing => @lost_favorite(favorite, "missing", "It isn't on any page.")
-      :out_of_reach(button) => {
-        reason = "It's on {isolated(survey.name(button.page))}, which can't be reached."
-        @lost_favorite(favorite, "out of reach", reason)
-      }
-      :found(found) => {
-        amount = effort.show(found.route.effort)
-        marker = svg.favorite_marker(found.is_buried)
-        if found.is_buried {
-          @entry(marker, isolated(favorite.text), "buried, {amount}", warning_style)
-        } else {
-          @entry(marker, isolated(favorite.text), amount)
-        }
-
-        @detail(trail(survey, found.route, isolated), [waits_and_presses(found.route.count)])
-      }
-    }
-  }
+  for favorite in survey.favorites { @favorite(survey, favorite) }
 }
 
-fn Column.lost_favorite(edit self, favorite: Favorite, verdict: Str, reason: Str) {
-  @entry(svg.lost_marker(), isolated(favorite.text), verdict, warning_style)
-  @detail(reason)
+fn Column.favorite(edit self, survey: Survey, favorite: Favorite) {
+  (phrase, verdict) = (isolated(favorite.text), verdict_words(favorite.verdict()))
+  match favorite.standing {
+    :missing => {
+      @entry(svg.lost_marker(), phrase, verdict, warning_style)
+      @detail("It isn't on any page.")
+    }
+    :out_of_reach(button) => {
+      @entry(svg.lost_marker(), phrase, verdict, warning_style)
+      @detail("It's on {isolated(survey.name(button.page))}, which can't be reached.")
+    }
+    :found(Found { route, is_buried, .. }) => {
+      (marker, amount) = (svg.favorite_marker(is_buried), effort.show(route.effort))
+      if is_buried {
+        @entry(marker, phrase, "{verdict}, {amount}", warning_style)
+      } else {
+        @entry(marker, phrase, amount)
+      }
+
+      @detail(trail(survey, route, isolated), [waits_and_presses(route.count)])
+    }
+  }
 }
 
 fn Column.suggestions(edit self, survey: Survey, suggestions: [Suggestion]) {
@@ -101,12 +101,12 @@ fn Column.suggestion(edit self, survey: Survey, suggestion: Suggestion) {
   (phrase, verdict) = (isolated(suggestion.favorite.text), suggestion.verdict(survey))
   uses = "{suggestion.uses.with_noun("use", "uses")} a day"
   offer = suggestion.offer else {
-    @entry(svg.lost_marker(), phrase, verdict.label, warning_style)
+    @entry(svg.lost_marker(), phrase, verdict_words(verdict), warning_style)
     return @detail(uses)
   }
 
   Offer { cell, route, replaces } = offer
-  note = "{verdict.label}, {effort.show(route.effort)}"
+  note = "{verdict_words(verdict)}, {effort.show(route.effort)}"
   note_style = if verdict == :ok { body_style } else { warning_style }
   @entry(svg.suggestion_marker(), phrase, note, note_style)
   @detail_lines("Add at {trail(survey, route, isolated)}", [cell_position(cell)])

@@ -80,6 +80,17 @@ pub fn Favorite.route(self) -> Route? {
   if @standing is :found(found) { found.route } else { none }
 }
 
+// How a favorite is judged, today or with its suggested button.
+pub type Verdict = ok | buried | missing | out_of_reach | no_room
+
+pub fn Favorite.verdict(self) -> Verdict {
+  match @standing {
+    :missing => :missing
+    :out_of_reach(_) => :out_of_reach
+    :found(found) => if found.is_buried { :buried } else { :ok }
+  }
+}
+
 // Returns each favorite once, with the worst off first.
 pub fn rate_favorites(wanted: [Text], phrases: Phrases, buried_above: Effort?) -> List<Favorite> {
   claim are_listed(wanted, result)

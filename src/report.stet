@@ -4,7 +4,7 @@ import ./effort { Effort }
 import ./routes { Choice, Route }
 import ./suggestions { Suggestion }
 import ./survey { Survey }
-import ./wording { button_position, cell_position, in_place_of, pages_opened, trail }
+import ./wording { button_position, cell_position, in_place_of, pages_opened, trail, verdict_words }
 
 pub fn write(survey: Survey, suggestions: List<Suggestion>? = none) -> Text {
   sections = [
@@ -30,14 +30,16 @@ fn heading(survey: Survey) -> Text {
 }
 
 fn favorites(survey: Survey) -> Text {
-  rows = survey.favorites.map(favorite => match favorite.standing {
-    :missing => no_costs + [favorite.text, "missing", "not on any page"]
-    :out_of_reach(button) => no_costs + [favorite.text, "out of reach", place(survey, button)]
-    :found(found) => {
-      verdict = if found.is_buried { "buried" } else { "ok" }
-      route = "{trail(survey, found.route, as_is)}, {button_position(survey, found.button)}"
-      costs(found.route) + [favorite.text, verdict, route]
+  rows = survey.favorites.map(favorite => {
+    route: Text = match favorite.standing {
+      :missing => "not on any page"
+      :out_of_reach(button) => place(survey, button)
+      :found(found) =>
+        "{trail(survey, found.route, as_is)}, {button_position(survey, found.button)}"
     }
+
+    (favorite.route().map(costs) else no_costs)
+      + [favorite.text, verdict_words(favorite.verdict()), route]
   })
 
   section("Favorites", cost_columns + ["Phrase", "Verdict", "Route"], rows)
@@ -47,7 +49,7 @@ fn suggestion_table(survey: Survey, suggestions: [Suggestion]) -> Text {
   rows = suggestions.map(suggestion => {
     about: List<Text> = [
       suggestion.favorite.text,
-      suggestion.verdict(survey).label,
+      verdict_words(suggestion.verdict(survey)),
       "{suggestion.uses}",
       suggestion.saving().map(effort.show_thousandths) else "-",
     ]

@@ -5,7 +5,7 @@ import ./board { Grid, Uses }
 import ./effort { Thousandths }
 import ./free_cells { Cell, FreeCells, has_button, is_in_grid }
 import ./offers { Offer, Offers, cost_at, is_sound, is_usable }
-import ./phrases { Favorite, key_of }
+import ./phrases { Favorite, Verdict, key_of }
 import ./routes { Route }
 import ./spares { Replaceable, find_replaceable, holds_spare }
 import ./survey { Survey }
@@ -88,12 +88,6 @@ fn cheapest_along(survey: Survey, free: FreeCells, route: Route) -> Offer? {
 }
 
 pub fn Suggestion.route(self) -> Route? { @offer?.route }
-
-pub table Verdict | label: Str {
-  ok              | "ok"
-  buried          | "buried"
-  no_room         | "no room"
-}
 
 pub fn Suggestion.verdict(self, survey: Survey) -> Verdict {
   route = @route() else return :no_room

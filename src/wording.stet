@@ -3,6 +3,7 @@
 import ./effort { Count }
 import ./free_cells { Cell }
 import ./hazards { Detour }
+import ./phrases { Verdict }
 import ./routes { Choice, Route }
 import ./spares { SpareButton }
 import ./suggestions { Suggestion }
@@ -51,6 +52,14 @@ pub fn in_place_of(survey: Survey, spare: SpareButton, show_name: fn(Str) -> Tex
   words = "in place of {show_name(spare.says)}"
   page = spare.opens else return words
   "{words} and its link to {show_name(survey.name(page))}"
+}
+
+pub table verdict_words(verdict: Verdict) -> Str {
+  :ok           => "ok"
+  :buried       => "buried"
+  :missing      => "missing"
+  :out_of_reach => "out of reach"
+  :no_room      => "no room"
 }
 
 // Compares the pages that a detour opens with those of the cheapest route.
