@@ -1,4 +1,5 @@
-// Writes the column beside the map: how to read it, and what it found.
+// Writes the column beside the map: how to read it, and what it found. Every number goes
+// through `unbroken` with its words, so that they move to the next line together.
 import markup
 import vectors { vec2 }
 import ./arrows
@@ -19,6 +20,7 @@ import ./wording {
 
 const width = 440.0
 const indent = 34.0
+const gap_after_details = 5.0
 
 const title_style = Style { size: 32, color: svg.ink, is_bold: true }
 const heading_style = Style { size: 20, color: svg.ink, is_bold: true }
@@ -40,11 +42,12 @@ pub fn draw(
   column.paragraph(isolated(survey.preferences.title), title_style, inset: 0)
   column.y += 4
   column.paragraph("The further from the center, the more effort.", body_style, inset: 0)
-  column.paragraph(numbers_held(wording.weights_sentence(survey)), body_style, inset: 0)
+  column.paragraph(wording.weights_sentence(survey, unbroken), body_style, inset: 0)
   column.y += 10
   column.entry(svg.page_marker(svg.faint_ink), "A page, hanging from its cheapest route")
-  if not survey.favorites.is_empty() and wording.buried_sentence(survey) is some(sentence) {
-    column.entry(svg.limit_line("M-12 0H14"), numbers_held(sentence.trim_suffix(".")))
+  if not survey.favorites.is_empty()
+      and wording.buried_sentence(survey, unbroken) is some(sentence) {
+    column.entry(svg.limit_line("M-12 0H14"), sentence.trim_suffix("."))
   }
 
   if suggestions is some(asked_for) and asked_for.any(each => each.offer is not none) {
@@ -64,7 +67,10 @@ pub fn draw(
 fn Column.favorites(edit self, survey: Survey) {
   if survey.favorites.is_empty() { return }
   @heading("Favorites")
-  for favorite in survey.favorites { @favorite(survey, favorite) }
+  for favorite in survey.favorites {
+    @favorite(survey, favorite)
+    @y += gap_after_details
+  }
 }
 
 fn Column.favorite(edit self, survey: Survey, favorite: Favorite) {
@@ -72,11 +78,11 @@ fn Column.favorite(edit self, survey: Survey, favorite: Favorite) {
   match favorite.standing {
     :missing => {
       @entry(svg.lost_marker(), phrase, verdict, warning_style)
-      @detail("It isn't on any page.")
+      @detail(["It isn't on any page."])
     }
     :out_of_reach(button) => {
       @entry(svg.lost_marker(), phrase, verdict, warning_style)
-      @detail("It's on {isolated(survey.name(button.page))}, which can't be reached.")
+      @detail(["It's on {isolated(survey.name(button.page))}, which can't be reached."])
     }
     :found(Found { route, is_buried, .. }) => {
       (marker, amount) = (svg.favorite_marker(is_buried), effort.show(route.effort))
@@ -86,38 +92,42 @@ fn Column.favorite(edit self, survey: Survey, favorite: Favorite) {
         @entry(marker, phrase, amount)
       }
 
-      @detail(trail(survey, route, isolated), [waits_and_presses(route.count)])
+      @detail([trail(survey, route, isolated), unbroken(waits_and_presses(route.count))])
     }
   }
 }
 
 fn Column.suggestions(edit self, survey: Survey, suggestions: [Suggestion]) {
   @heading("Suggestions")
-  for suggestion in suggestions { @suggestion(survey, suggestion) }
-  @paragraph(numbers_held(wording.conclusion(suggestions)), body_style, inset: 0)
+  for suggestion in suggestions {
+    @suggestion(survey, suggestion)
+    @y += gap_after_details
+  }
+
+  @paragraph(wording.conclusion(suggestions, unbroken), body_style, inset: 0)
 }
 
 fn Column.suggestion(edit self, survey: Survey, suggestion: Suggestion) {
   (phrase, verdict) = (isolated(suggestion.favorite.text), suggestion.verdict(survey))
-  uses = "{suggestion.uses.with_noun("use", "uses")} a day"
+  uses = unbroken("{suggestion.uses.with_noun("use", "uses")} a day")
   offer = suggestion.offer else {
     @entry(svg.lost_marker(), phrase, verdict_words(verdict), warning_style)
-    return @detail(uses)
+    return @detail([uses])
   }
 
   Offer { cell, route, replaces } = offer
   note = "{verdict_words(verdict)}, {effort.show(route.effort)}"
   note_style = if verdict == :ok { body_style } else { warning_style }
   @entry(svg.suggestion_marker(), phrase, note, note_style)
-  @detail_lines("Add at {trail(survey, route, isolated)}", [cell_position(cell)])
-  if replaces is some(spare) { @detail_lines(in_place_of(survey, spare, isolated), []) }
+  @detail(["Add at {trail(survey, route, isolated)}", unbroken(cell_position(cell))])
+  if replaces is some(spare) { @detail([in_place_of(survey, spare, isolated)]) }
 
-  var counts: List<Text> = [uses]
+  var counts: List<Text> = [unbroken(waits_and_presses(route.count)), uses]
   if suggestion.saving() is some(saving) {
-    counts.push("saves {effort.show_thousandths(saving)} a day")
+    counts.push(unbroken("saves {effort.show_thousandths(saving)} a day"))
   }
 
-  @detail(waits_and_presses(route.count), counts)
+  @detail(counts)
 }
 
 fn Column.detours(edit self, survey: Survey, drawn: [Detour]) {
@@ -127,14 +137,17 @@ fn Column.detours(edit self, survey: Survey, drawn: [Detour]) {
   for detour in drawn {
     ends = "{isolated(survey.name(detour.button.page))} to {isolated(survey.name(detour.to))}"
     @entry(marker, ends, "+{effort.show(detour.extra)}")
-    costs =
-      "{effort.show(detour.route.effort)}, not {effort.show(detour.route.effort - detour.extra)}"
-    comparison = numbers_held("Opens {pages_opened(detour)} and costs {costs}")
-    @detail(comparison, [button_position(survey, detour.button)])
+    cost = unbroken("Opens {pages_opened(detour)} and costs {effort.show(detour.route.effort)}")
+    cheapest = unbroken("not {effort.show(detour.route.effort - detour.extra)}")
+    @detail(["{cost}, {cheapest}", unbroken(button_position(survey, detour.button))])
+    @y += gap_after_details
   }
 
   left_out = survey.detours.size - drawn.size
-  if left_out > 0 { @detail("The report lists {left_out} more.") }
+  if left_out > 0 {
+    @detail([unbroken("The report lists {left_out} more.")])
+    @y += gap_after_details
+  }
 }
 
 fn Column.traps(edit self, survey: Survey) {
@@ -174,26 +187,9 @@ fn Column.entry(
   @paragraph(text, body_style, inset: indent, reserved: note_style.width(note) + 8)
 }
 
-fn Column.detail(edit self, text: Str, counts: List<Text> = []) {
-  @detail_lines(text, counts)
-  @y += 5
-}
-
-// Each of the counts moves to the next line whole, so that no number is parted from its word.
-fn Column.detail_lines(edit self, text: Str, counts: [Text]) {
-  parts = [Text(text)] + counts.map(unbroken)
+// Writes small print under an entry, with dots between its parts.
+fn Column.detail(edit self, parts: [Text]) {
   @paragraph(parts.join(" · "), detail_style, inset: indent)
-}
-
-// Likewise keeps whole each clause that has a number in it. The sentence has no words of hers.
-fn numbers_held(sentence: Str) -> Text {
-  sentence.split_text(", ")
-    .map(clause => if clause.chars.any(c => c.is_digit()) {
-      unbroken(clause)
-    } else {
-      Text(clause)
-    })
-    .join(", ")
 }
 
 fn Column.paragraph(edit self, text: Str, style: Style, inset: F64, reserved: F64 = 0) {

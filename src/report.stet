@@ -24,8 +24,8 @@ pub fn write(survey: Survey, suggestions: List<Suggestion>? = none) -> Text {
 fn as_is(words: Str) -> Text { words }
 
 fn heading(survey: Survey) -> Text {
-  var lines: List<Text> = [survey.preferences.title, wording.weights_sentence(survey)]
-  if wording.buried_sentence(survey) is some(sentence) { lines.push(sentence) }
+  var lines: List<Text> = [survey.preferences.title, wording.weights_sentence(survey, as_is)]
+  if wording.buried_sentence(survey, as_is) is some(sentence) { lines.push(sentence) }
   unicode.format_table(lines.map(line => [line]), [])
 }
 
@@ -61,7 +61,7 @@ fn suggestion_table(survey: Survey, suggestions: [Suggestion]) -> Text {
 
   columns = cost_columns + ["Phrase", "Verdict", "Uses", "Saves", "Add at"]
   listed = if rows.is_empty() { "Suggestions\n" } else { section("Suggestions", columns, rows) }
-  "{listed}{wording.conclusion(suggestions)}\n"
+  "{listed}{wording.conclusion(suggestions, as_is)}\n"
 }
 
 fn unreachable_pages(survey: Survey) -> Text {

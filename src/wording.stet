@@ -1,5 +1,6 @@
-// The words that the report, the picture and the messages share. A function that mentions a name or
-// a phrase of hers writes it with `show_name`, since the picture has to set those apart.
+// The words that the report, the picture and the messages share. The picture has to treat some
+// pieces specially, so a caller passes `show_name` for each name or phrase of hers, and
+// `keep_whole` for each clause of a sentence that has a number in it.
 import ./effort { Count }
 import ./free_cells { Cell }
 import ./hazards { Detour }
@@ -9,23 +10,25 @@ import ./spares { SpareButton }
 import ./suggestions { Suggestion }
 import ./survey { Survey }
 
-pub fn weights_sentence(survey: Survey) -> Text {
+pub fn weights_sentence(survey: Survey, keep_whole: fn(Str) -> Text) -> Text {
   weights = survey.preferences.weights
-  "A wait counts {effort.show(weights.wait)}, and a press counts {effort.show(weights.press)}."
+  wait = keep_whole("A wait counts {effort.show(weights.wait)}")
+  press = keep_whole("and a press counts {effort.show(weights.press)}")
+  "{wait}, {press}."
 }
 
-pub fn buried_sentence(survey: Survey) -> Text? {
+pub fn buried_sentence(survey: Survey, keep_whole: fn(Str) -> Text) -> Text? {
   limit = effort.show(try survey.buried_above)
   is_hers = survey.preferences.buried_above is not none
   source = if is_hers { "" } else { ", the effort of the middle phrase" }
-  "A favorite is buried above {limit}{source}."
+  keep_whole("A favorite is buried above {limit}") + "{source}."
 }
 
 // The last line under the suggestions.
-pub fn conclusion(suggestions: [Suggestion]) -> Text {
+pub fn conclusion(suggestions: [Suggestion], keep_whole: fn(Str) -> Text) -> Text {
   if suggestions.is_empty() { return "No favorite needs a new button." }
   total = suggestions.filter_map(suggestion => suggestion.saving()).sum()
-  "In all, this saves {effort.show_thousandths(total)} a day."
+  "In all, " + keep_whole("this saves {effort.show_thousandths(total)} a day.")
 }
 
 pub fn waits_and_presses(count: Count) -> Text {
