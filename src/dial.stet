@@ -6,11 +6,10 @@ import ./direction { isolated }
 import ./effort
 import ./layout { Layout, Spot, ring_style }
 import ./lettering { Style }
+import ./pins { Pin, Pins }
 import ./placement { Placer }
-import ./routes { Route }
 import ./scale { to_float }
 import ./space { Point, Rect, polar }
-import ./suggestions { Suggestion }
 import ./survey { Survey }
 import ./svg { Drawing, number, pair }
 import ./wording { waits_and_presses }
@@ -21,23 +20,16 @@ const wedge_colors: List<Text> = ["#2f74c0", "#2c8c57", "#7d56c2", "#0f8f9c", "#
 fn color_of(wedge: Size) -> Str { wedge_colors[wedge % wedge_colors.size] }
 
 // Tells the placer where everything is, so that the labels can keep off it.
-pub fn draw(
-  survey: Survey,
-  suggestions: [Suggestion],
-  layout: Layout,
-  edit placer: Placer,
-) -> Drawing {
-  for marker in layout.markers() { placer.keep_clear(marker) }
+pub fn draw(survey: Survey, layout: Layout, pins: Pins, edit placer: Placer) -> Drawing {
+  for room in layout.markers() { placer.keep_clear(room) }
   layers = [
     wedges(layout),
     shallows(survey, layout),
     rings(layout, edit placer),
-    route_lines(survey, layout, edit placer),
-    suggestion_lines(suggestions, layout, edit placer),
+    route_lines(pins, edit placer),
+    suggestion_lines(pins, edit placer),
     home_disc(isolated(survey.name(home)), edit placer),
-    page_markers(survey, layout),
-    favorite_markers(survey, layout),
-    suggestion_markers(suggestions, layout),
+    Html.join(pins.in_drawing_order().map(marker)),
   ]
   diameter = 2 * edge(layout)
   Drawing { shapes: Html.join(layers), bounds: Rect.around(vec2(0.0, 0.0), diameter, diameter) }
@@ -83,18 +75,9 @@ fn pale_disc(radius: F64) -> Html {
   "<circle r='{number(radius)}' fill='{svg.paper}' fill-opacity='0.55'/>\n"
 }
 
-fn route_lines(survey: Survey, layout: Layout, edit placer: Placer) -> Html {
-  var to_pages = List<Html>(), to_favorites = List<Html>()
-  for page, route in survey.routes {
-    choice = route?.last else continue
-    to_pages.push(elbow(layout.page(choice.page), layout.page(page), edit placer))
-  }
-
-  for index, favorite in survey.favorites {
-    choice = favorite.route()?.last else continue
-    to_favorites.push(elbow(layout.page(choice.page), layout.favorite(index), edit placer))
-  }
-
+fn route_lines(pins: Pins, edit placer: Placer) -> Html {
+  to_pages = lines_to(pins.pages, edit placer)
+  to_favorites = lines_to(pins.favorites, edit placer)
   """
     <g fill="none" stroke-linecap="round" stroke-linejoin="round">
     <g stroke-width="1.2">{to_favorites}</g>
@@ -105,15 +88,14 @@ fn route_lines(survey: Survey, layout: Layout, edit placer: Placer) -> Html {
 }
 
 // These are dashed, since she can't take them yet.
-fn suggestion_lines(suggestions: [Suggestion], layout: Layout, edit placer: Placer) -> Html {
-  var lines = List<Html>()
-  for index, suggestion in suggestions {
-    offer = suggestion.offer else continue
-    lines.push(elbow(layout.page(offer.cell.page), layout.suggestion(index), edit placer))
-  }
-
-  if lines.is_empty() { return "" }
+fn suggestion_lines(pins: Pins, edit placer: Placer) -> Html {
+  if pins.suggestions.is_empty() { return "" }
+  lines = lines_to(pins.suggestions, edit placer)
   "<g fill='none' stroke-width='1.2' stroke-dasharray='3 3'>{lines}</g>\n"
+}
+
+fn lines_to(pins: [Pin], edit placer: Placer) -> List<Html> {
+  pins.map(pin => elbow(pin.hangs_from, pin.spot, edit placer))
 }
 
 // The line goes round and then straight out, so its straight part is as long as the choice is
@@ -146,55 +128,24 @@ fn home_disc(name: Str, edit placer: Placer) -> Html {
     """
 }
 
-fn page_markers(survey: Survey, layout: Layout) -> Html {
-  var markers = List<Html>()
-  for (page, route) in survey.reachable_pages() {
-    if page == home { continue }
-    spot = layout.page(page)
-    shape = if survey.is_trap[page] {
-      svg.trap_marker()
-    } else {
-      svg.page_marker(color_of(spot.wedge))
-    }
-
-    markers.push(marker("page", spot, "{isolated(survey.name(page))}: {summary(route)}", shape))
+fn marker(pin: Pin) -> Html {
+  (class, shape) = match pin.kind {
+    :page => ("page", svg.page_marker(color_of(pin.spot.wedge)))
+    :trap => ("page", svg.trap_marker())
+    :favorite => ("favorite", svg.favorite_marker(is_buried: false))
+    :buried => ("favorite", svg.favorite_marker(is_buried: true))
+    :suggestion => ("suggestion", svg.suggestion_marker())
   }
 
-  Html.join(markers)
+  // Turning and then moving out puts the marker at exactly its radius, which rounded x and y
+  // wouldn't. The second turn stands it upright again.
+  angle = pin.spot.angle.to_fixed(6).without_trailing_zeros()
+  place = "rotate({angle}) translate(0 -{pin.spot.radius}) rotate(-{angle})"
+  "<g class='{class}' transform='{place}'><title>{tooltip(pin)}</title>{shape}</g>\n"
 }
 
-fn favorite_markers(survey: Survey, layout: Layout) -> Html {
-  var markers = List<Html>()
-  for index, favorite in survey.favorites {
-    :found(found) = favorite.standing else continue
-    tip = "{isolated(favorite.text)}: {summary(found.route)}"
-    markers.push(
-      marker("favorite", layout.favorite(index), tip, svg.favorite_marker(found.is_buried))
-    )
-  }
-
-  Html.join(markers)
-}
-
-fn suggestion_markers(suggestions: [Suggestion], layout: Layout) -> Html {
-  var markers = List<Html>()
-  for index, suggestion in suggestions {
-    route = suggestion.route() else continue
-    tip = "{isolated(suggestion.favorite.text)}, if added: {summary(route)}"
-    markers.push(marker("suggestion", layout.suggestion(index), tip, svg.suggestion_marker()))
-  }
-
-  Html.join(markers)
-}
-
-fn summary(route: Route) -> Text {
-  "effort {effort.show(route.effort)} ({waits_and_presses(route.count)})"
-}
-
-// Turning and then moving out puts the marker at exactly its radius, which rounded x and y
-// wouldn't. The second turn stands it upright again.
-fn marker(kind: Str, spot: Spot, tip: Str, shape: Html) -> Html {
-  angle = spot.angle.to_fixed(6).without_trailing_zeros()
-  place = "rotate({angle}) translate(0 -{spot.radius}) rotate(-{angle})"
-  "<g class='{kind}' transform='{place}'><title>{tip}</title>{shape}</g>\n"
+fn tooltip(pin: Pin) -> Text {
+  condition = if pin.kind == :suggestion { ", if added" } else { "" }
+  counts = waits_and_presses(pin.route.count)
+  "{isolated(pin.name)}{condition}: effort {effort.show(pin.route.effort)} ({counts})"
 }

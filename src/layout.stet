@@ -150,11 +150,3 @@ fn Layout.is_crowded(self) -> Bool {
 }
 
 pub fn Layout.page(self, page: Size) -> Spot { @pages[page] else panic("the page can be reached") }
-
-pub fn Layout.favorite(self, index: Size) -> Spot {
-  @favorites[index] else panic("the favorite was found")
-}
-
-pub fn Layout.suggestion(self, index: Size) -> Spot {
-  @suggestions[index] else panic("the suggestion has a cell")
-}

@@ -2,9 +2,11 @@
 import ./arrows
 import ./dial
 import ./direction { isolated }
+import ./hazards { Detour }
 import ./labels
 import ./layout
 import ./panel
+import ./pins { Pins }
 import ./placement { Placer }
 import ./suggestions { Suggestion }
 import ./survey { Survey }
@@ -20,17 +22,20 @@ pub fn draw(
   max_detours: Size = default_max_detours,
   suggestions: List<Suggestion>? = none,
 ) -> Text {
-  suggested = suggestions else []
-  spots = layout.lay_out(survey, suggested)
-  var placer = Placer()
-  round_part = dial.draw(survey, suggested, spots, edit placer)
   drawn_detours = survey.detours.first_items(max_detours)
-  detours = arrows.for_detours(drawn_detours, spots, edit placer)
-  names = labels.draw(survey, suggested, spots, detours, edit placer)
-
-  map = round_part.under(arrows.draw(detours)).under(names)
+  map = draw_map(survey, suggestions else [], drawn_detours)
   column = panel.draw(survey, suggestions, drawn_detours, map.bounds.right + margin, map.bounds.top)
   whole = map.under(column)
   title = isolated(survey.preferences.title)
   svg.document(title, Drawing { ..whole, bounds: whole.bounds.grown(margin) })
+}
+
+fn draw_map(survey: Survey, suggestions: [Suggestion], drawn_detours: [Detour]) -> Drawing {
+  spots = layout.lay_out(survey, suggestions)
+  pins = Pins(survey, suggestions, spots)
+  var placer = Placer()
+  round_part = dial.draw(survey, spots, pins, edit placer)
+  detours = arrows.for_detours(drawn_detours, spots, edit placer)
+  names = labels.draw(pins, detours, edit placer)
+  round_part.under(arrows.draw(detours)).under(names)
 }
