@@ -31,6 +31,11 @@ pub data Layout {
 
 pub const home_radius = 46.0
 
+// The hub is the radius of an effort of 0, and the span is the distance from there to the rim.
+const min_hub: Pixels = 64
+const min_span: Pixels = 260
+const span_for_one_slot: Pixels = 72
+
 // A costlier page is never closer to the center than a cheaper one.
 spec fn is_in_order(routes: [Route?], pages: [Spot?]) -> Bool {
   pages.size == routes.size and every a in 0..pages.size {
@@ -65,7 +70,7 @@ pub fn lay_out(survey: Survey, suggestions: [Suggestion] = []) -> Layout {
   claim result.is_to_scale(survey, suggestions)
 
   shared = wedges.share_out(survey, suggestions)
-  var hub: Pixels = 64
+  var hub = min_hub
   loop {
     layout = lay_out_around(survey, suggestions, shared, hub)
     if not layout.is_crowded() { return layout }
@@ -87,10 +92,8 @@ fn lay_out_around(
   efforts = (survey.routes + favorite_routes + new_routes).filter_map(route => route?.effort)
   costliest = efforts.max() else panic("home has a route")
 
-  // The area grows in step with the number of slots that its markers take.
-  extra = (wedges.slots_per_suggestion - 1) * new_routes.count(route => route is not none)
-  span = Pixels.units(100 * max(260, 72 * (efforts.size + extra).isqrt()))
-  rings = Scale.covering(costliest, hub, span)
+  extra_slots = (wedges.slots_per_suggestion - 1) * new_routes.count(route => route is not none)
+  rings = Scale.covering(costliest, hub, span_for(efforts.size + extra_slots))
 
   var pages = spots(survey.routes, shared.pages, rings)
   pages[home] = Spot { radius: 0, angle: 0, wedge: 0 }
@@ -103,6 +106,9 @@ fn lay_out_around(
     suggestions: spots(new_routes, shared.suggestions, rings),
   }
 }
+
+// The map's area grows in step with the number of slots that its markers take.
+fn span_for(slots: Size) -> Pixels { max(min_span, span_for_one_slot * slots.isqrt()) }
 
 fn spots(routes: [Route?], spokes: [Spoke?], rings: Scale) -> List<Spot?> {
   claim result.size == routes.size
