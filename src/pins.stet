@@ -7,7 +7,7 @@ import ./survey { Survey }
 
 pub type Kind = page | trap | favorite | buried | suggestion
 
-pub data Pin { kind: Kind, name: Text, route: Route, spot: Spot, hangs_from: Spot }
+pub data Pin { kind: Kind, name: Str, route: Route, spot: Spot, hangs_from: Spot }
 
 // Each list keeps the order of the pages, favorites or suggestions that it came from.
 pub data Pins { pages: List<Pin>, favorites: List<Pin>, suggestions: List<Pin> }
@@ -26,7 +26,8 @@ pub fn Pins.new(survey: Survey, suggestions: [Suggestion], layout: Layout) -> Pi
   }
 
   for index, spot in layout.suggestions {
-    (name, route) = (suggestions[index].favorite.text, suggestions[index].route())
+    name = suggestions[index].favorite.text
+    route = suggestions[index].route()
     add_if_on_map(edit pins.suggestions, :suggestion, name, route, spot, layout)
   }
 
@@ -41,6 +42,8 @@ fn add_if_on_map(
   spot: Spot?,
   layout: Layout,
 ) {
+  from name
+
   if route is some(found) and found.last is some(choice) {
     placed = spot else panic("whatever has a route has a spot")
     pins.push(Pin { kind, name, route: found, spot: placed, hangs_from: layout.page(choice.page) })
