@@ -1,22 +1,14 @@
 # Effort map
 
-For someone who speaks by pressing a switch as a highlight steps through rows and then buttons. It
-counts the waits and presses on the cheapest route to every page and phrase of her board, and draws
-the pages in rings around home. The picture shows which favorite phrases are buried too deep, which
-buttons are costly detours, and which pages have no way back.
+This command is for someone who speaks by pressing a switch as a highlight steps through the rows and
+then the buttons of a speech board, and for her therapist. It counts the waits and presses on the
+cheapest route to every page and phrase, and draws the pages in rings around home. The picture shows
+which favorite phrases are buried too deep, which buttons are costly detours, and which pages have no
+way back. It can also suggest where to add a button for a favorite that's hard to say.
 
-    stet build -o tmp/effort-map
-    tmp/effort-map examples/maya.txt --out tmp/map.svg   # the picture, for a browser or a printer
-    tmp/effort-map examples/maya.txt --report            # every count, as text
-    tmp/effort-map examples/maya.txt --report --suggest  # and where to add buttons
+## An example
 
-Without `--out`, it prints what it makes. `--detours N` draws up to N detours in place of 6. It exits
-with 1 for a mistake in the board, 2 for a wrong option, a board that can't be read or `--suggest`
-without a `grid:`, and 3 if the output can't be written.
-
-## Writing a board
-
-A board is a UTF-8 text file. The first page is home, and everything but a page is optional.
+You write her board in a text file. This one is examples/small.txt:
 
     # Lines like this one are comments.
     title: My board
@@ -32,6 +24,69 @@ A board is a UTF-8 text file. The first page is home, and everything but a page 
 
     page: Food
     | Water | Pizza, please | -> Home
+
+From the top of this project, build the program, and have it save the picture. You can then open
+tmp/map.svg in a browser.
+
+    stet build -o tmp/effort-map
+    tmp/effort-map examples/small.txt --out tmp/map.svg
+
+To get every count as text, with suggestions, run this:
+
+    tmp/effort-map examples/small.txt --report --suggest
+
+It prints:
+
+    My board
+    A wait counts 1, and a press counts 2.5.
+    A favorite is buried above 10.
+
+    Favorites
+    Effort  Waits  Presses  Phrase         Verdict  Route
+        13      3        4  Pizza, please  buried   Home > Food, row 1, button 2
+
+    Suggestions
+    Effort  Waits  Presses  Phrase         Verdict  Uses  Saves  Add at
+         7      2        2  Pizza, please  ok       6     36     Home, row 2, button 2
+    In all, this saves 36 a day.
+
+    Costly detours
+    Effort  Waits  Presses  To    Extra  Opens          From
+         8      3        2  Food  +1     as many pages  Home, row 2, button 3
+
+    Pages
+    Effort  Waits  Presses  Page  Opened from
+         0      0        0  Home
+         7      2        2  Food  Home, row 1, button 3
+
+    Phrases
+    Effort  Waits  Presses  Phrase         Cheapest button
+         5      0        2  Yes            Home, row 1, button 1
+         6      1        2  No             Home, row 1, button 2
+         6      1        2  Help me        Home, row 2, button 1
+         8      3        2  I'm hungry     Home, row 2, button 3
+        12      2        4  Water          Food, row 1, button 1
+        13      3        4  Pizza, please  Food, row 1, button 2
+
+Opening Food takes 2 waits and 2 presses, and "Pizza, please" takes 1 more wait and 2 more presses.
+So it costs 3 × 1 + 4 × 2.5 = 13, which is above her limit of 10. In the empty cell on Home it would
+cost 7, and since she says it 6 times a day, that would save 36. For a board of a more realistic
+size, try examples/maya.txt.
+
+## Options
+
+- `--out FILE` saves the picture or the report. Without it, the command prints what it makes.
+- `--report` makes tables of text in place of the picture.
+- `--suggest` adds suggestions to either. The board must have a `grid:` line.
+- `--detours N` draws up to N detours in place of 6.
+
+The command exits with 1 for a mistake in the board, and with 3 if the output can't be written. It
+exits with 2 for a wrong option, a board that can't be read, `--suggest` without a `grid:`, or an
+`--out` that would overwrite the board.
+
+## Writing a board
+
+A board is a UTF-8 text file. The first page is home, and everything but a page is optional.
 
 - Each row starts with `|`. `Yes` says a phrase, `-> Food` opens a page, and `I'm hungry -> Food`
   does both. An empty cell still costs a wait, so leave it out if her device skips it.
@@ -59,9 +114,6 @@ A board is a UTF-8 text file. The first page is home, and everything but a page 
   each with one phrase and no `|` or `->`. They match buttons as favorites do. A repeat is ignored,
   and so is a phrase that no button says. A phrase that's both spare and a favorite is a mistake.
 - A grid, uses and spare phrases are always checked, but change nothing else without `--suggest`.
-
-The button in row 1, column 3 takes 2 waits and 2 presses, and "Pizza, please" takes 1 more wait and
-2 more presses. So it costs 3 × 1 + 4 × 2.5 = 13, and is buried.
 
 ### What matches
 
@@ -94,8 +146,7 @@ none.
 
 The verdict, "ok" or "buried", goes by the unchanged board's limit, and is "ok" if there's none.
 Saves is the fall in effort times the uses, or "-" for a favorite that she can't say today, and the
-last line adds it up. Above, "Pizza, please" would go on Home, in row 2, button 2, for 7 in place of
-13, which saves 36 a day.
+last line adds it up.
 
 **A new button fills its cell without shifting any other.** It only says its phrase, and opens no
 page. Write it in the empty cell, or past the end of a row or a page after as many empty cells and
@@ -105,9 +156,9 @@ them. Without `buried above`, doing so may change the middle phrase, and so whic
 ### Spare phrases
 
 A suggestion may take the cell of a button that says a spare phrase, and the new button then replaces
-the old one. With `spare: No` above, "Add at" would be "Home, row 1, button 2, in place of No",
-spelled as that button has it. If the phrase is on several buttons, any or all of them may go, so it
-may then cost more, or be gone.
+the old one. With `spare: No` in the example, "Add at" would be "Home, row 1, button 2, in place of
+No", spelled as that button has it. If the phrase is on several buttons, any or all of them may go,
+so it may then cost more, or be gone.
 
 **A spare button that also opens a page takes its link with it,** since a new button never keeps the
 old one's link. For `Goodbye -> Home`, "Add at" ends "in place of Goodbye and its link to Home", with
@@ -138,14 +189,32 @@ With `--suggest`, it also gives each suggestion's page, row and button, any phra
 replaces, and what it saves. It reads from left to right in any language, and so does a route, with
 home first. Each name, phrase or title reads in its own direction, which is that of its first letter.
 
-## What's proved and what's tested
+## Limits
 
-Proved, for every board and all weights, in any run that finishes:
+- A printed picture can be hard to read. On one US Letter sheet, the picture of examples/maya.txt
+  with suggestions has labels of only about 4 points.
+- A favorite can be "ok" by a route that ends on a page with no way back. That page is marked, but
+  the favorite's own line has no warning.
+- The rules for spare buttons with links are cautious. A favorite can get a costlier cell, or "no
+  room", even though such a button could safely have gone.
+- In the report, some viewers show two neighboring Hebrew or Arabic names in each other's columns.
+- A huge board takes a while. One of 100,000 pages and a million phrases takes about 3 seconds and
+  1 GB, with or without `--suggest`, or 5 seconds if nearly all of its phrases are spare.
+- Spare buttons with links are slower, and not only in a chain. With 20,000 pages in a row, each with
+  a spare button as its only way back, suggesting takes about 7 seconds. With 100,000 pages that each
+  open two others and have a spare button to home, `--report --suggest` took 11 seconds, and 3
+  without the `spare:` line.
+
+## What's proved
+
+These hold for every board and all weights, in any run that finishes. They're about what the program
+counts and chooses, once it has read the board and before it writes the results.
+
 - The route to each page, phrase and favorite, and through each detour, is one that she can take, and
   its waits, presses and effort are exact. So is a detour's extra effort.
 - If there's any way to a page, a phrase or a favorite, it has a route, and no way to it is cheaper.
 - Every button that she can get to, and that opens a page for more than its cheapest route, is listed
-  as a detour, unless it leads back the way she came. Telling which ones lead back is only tested.
+  as a detour, unless it's judged to lead back the way she came.
 - A page is found to have no way back exactly when she can get to it and no buttons lead from it to
   home.
 - None of her favorites is left out. One is missing only if no button says it, and out of reach only
@@ -153,48 +222,47 @@ Proved, for every board and all weights, in any run that finishes:
   she can say is buried exactly when it costs more.
 - Every buried, missing or out-of-reach favorite gets one suggestion, and no other does. In its turn,
   it gets the cheapest free cell that it may have, or "no room" if there's none.
-- A spare button that opens no page is never held back. For one that opens a page, the rules under
-  "Spare phrases" are only tested. They're cautious, so a favorite can get a costlier cell, or "no
-  room", even though such a button could safely have gone.
+- On a page that may have a new button, a spare button that opens no page is never held back.
 - A suggestion's cell is empty, or else its button says a spare phrase, which the suggestion names,
-  along with the page that the button opens, if any. Writing those out is only tested.
+  along with the page that the button opens, if any.
 - If any or all of the suggested buttons are added, each of those favorites then costs the effort
   that was promised, and every page and every other phrase costs what it did, apart from the spare
   phrases that were replaced. Every page that had a way back still has one, though it may cost more.
 - The layout never gives a costlier page a smaller distance from the center than a cheaper one, and
   it puts favorites and suggestions on the same scale as pages.
 
-These proofs cover the counting and the choosing. They don't cover reading the board file, deciding
-which spellings are the same phrase, or drawing and writing the results. They're stated in
-src/promises.stet, src/walks.stet, src/survey.stet, src/suggestions.stet, src/spares.stet,
-src/additions.stet and src/layout.stet.
+Each run with `--out` checks that it doesn't name the board file. It's proved that no file is saved
+without that check, or after a mistake was found in the board.
 
-Only tested, against a slow model that tries every walk through generated boards of six pages:
-- The picture. The tests read the finished SVG by its shapes, colors and positions, with the key
-  above. They check that every marker is there, its look, its place against the numbered and dotted
-  rings, the wedges, where each line and arrow starts and ends, the labels and the panel.
-- The report's tables, and that both they and the panel say which phrase and link are replaced.
-- How ties are broken, the middle phrase's effort, and the order of pages, favorites and detours.
-- The order in which favorites choose their cells, and each suggestion's uses, verdict and saving.
+The claims are stated in src/promises.stet, src/walks.stet, src/survey.stet, src/suggestions.stet,
+src/spares.stet, src/additions.stet, src/layout.stet and src/main.stet. `stet prove --thorough`
+proves them.
 
-Reading the board file, pointing out its mistakes and matching spellings are only tested too. So is
-that labels, markers, arrowheads and the rings' numbers stay in sight, on boards of up to 40 pages.
+## What's only tested
 
-That each number in the panel stays on a line with its word is only tested, with weights and names of
-many lengths.
+`stet test --thorough --scripts` runs the tests. Some compare the program with a slow model, which
+tries every walk and every cell on generated boards of six pages. They check these things:
 
-That words fit their labels rests on an estimate. Where Chromium and a font with Arial's widths are
-installed, test/fonts.py checks it for Latin, Greek, Cyrillic, Hebrew, and common symbols and emoji.
-Other scripts and fonts aren't tested.
+- The picture has every marker, with the right look, and in the right place against the numbered and
+  dotted rings. Its wedges, lines, arrows, labels and panel are right too. The tests read the
+  finished SVG by its shapes, colors and positions, with the key above.
+- The report's tables are right, and both they and the panel say which phrase and link are replaced.
+- Ties are broken by the rules, the middle phrase's effort is right, and pages, favorites and detours
+  come in the right order.
+- A button is judged to lead back the way she came just when it does.
+- A spare button that opens a page is held back just when "Spare phrases" above says so.
+- Favorites choose their cells in the right order, and each suggestion has the right uses, verdict
+  and saving.
 
-In the picture, Hebrew or Arabic names don't move the words and numbers beside them. That's only
-tested: where Chromium is installed, test/directions.py measures the order of every line, and of each
-tooltip's text when it's set as a line. The report has no such protection, so some viewers show two
-neighboring names in each other's columns.
+The other tests use examples and generated input:
 
-That `--out` isn't the board file is checked on every run. It's proved that no file is saved without
-that check, or after a mistake was found in the board.
-
-A board of 100,000 pages and a million phrases takes about 3 seconds and 1 GB, with or without
-`--suggest`, or 5 seconds if nearly all of them are spare. Spare links are slow in a very long chain:
-20,000 pages in a row, each with a spare button as its only way back, take about 7 seconds.
+- A board file is read as described, its mistakes are pointed out, and spellings match as "What
+  matches" says. The proofs rely on that matching to tell which phrases are the same.
+- Labels, markers, arrowheads and the rings' numbers stay in sight, on boards of up to 40 pages.
+- Each number in the panel stays on a line with its word, with weights and names of many lengths.
+- Words fit their labels, whose widths are estimates. Where Chromium and a font with Arial's widths
+  are installed, test/fonts.py checks that for Latin, Greek, Cyrillic, Hebrew, and common symbols and
+  emoji. Other scripts and fonts aren't tested.
+- In the picture, Hebrew or Arabic names don't move the words and numbers beside them. Where Chromium
+  is installed, test/directions.py measures the order of every line, and of each tooltip's text when
+  it's set as a line.
