@@ -1,4 +1,4 @@
-// Rules 9 and 13 of NOTES.md: what adding suggested buttons does to a board. Nothing here runs.
+// Rule 8 of NOTES.md: what adding suggested buttons does to a board. Nothing here runs.
 import ./board { Board, Button, Grid, home }
 import ./effort { Effort }
 import ./free_cells { Cell }

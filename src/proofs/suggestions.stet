@@ -8,7 +8,7 @@ spec fn is_in_need(favorite: Favorite) -> Bool {
   }
 }
 
-// Rule 11: each buried, missing or out-of-reach favorite is listed once, and nothing else is.
+// Rule 10: each buried, missing or out-of-reach favorite is listed once, and nothing else is.
 pub spec fn are_for_those_in_need(survey: Survey, suggestions: [Suggestion]) -> Bool {
   (every each in suggestions {
     survey.favorites.has(each.favorite) and is_in_need(each.favorite)
@@ -51,7 +51,7 @@ spec fn is_given(suggestions: [Suggestion], turn: Int, cell: Cell) -> Bool {
   any earlier in 0..min(turn, suggestions.size) { suggestions[earlier].offer?.cell == cell }
 }
 
-// Rules 10 and 11: in its turn, a favorite gets a cell that it may have, and no such cell is
+// Rules 9 and 10: in its turn, a favorite gets a cell that it may have, and no such cell is
 // cheaper. It only goes without if there's none.
 pub spec fn is_fair(
   survey: Survey,
@@ -77,7 +77,7 @@ pub spec fn is_fair(
   }
 }
 
-// Rule 12: a suggestion's cell is empty, or else its button's spare phrase and any link are named.
+// Rule 9: a suggestion's cell is empty, or else its button's spare phrase and any link are named.
 pub spec fn names_what_goes(survey: Survey, suggestion: Suggestion) -> Bool {
   offer = suggestion.offer else return true
   spare = offer.replaces else return not has_button(survey.board, offer.cell)
