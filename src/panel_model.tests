@@ -70,7 +70,8 @@ fn suggestion_entry(plan: Plan, move: Move) -> Text {
   saves = if plan.saving(move) is some(amount) { " · saves {shown(amount)} a day" } else { "" }
   goes = if move.loss() is some(lost) { " in place of {lost}" } else { "" }
   "[boxed_plus] {name} {plan.verdict(move)}, {shown(plan.sample.thousandths(walk))} Add at "
-    + "{plan.sample.trail_text(walk)} · {walk.last.position()}{goes} {walk.counts()} · {uses}{saves}"
+    + "{plan.sample.trail_text(walk)} · {walk.last.position()}{goes} "
+    + "{walk.counts()} · {uses}{saves}"
 }
 
 fn detour_entry(sample: Sample, way: LongWay) -> Text {
