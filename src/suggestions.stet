@@ -28,11 +28,13 @@ pub fn suggest(survey: Survey, grid: Grid) -> List<Suggestion> {
   waiting = in_need(survey)
   for turn, next in waiting {
     invariant suggestions.size == turn and free.grid == grid
-    invariant identical(free.replaceable, replaceable)
     invariant every done in 0..turn { is_fair(survey, grid, replaceable, suggestions, done) }
     invariant every page: Size {
       if page < survey.routes.size { anywhere.pages.has(page) }
     }
+
+    // Which buttons may go is settled before any favorite chooses.
+    invariant identical(free.replaceable, replaceable)
 
     // These offers stay good even when a buried favorite takes one of their cells.
     invariant anywhere.are_for(survey, free, anywhere.pages)
